@@ -1,0 +1,101 @@
+// Reads timing runs from CSV.
+import csv
+import decimal
+import unicode
+
+pub type Positive = Int where it >= 1
+
+// What was run. Runs with equal setups are repeats of each other.
+pub data Setup {
+  series: List<Text>,  // Whose run it is: the student, and then each `--by` column.
+  size: Positive,      // The total problem size, over all processors.
+  processors: Positive,
+}
+
+pub data Run { setup: Setup, nanoseconds: Positive }
+
+pub data Sheet { runs: List<Run>, ignored_columns: List<Text> }
+
+pub data InvalidSheet { message: Text }
+
+type Seconds = Decimal(9)
+
+const required_columns: List<Text> = ["size", "processors", "seconds"]
+const student_column = "student"
+
+// Reads every row, or fails at the first bad one. `by` names more columns that keep runs apart.
+pub fn parse(text: Str, by: [Text]) -> Sheet {
+  read_rows(text, by.map(name => column_name(name))) catch csv.ParseError(e) {
+    fail InvalidSheet { message: "line {e.line}: {e.kind.message()}" }
+  }
+}
+
+fn column_name(heading: Str) -> Text { unicode.lower(unicode.trim(heading)) }
+
+fn read_rows(text: Str, by: [Text]) -> Sheet {
+  if text.is_blank() { fail InvalidSheet { message: "there are no runs" } }
+  var reader = csv.named_reader(text, csv.guess_separator(text))
+  reader.rename_columns(heading => column_name(heading))
+  for column in required_columns + by {
+    if not reader.names.has(column) {
+      fail InvalidSheet { message: "the first row has no column named \"{column}\"" }
+    }
+  }
+
+  var series_columns = List<Text>()
+  if reader.names.has(student_column) { series_columns.push(student_column) }
+  for column in by { series_columns.push_unique(column) }
+
+  var runs = List<Run>()
+  while reader.next() {
+    // A spreadsheet writes an empty row as bare separators.
+    if reader.row.all(text_in_cell => text_in_cell.is_blank()) { continue }
+    setup = Setup {
+      series: series_columns.map(column => series_label(reader, column)),
+      size: whole_number(reader, "size"),
+      processors: whole_number(reader, "processors"),
+    }
+
+    runs.push(Run { setup, nanoseconds: time_taken(reader) })
+  }
+
+  if runs.is_empty() { fail InvalidSheet { message: "there are no runs" } }
+  used_columns = required_columns + series_columns
+  ignored_columns = reader.names.filter(name => not name.is_empty() and not used_columns.has(name))
+  Sheet { runs, ignored_columns }
+}
+
+fn cell(reader: csv.Reader, column: Str) -> Text {
+  unicode.trim(reader.get(column) else panic("the header was checked for this column"))
+}
+
+fn invalid_cell(reader: csv.Reader, column: Str, expected: Str) -> InvalidSheet {
+  found = cell(reader, column)
+  InvalidSheet { message: "line {reader.line}: {column} must be {expected}, but is \"{found}\"" }
+}
+
+// A blank is refused because it often means "as above", and would pool different people's runs.
+fn series_label(reader: csv.Reader, column: Str) -> Text {
+  value = cell(reader, column)
+  if value.is_empty() { fail invalid_cell(reader, column, "filled in") }
+  if column == student_column { value } else { "{column} {value}" }
+}
+
+fn whole_number(reader: csv.Reader, column: Str) -> Positive {
+  parse_whole_number(cell(reader, column))
+    else fail invalid_cell(reader, column, "a whole number from 1 to 9.2e18")
+}
+
+fn time_taken(reader: csv.Reader) -> Positive {
+  parse_nanoseconds(cell(reader, "seconds"))
+    else fail invalid_cell(reader, "seconds", "a number from 1e-9 to 9.2e9")
+}
+
+fn parse_whole_number(text: Str) -> Positive? { Positive.of(try decimal.read(text, 0)) }
+
+// A time is exact to nine places. One with more, as a printed float often has, is rounded.
+fn parse_nanoseconds(text: Str) -> Positive? {
+  if Seconds.read(text) is some(exact) { return Positive.of(exact.units) }
+  rounded = try Seconds.from_float(try text.to_float(), :half_even)
+  Positive.of(rounded.units)
+}
