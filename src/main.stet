@@ -2,6 +2,7 @@
 import cli
 import io
 import system
+import ./measurements
 import ./runs
 
 // Charts speedup and efficiency from a CSV file with the columns size, processors, seconds and,
@@ -38,7 +39,8 @@ fn print(text: Str) {
 
 fn run(options: Options) {
   sheet = read_sheet(options)
-  print("Read {sheet.runs.size.with_noun("run", "runs")}.\n")
+  measured = measurements.gather(sheet.runs)
+  print("Read {sheet.runs.size} runs of {measured.size} setups.\n")
 }
 
 fn main() -> u8 {
