@@ -2,6 +2,7 @@
 import cli
 import io
 import system
+import ./experiments
 import ./measurements
 import ./runs
 
@@ -39,8 +40,8 @@ fn print(text: Str) {
 
 fn run(options: Options) {
   sheet = read_sheet(options)
-  measured = measurements.gather(sheet.runs)
-  print("Read {sheet.runs.size} runs of {measured.size} setups.\n")
+  sorted = experiments.sort(measurements.gather(sheet.runs))
+  print("Read {sheet.runs.size} runs in {sorted.experiments.size} experiments.\n")
 }
 
 fn main() -> u8 {

@@ -18,7 +18,7 @@ fn with_tool(scene: fn()) {
 
 test "reads a file or standard input" with scenarios {
   with_tool(() => {
-    expect run_command("runs.csv") == CommandResult { stdout: "Read 7 runs of 5 setups.\n" }
+    expect run_command("runs.csv") == CommandResult { stdout: "Read 7 runs in 2 experiments.\n" }
     expect run_command("-", input: sample) == run_command("runs.csv")
   })
 }

@@ -1,0 +1,118 @@
+// Sorts measurements into experiments, which are the only place where runs are compared.
+import ./measurements { Measurement }
+import ./proofs/fractions
+import ./runs { Setup }
+
+// Strong scaling fixes the total size, and weak scaling fixes the size per processor.
+pub type Kind = strong | weak
+
+pub type Experiment { pub readonly kind: Kind, pub readonly measurements: List<Measurement> }
+  // Runs are only compared within one experiment.
+  claim every a in @measurements {
+    every b in @measurements { are_comparable(@kind, a.setup, b.setup) }
+  }
+  claim @measurements.size >= 2
+  claim every i in 0..@measurements.size {
+    every j in i..@measurements.size {
+      @measurements[i].setup.processors <= @measurements[j].setup.processors
+    }
+  }
+
+pub spec fn are_comparable(kind: Kind, a: Setup, b: Setup) -> Bool {
+  a.series == b.series and match kind {
+    :strong => a.size == b.size
+    :weak => a.size * b.processors == b.size * a.processors
+  }
+}
+
+// The measurement that the others are compared with.
+pub fn Experiment.baseline(self) -> read Measurement {
+  // It's one that was really made, and none in the experiment used fewer processors.
+  claim @measurements.has(result)
+  claim every other in @measurements { result.setup.processors <= other.setup.processors }
+
+  @measurements[0]
+}
+
+// A size, as a fraction in its lowest terms.
+pub data Fraction { numerator: Int, denominator: Int }
+
+// The size that an experiment of this kind holds fixed.
+pub fn fixed_size(kind: Kind, setup: Setup) -> Fraction {
+  match kind {
+    :strong => Fraction { numerator: setup.size, denominator: 1 }
+    :weak => {
+      common = setup.size.gcd(setup.processors)
+      Fraction { numerator: setup.size / common, denominator: setup.processors / common }
+    }
+  }
+}
+
+data Key { series: List<Text>, size: Fraction }
+
+fn key_of(kind: Kind, setup: Setup) -> Key {
+  Key { series: setup.series, size: fixed_size(kind, setup) }
+}
+
+pub data Sorted {
+  experiments: List<Experiment>,  // By series, and then strong before weak, and then by size.
+  left_over: List<Measurement>,   // Those that are in no experiment.
+}
+
+// A measurement can be in one experiment of each kind, as a shared baseline often is. `measured`
+// is as `measurements.gather` returns it, with each setup once.
+pub fn sort(measured: [Measurement]) -> Sorted {
+  claim every experiment in result.experiments { is_drawn_from(experiment, measured) }
+
+  // No measurement is dropped silently.
+  claim every each in measured {
+    result.left_over.has(each) or any experiment in result.experiments {
+      any member in experiment.measurements { member.setup == each.setup }
+    }
+  }
+
+  experiments = (of_kind(:strong, measured) + of_kind(:weak, measured)).sorted_by(
+    experiment => experiment.measurements[0].setup.series[..]
+  )
+  var compared = Set<Setup>()
+  for experiment in experiments {
+    for member in experiment.measurements { compared.add(member.setup) }
+  }
+
+  Sorted { experiments, left_over: measured.filter(each => not compared.has(each.setup)) }
+}
+
+fn of_kind(kind: Kind, measured: [Measurement]) -> List<Experiment> {
+  claim every experiment in result { is_drawn_from(experiment, measured) }
+
+  proof keys_decide(kind)
+  var experiments = List<Experiment>()
+  for _, members in measured.group_by(each => key_of(kind, each.setup)) {
+    invariant every experiment in experiments { is_drawn_from(experiment, measured) }
+
+    if members.size < 2 { continue }
+    by_count = members.sorted_by(each => each.setup.processors)
+    experiments.push(Experiment { kind, measurements: by_count })
+  }
+
+  experiments
+}
+
+// The experiment has only real measurements, and all of those that belong in it.
+spec fn is_drawn_from(experiment: Experiment, measured: [Measurement]) -> Bool {
+  (every member in experiment.measurements { measured.has(member) }) and every each in measured {
+    if are_comparable(experiment.kind, each.setup, experiment.measurements[0].setup) {
+      experiment.measurements.has(each)
+    }
+  }
+}
+
+proof fn keys_decide(kind: Kind) {
+  claim every a: Setup {
+    every b: Setup {
+      (key_of(kind, a) == key_of(kind, b)) == are_comparable(kind, a, b)
+    }
+  } by {
+    fractions.lowest_terms_decide(a.size, a.processors, b.size, b.processors)
+  }
+}

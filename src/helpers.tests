@@ -1,0 +1,13 @@
+// Builds the values that several modules' tests start from.
+import ./experiments
+import ./measurements
+import ./runs
+
+// Each row is "size,processors,seconds".
+pub fn sort_rows(rows: [Str]) -> experiments.Sorted {
+  sheet = runs.parse("size,processors,seconds\n{rows.join("\n")}", []) catch e {
+    panic("{e.message}")
+  }
+
+  experiments.sort(measurements.gather(sheet.runs))
+}
