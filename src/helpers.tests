@@ -11,3 +11,8 @@ pub fn sort_rows(rows: [Str]) -> experiments.Sorted {
 
   experiments.sort(measurements.gather(sheet.runs))
 }
+
+pub fn experiment_of(rows: [Str]) -> experiments.Experiment {
+  [only] = sort_rows(rows).experiments else panic("the rows should make one experiment")
+  only
+}

@@ -1,0 +1,129 @@
+// Speedup, efficiency and the recommended processor count. Decisions use exact arithmetic, so a
+// count that's exactly on the target meets it. Floats are only for showing.
+part proofs/scaling_lemmas
+
+import big { Integer }
+import ./experiments { Experiment, Kind }
+import ./measurements { HalfNanoseconds, Measurement }
+
+// An efficiency in percent. It starts at 1 so that 0.8, meant as 80%, is refused.
+pub type Target = Percent where 1 <= it <= 100, "must be a percentage from 1 to 100"
+pub type Percent = Decimal(1)
+
+// How many times faster than the baseline the work was done, by a run of `measured` that took
+// `time`. With weak scaling there's more work to do, which makes this the scaled speedup.
+pub fn speedup(experiment: Experiment, measured: Measurement, time: HalfNanoseconds) -> F64 {
+  baseline = experiment.baseline()
+  F64(measured.setup.size) / F64(baseline.setup.size) * (F64(baseline.median()) / F64(time))
+}
+
+pub fn ideal_speedup(experiment: Experiment, measured: Measurement) -> F64 {
+  F64(measured.processors()) / F64(experiment.baseline().processors())
+}
+
+// The speedup as a share of the ideal, in tenths of a percent. It's rounded down, so a count that
+// just misses the target is never shown as reaching it.
+pub fn efficiency(experiment: Experiment, measured: Measurement, time: HalfNanoseconds) -> Integer {
+  claim every tenths: Int {
+    (result.value() >= tenths)
+      == reaches(experiment.kind, experiment.baseline(), measured, time, tenths)
+  }
+
+  baseline = experiment.baseline()
+  ideal = cost(experiment.kind, baseline, baseline.median()).mul_int(1000)
+  actual = cost(experiment.kind, measured, time)
+  division = ideal.div_rem_floor(actual) else panic("every run costs something")
+  proof floor_is_at_least(ideal.value(), actual.value(), division.quotient.value())
+  division.quotient
+}
+
+// The processor time spent on one fixed size, which perfect scaling would keep constant.
+fn cost(kind: Kind, measured: Measurement, time: HalfNanoseconds) -> Integer {
+  match kind {
+    :strong => Integer.from_i128(time).mul_int(measured.processors())
+    :weak => Integer.from_i128(time)
+  }
+}
+
+// The textbook definitions, multiplied out. With baseline b, efficiency on p processors is
+// b·T(b) / (p·T(p)) for strong scaling, and T(b) / T(p) for weak scaling.
+spec fn reaches(
+  kind: Kind,
+  baseline: Measurement,
+  measured: Measurement,
+  time: Int,
+  tenths: Int,
+) -> Bool {
+  match kind {
+    :strong =>
+      1000 * (baseline.median() * baseline.processors()) >= tenths * (time * measured.processors())
+    :weak => 1000 * baseline.median() >= tenths * time
+  }
+}
+
+pub fn meets(
+  experiment: Experiment,
+  measured: Measurement,
+  time: HalfNanoseconds,
+  target: Target,
+) -> Bool {
+  claim result == reaches(experiment.kind, experiment.baseline(), measured, time, target.units)
+
+  efficiency(experiment, measured, time).compare(Integer.from_int(target.units)) >= 0
+}
+
+// Whether `a` gets through more of the problem each second than `b` does.
+fn is_faster(a: Measurement, b: Measurement) -> Bool {
+  claim result == outpaces(a, b)
+
+  Integer.from_i128(b.median())
+      .mul_int(a.setup.size)
+      .compare(Integer.from_i128(a.median()).mul_int(b.setup.size))
+    > 0
+}
+
+spec fn outpaces(a: Measurement, b: Measurement) -> Bool {
+  a.setup.size * b.median() > b.setup.size * a.median()
+}
+
+// Returns the fastest measurement that met the target. There's always one, since the baseline is
+// 100% efficient by definition.
+pub fn recommend(experiment: Experiment, target: Target) -> Measurement {
+  // It was measured, and it met the target.
+  claim experiment.measurements.has(result)
+  claim met_target(experiment, result, target)
+
+  // Nothing faster met the target.
+  claim every other in experiment.measurements {
+    if met_target(experiment, other, target) { not outpaces(other, result) }
+  }
+
+  // Nobody is told to use more processors when fewer did as well.
+  claim every other in experiment.measurements {
+    if other.processors() < result.processors() { outpaces(result, other) }
+  }
+
+  all_counts = experiment.measurements
+  var best = 0
+  for at, measured in all_counts {
+    invariant every earlier in all_counts[..best] {
+      if met_target(experiment, earlier, target) { outpaces(all_counts[best], earlier) }
+    }
+
+    invariant every seen in all_counts[..at] {
+      if met_target(experiment, seen, target) { not outpaces(seen, all_counts[best]) }
+    }
+
+    if is_faster(measured, all_counts[best])
+        and meets(experiment, measured, measured.median(), target) {
+      best = at
+    }
+  }
+
+  proof fewer_and_as_fast_also_meets(experiment, all_counts[best], target)
+  all_counts[best]
+}
+
+spec fn met_target(experiment: Experiment, measured: Measurement, target: Target) -> Bool {
+  reaches(experiment.kind, experiment.baseline(), measured, measured.median(), target.units)
+}
