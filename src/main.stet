@@ -2,18 +2,24 @@
 import cli
 import io
 import system
+import ./analysis { Analysis }
 import ./experiments
 import ./measurements
+import ./report
 import ./runs
+import ./scaling
 
 // Charts speedup and efficiency from a CSV file with the columns size, processors, seconds and,
 // optionally, student.
 data Options {
-  file: cli.FileOrDash,  // the timing runs, or - for standard input
-  by: List<Text>,        // also keep runs apart by this column
+  file: cli.FileOrDash,             // the timing runs, or - for standard input
+  efficiency: scaling.Target = 80,  // the efficiency that a recommended count has to reach
+  by: List<Text>,                   // also keep runs apart by this column
 }
 
-Options is cli.Cli { file as "FILE", by as "--by COLUMN" }
+Options is cli.Cli {
+  file as "FILE", efficiency as "-e --efficiency PERCENT", by as "--by COLUMN"
+}
 
 table ExitCode | number: u8 {
   bad_runs     | 1
@@ -41,7 +47,20 @@ fn print(text: Str) {
 fn run(options: Options) {
   sheet = read_sheet(options)
   sorted = experiments.sort(measurements.gather(sheet.runs))
-  print("Read {sheet.runs.size} runs in {sorted.experiments.size} experiments.\n")
+  var sections = List<Text>()
+  for experiment in sorted.experiments {
+    sections.push(report.experiment_section(Analysis(experiment, options.efficiency)))
+  }
+
+  if not sorted.left_over.is_empty() { sections.push(report.left_over_section(sorted.left_over)) }
+  if not sheet.ignored_columns.is_empty() {
+    sections.push(report.ignored_columns_section(sheet.ignored_columns))
+  }
+
+  print(sections.join("\n"))
+  if sorted.experiments.is_empty() {
+    fail Failure { code: :bad_runs, message: "no experiment has two processor counts to compare" }
+  }
 }
 
 fn main() -> u8 {

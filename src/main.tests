@@ -12,14 +12,38 @@ const sample = """
   Grace,100,8,3,
   """
 
+const sample_report: Str = embed "../test/sample_report.txt"
+
 fn with_tool(scene: fn()) {
   scenarios.run(main, autostart: false, files: [("runs.csv", sample)], scene)
 }
 
 test "reads a file or standard input" with scenarios {
   with_tool(() => {
-    expect run_command("runs.csv") == CommandResult { stdout: "Read 7 runs in 2 experiments.\n" }
+    expect run_command("runs.csv") == CommandResult { stdout: sample_report }
     expect run_command("-", input: sample) == run_command("runs.csv")
+  })
+}
+
+test "the target is a percentage that the user chooses" with scenarios {
+  with_tool(() => {
+    expect run_command("runs.csv -e 62.5").stdout
+      .contains("Use 4 processors: speedup 2.50 at 62.5%")
+    expect run_command("runs.csv --efficiency 0.8") == CommandResult {
+      exit_code: 2,
+      stderr: "speedup: --efficiency: must be a percentage from 1 to 100 (see --help)\n",
+    }
+  })
+}
+
+test "runs that make no experiment are listed, and that's a failure" with scenarios {
+  with_tool(() => {
+    outcome = run_command("-", input: "size,processors,seconds\n100,1,5\n150,2,4\n")
+    expect outcome.stdout.ends_with(
+      "size 100 on 1 processor, 1 run\n  size 150 on 2 processors, 1 run\n"
+    )
+    expect outcome.stderr == "speedup: no experiment has two processor counts to compare\n"
+    expect outcome.exit_code == 1
   })
 }
 

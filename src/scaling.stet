@@ -124,6 +124,6 @@ pub fn recommend(experiment: Experiment, target: Target) -> Measurement {
   all_counts[best]
 }
 
-spec fn met_target(experiment: Experiment, measured: Measurement, target: Target) -> Bool {
+pub spec fn met_target(experiment: Experiment, measured: Measurement, target: Target) -> Bool {
   reaches(experiment.kind, experiment.baseline(), measured, measured.median(), target.units)
 }

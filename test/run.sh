@@ -4,7 +4,7 @@ set -eu
 
 printf 'size,processors,seconds\n100,1,10\n100,2,5.5\n100,4,4\n' > runs.csv
 "$PROGRAM" runs.csv > report
-grep -qF 'Read 3 runs' report
+grep -qF 'Use 2 processors' report
 
 code=0
 "$PROGRAM" missing.csv 2> errors || code=$?

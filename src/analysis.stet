@@ -1,0 +1,96 @@
+// What's found about one experiment, and the words for it that the report and the chart share.
+import ./experiments { Experiment }
+import ./measurements { HalfNanoseconds, Measurement }
+import ./scaling { Target }
+import ./wording
+
+pub type Analysis {
+  pub readonly experiment: Experiment,
+  pub readonly target: Target,
+  pub readonly recommended: Measurement,
+}
+  // The report and the chart can only be given a count that was measured and met the target.
+  claim @experiment.measurements.has(@recommended)
+  claim scaling.met_target(@experiment, @recommended, @target)
+
+pub fn Analysis.new(take experiment: Experiment, target: Target) -> Analysis {
+  recommended = scaling.recommend(experiment, target)
+  Analysis { experiment, target, recommended }
+}
+
+pub fn Analysis.meets_target(self, measured: Measurement, time: HalfNanoseconds) -> Bool {
+  scaling.meets(@experiment, measured, time, @target)
+}
+
+pub fn Analysis.efficiency_text(self, measured: Measurement, time: HalfNanoseconds) -> Text {
+  wording.tenths_as_percent(scaling.efficiency(@experiment, measured, time))
+}
+
+pub fn Analysis.speedup_text(self, measured: Measurement, time: HalfNanoseconds) -> Text {
+  scaling.speedup(@experiment, measured, time).to_fixed(2).with_commas()
+}
+
+pub fn Analysis.speedup_name(self) -> Str {
+  match @experiment.kind {
+    :strong => "Speedup"
+    :weak => "Scaled speedup"
+  }
+}
+
+pub fn Analysis.target_text(self) -> Text { "{@target.text().without_trailing_zeros()}%" }
+
+pub fn Analysis.title(self) -> Text {
+  setup = @experiment.baseline().setup
+  fixed = experiments.fixed_size(@experiment.kind, setup)
+  size = wording.fraction(fixed.numerator, fixed.denominator)
+  wording.series_prefix(setup.series) + match @experiment.kind {
+    :strong => "Strong scaling, total size {size}"
+    :weak => "Weak scaling, size {size} per processor"
+  }
+}
+
+pub fn Analysis.recommendation(self) -> Text {
+  count = wording.processors(@recommended.processors())
+  if @recommended.setup == @experiment.baseline().setup {
+    return "Use {count}, the baseline: no larger count was both faster and {@target_text()} efficient."
+  }
+
+  efficiency = @efficiency_text(@recommended, @recommended.median())
+  speedup = @speedup_text(@recommended, @recommended.median())
+  "Use {count}: {@speedup_name().lower_ascii()} {speedup} at {efficiency} efficiency, for a target of {@target_text()}."
+}
+
+// Whether a larger count than the recommended one was tried, and so was seen not to pay.
+pub fn Analysis.stops_paying(self) -> Bool {
+  @experiment.measurements.any(each => each.processors() > @recommended.processors())
+}
+
+// The sentences that go under the recommendation.
+pub fn Analysis.findings(self) -> List<Text> {
+  count = wording.processors(@recommended.processors())
+  var findings: List<Text> = [
+    if @stops_paying() {
+      "Adding more stops paying: every larger count that was run missed the target or was no faster."
+    } else {
+      "That's the largest count that was run, so more may still pay."
+    },
+  ]
+
+  if not @meets_target(@recommended, @recommended.slowest()) {
+    slowest = @efficiency_text(@recommended, @recommended.slowest())
+    findings.push(
+      "The median on {count} met the target, but the slowest repeat didn't ({slowest})."
+    )
+  }
+
+  findings.push(@baseline_finding())
+  findings
+}
+
+fn Analysis.baseline_finding(self) -> Text {
+  baseline = @experiment.baseline()
+  time = wording.significant(measurements.seconds(baseline.median()))
+  named = "Baseline: {wording.processors(baseline.processors())}, median {time} s."
+  if baseline.processors() == 1 { return named }
+  "{named} There's no single-processor run, so all figures are relative to this one."
+}

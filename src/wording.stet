@@ -1,0 +1,38 @@
+// How numbers and names are written for people.
+import big { Integer }
+import printf
+
+pub fn processors(count: Int) -> Text {
+  if count == 1 { "1 processor" } else { "{count.with_commas()} processors" }
+}
+
+pub fn fraction(numerator: Int, denominator: Int) -> Text {
+  if denominator == 1 { return numerator.with_commas() }
+  "{numerator.with_commas()}/{denominator.with_commas()}"
+}
+
+pub fn tenths_as_percent(tenths: Integer) -> Text {
+  digits = tenths.decimal().pad_start(2, '0')
+  "{digits[..digits.size - 1]}.{digits[digits.size - 1..]}%"
+}
+
+// Rounds a number that isn't negative to four significant digits, or to a whole number.
+pub fn significant(number: F64) -> Text {
+  if number == 0.0 { return "0" }
+  places = (3.0 - number.log10().floor()).to_int_clamped(0, 20)
+  number.to_fixed(places).without_trailing_zeros().with_commas()
+}
+
+// The names come from the file, so they mustn't be able to control a terminal.
+pub fn series_prefix(series: [Text]) -> Text {
+  if series.is_empty() { "" } else { "{printf.replace_control_chars(series.join(", "))}: " }
+}
+
+expect processors(1) == "1 processor" and processors(1024) == "1,024 processors"
+expect fraction(1000, 1) == "1,000" and fraction(1000, 3) == "1,000/3"
+expect [0, 7, 1000].map(n => tenths_as_percent(Integer.from_int(n))) == ["0.0%", "0.7%", "100.0%"]
+
+expect [0.0, 1.5e-9, 12.3456, 100.0, 123456.7].map(x => significant(x))
+  == ["0", "0.0000000015", "12.35", "100", "123,457"]
+
+expect series_prefix(["A\u{1b}da", "machine x"]) == "A\u{fffd}da, machine x: "

@@ -1,0 +1,21 @@
+Ada: Strong scaling, total size 100
+Processors  Runs  Seconds  (range)   Speedup  (range)      Efficiency  (range)
+         1     3       10  (9.5-12)     1.00  (0.83-1.05)      100.0%  (83.3%-105.2%)
+         2     1      5.5               1.82                    90.9%                  recommended
+         4     1        4               2.50                    62.5%                  below target
+Use 2 processors: speedup 1.82 at 90.9% efficiency, for a target of 80%.
+Adding more stops paying: every larger count that was run missed the target or was no faster.
+Baseline: 1 processor, median 10 s.
+
+Ada: Weak scaling, size 100 per processor
+Processors  Runs  Seconds  (range)   Scaled speedup  (range)      Efficiency  (range)
+         1     3       10  (9.5-12)            1.00  (0.83-1.05)      100.0%  (83.3%-105.2%)
+         2     1     12.5                      1.60                    80.0%                  recommended
+Use 2 processors: scaled speedup 1.60 at 80.0% efficiency, for a target of 80%.
+That's the largest count that was run, so more may still pay.
+Baseline: 1 processor, median 10 s.
+
+Not charted, since no other processor count has the same size or size per processor:
+  Grace: size 100 on 8 processors, 1 run
+
+Ignored columns: notes. To keep runs apart by one, pass --by COLUMN.
