@@ -1,13 +1,18 @@
 // What's found about one experiment, and the words for it that the report and the chart share.
 import ./experiments { Experiment }
+import ./fit { Fit, Model }
 import ./measurements { HalfNanoseconds, Measurement }
 import ./scaling { Target }
 import ./wording
+
+// A model that misses a median by more than this share of it is called a poor fit.
+const poor_fit_miss = 0.1
 
 pub type Analysis {
   pub readonly experiment: Experiment,
   pub readonly target: Target,
   pub readonly recommended: Measurement,
+  pub readonly fit: Fit,
 }
   // The report and the chart can only be given a count that was measured and met the target.
   claim @experiment.measurements.has(@recommended)
@@ -15,7 +20,7 @@ pub type Analysis {
 
 pub fn Analysis.new(take experiment: Experiment, target: Target) -> Analysis {
   recommended = scaling.recommend(experiment, target)
-  Analysis { experiment, target, recommended }
+  Analysis { fit: fit.to_medians(experiment), experiment, target, recommended }
 }
 
 pub fn Analysis.meets_target(self, measured: Measurement, time: HalfNanoseconds) -> Bool {
@@ -83,8 +88,7 @@ pub fn Analysis.findings(self) -> List<Text> {
     )
   }
 
-  findings.push(@baseline_finding())
-  findings
+  findings + [@baseline_finding()] + @fit_findings()
 }
 
 fn Analysis.baseline_finding(self) -> Text {
@@ -93,4 +97,48 @@ fn Analysis.baseline_finding(self) -> Text {
   named = "Baseline: {wording.processors(baseline.processors())}, median {time} s."
   if baseline.processors() == 1 { return named }
   "{named} There's no single-processor run, so all figures are relative to this one."
+}
+
+fn Analysis.fit_findings(self) -> List<Text> {
+  match @fit {
+    :too_few_counts => [
+      "No serial share is fitted, since that takes {fit.fewest_counts} processor counts.",
+    ]
+    :no_work => ["No serial share is fitted, since these times don't follow the model."]
+    :fitted(model, worst_miss) => {
+      baseline = wording.processors(@experiment.baseline().processors())
+      [
+        "Serial share: {wording.percent(model.serial_share())} of the time on {baseline}. {@fit_quality(worst_miss)}",
+        @model_parts(model),
+      ]
+    }
+  }
+}
+
+fn Analysis.fit_quality(self, worst_miss: F64) -> Text {
+  miss = wording.percent(worst_miss)
+  if worst_miss > poor_fit_miss {
+    return "Don't rely on it: the model misses a median by {miss}."
+  }
+
+  if @experiment.measurements.size == fit.fewest_counts {
+    return "It's rough, since three counts leave none to check the model with."
+  }
+
+  "The model is within {miss} of every median."
+}
+
+fn Analysis.model_parts(self, model: Model) -> Text {
+  communication = match model.growth {
+    :logarithmic =>
+      "{wording.significant(model.communication)} s of communication for each doubling"
+    :linear => {
+      each_one = model.communication / F64(@experiment.baseline().processors())
+      "{wording.significant(each_one)} s of communication for each added processor"
+    }
+  }
+
+  serial = wording.significant(model.serial)
+  divisible = wording.significant(model.divisible)
+  "Model: {serial} s serial and {divisible} s divisible at the baseline, and {communication}."
 }

@@ -24,3 +24,17 @@ test "a recommendation that one repeat missed comes with a warning" {
   expect Analysis(experiment, 80).findings().has(warning)
   expect not Analysis(experiment, 62.5).findings().has(warning)
 }
+
+fn fit_text(rows: [Str]) -> Text { Analysis(experiment_of(rows), 80).fit_findings().join("\n") }
+
+test "the serial share names its baseline, and communication is for each added processor" {
+  expect fit_text(["8,2,50", "8,4,31", "8,8,23", "8,16,22"]) == """
+    Serial share: 20.0% of the time on 2 processors. The model is within 0.0% of every median.
+    Model: 10 s serial and 40 s divisible at the baseline, and 0.5 s of communication for each added processor.
+    """
+}
+
+test "a fit that shouldn't be trusted says so" {
+  expect fit_text(["8,1,50", "8,2,30", "8,4,20"]).contains("It's rough")
+  expect fit_text(["8,1,50", "8,2,10", "8,4,40", "8,8,5"]).contains("Don't rely on it")
+}

@@ -16,6 +16,8 @@ pub fn tenths_as_percent(tenths: Integer) -> Text {
   "{digits[..digits.size - 1]}.{digits[digits.size - 1..]}%"
 }
 
+pub fn percent(share: F64) -> Text { "{(100.0 * share).to_fixed(1)}%" }
+
 // Rounds a number that isn't negative to four significant digits, or to a whole number.
 pub fn significant(number: F64) -> Text {
   if number == 0.0 { return "0" }
