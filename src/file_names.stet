@@ -1,0 +1,47 @@
+// Names each experiment's chart, as in ada-strong-4096.svg or grace-weak-1000over3.svg.
+import unicode
+import ./experiments { Experiment }
+
+// With the rest of the name, this stays well within the 255 bytes that file systems allow.
+const longest_series_bytes = 80
+
+// Counts the uses of each stem, since different series can be spelled alike in a file name.
+pub type FileNames { uses_of_stem: Map<Text, Int> = Map() }
+
+pub fn FileNames.new() -> FileNames { FileNames {} }
+
+// Returns a name that hasn't been given out, even where file names ignore case. No stem has an
+// underscore, so a numbered name can't be another experiment's plain one.
+pub fn FileNames.next(edit self, experiment: Experiment) -> Text {
+  stem = stem_of(experiment)
+  edit count = @uses_of_stem.get_or_insert(unicode.fold_full(stem), 0)
+  count += 1
+  if count == 1 { "{stem}.svg" } else { "{stem}_{count}.svg" }
+}
+
+fn stem_of(experiment: Experiment) -> Text {
+  setup = experiment.baseline().setup
+  fixed = experiments.fixed_size(experiment.kind, setup)
+  size = if fixed.denominator == 1 {
+    "{fixed.numerator}"
+  } else {
+    "{fixed.numerator}over{fixed.denominator}"
+  }
+
+  series = slug(setup.series.join(" "))
+  if series.is_empty() {
+    "{experiment.kind.name}-{size}"
+  } else {
+    "{series}-{experiment.kind.name}-{size}"
+  }
+}
+
+// Keeps letters and digits, in lower case, with a hyphen for each gap between them.
+fn slug(text: Str) -> Text {
+  var spaced = ""
+  for c in unicode.nfc(unicode.lower(text)).chars {
+    spaced.push_char(if unicode.is_letter(c) or c.is_digit() { c } else { ' ' })
+  }
+
+  spaced.first_bytes(longest_series_bytes).words().list().join("-")
+}
