@@ -3,7 +3,9 @@ import cli
 import io
 import system
 import ./analysis { Analysis }
+import ./chart
 import ./experiments
+import ./file_names { FileNames }
 import ./measurements
 import ./report
 import ./runs
@@ -14,11 +16,15 @@ import ./scaling
 data Options {
   file: cli.FileOrDash,             // the timing runs, or - for standard input
   efficiency: scaling.Target = 80,  // the efficiency that a recommended count has to reach
+  out: cli.File?,                   // where to save the charts (plots by default)
   by: List<Text>,                   // also keep runs apart by this column
 }
 
 Options is cli.Cli {
-  file as "FILE", efficiency as "-e --efficiency PERCENT", by as "--by COLUMN"
+  file as "FILE",
+  efficiency as "-e --efficiency PERCENT",
+  out as "-o --out FOLDER",
+  by as "--by COLUMN"
 }
 
 table ExitCode | number: u8 {
@@ -38,6 +44,24 @@ fn read_sheet(options: Options) -> runs.Sheet {
   runs.parse(text, options.by) catch e { fail Failure { code: :bad_runs, message: e.message } }
 }
 
+// Returns the chart's path, for the report. A chart can be made again, so it isn't synced.
+fn save_chart(options: Options, name: Str, svg: Str) -> Text {
+  folder: Path = options.out?.path() else "plots"
+  path: Path = "{folder}/{name}"
+  {
+    if options.file.path() is some(input) and io.is_same_file(input, path) {
+      fail Failure { code: :write_failed, message: "the chart {name} would replace the input" }
+    }
+
+    io.make_folders(folder, durable: false)
+    io.save(path, svg, durable: false)
+  } catch io.Error(e) {
+    fail Failure { code: :write_failed, message: "{e}" }
+  }
+
+  "{path}"
+}
+
 fn print(text: Str) {
   io.with_stdout(add => add(text)) catch e {
     fail Failure { code: :write_failed, message: "the report is incomplete: {e}" }
@@ -47,9 +71,11 @@ fn print(text: Str) {
 fn run(options: Options) {
   sheet = read_sheet(options)
   sorted = experiments.sort(measurements.gather(sheet.runs))
-  var sections = List<Text>()
+  var sections = List<Text>(), names = FileNames()
   for experiment in sorted.experiments {
-    sections.push(report.experiment_section(Analysis(experiment, options.efficiency)))
+    found = Analysis(experiment, options.efficiency)
+    saved_as = save_chart(options, names.next(experiment), chart.svg(found))
+    sections.push(report.experiment_section(found, saved_as))
   }
 
   if not sorted.left_over.is_empty() { sections.push(report.left_over_section(sorted.left_over)) }

@@ -1,5 +1,5 @@
 // These tests run the real main on a simulated machine.
-import server/scenarios { CommandResult, run_command, start_command }
+import server/scenarios { CommandResult, read_file, run_command, start_command, write_file }
 
 const sample = """
   student,size,processors,seconds,notes
@@ -22,6 +22,28 @@ test "reads a file or standard input" with scenarios {
   with_tool(() => {
     expect run_command("runs.csv") == CommandResult { stdout: sample_report }
     expect run_command("-", input: sample) == run_command("runs.csv")
+  })
+}
+
+test "saves a chart for each experiment, in the chosen folder" with scenarios {
+  with_tool(() => {
+    expect run_command("runs.csv -o day/2").stdout.contains("Chart: day/2/ada-weak-100.svg\n")
+    expect (read_file("day/2/ada-strong-100.svg") else "").contains("Ada: Strong scaling")
+    expect (read_file("day/2/ada-weak-100.svg") else "").contains("Ada: Weak scaling")
+    expect read_file("plots/ada-weak-100.svg") is none
+  })
+}
+
+test "a chart that can't be saved is a failure, and the input is never replaced" with scenarios {
+  with_tool(() => {
+    expect run_command("runs.csv -o runs.csv").exit_code == 3
+    write_file("ada-strong-100.svg", sample)
+    expect run_command("ada-strong-100.svg -o .") == CommandResult {
+      exit_code: 3,
+      stderr: "speedup: the chart ada-strong-100.svg would replace the input\n",
+    }
+
+    expect read_file("ada-strong-100.svg") == sample
   })
 }
 

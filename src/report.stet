@@ -5,7 +5,7 @@ import ./analysis { Analysis }
 import ./measurements { HalfNanoseconds, Measurement }
 import ./wording
 
-pub fn experiment_section(found: Analysis) -> Text {
+pub fn experiment_section(found: Analysis, chart_path: Str) -> Text {
   var rows: List<List<Text>> = [
     [
       "Processors",
@@ -21,7 +21,7 @@ pub fn experiment_section(found: Analysis) -> Text {
 
   for measured in found.experiment.measurements { rows.push(row(found, measured)) }
   columns = unicode.format_table(rows, [:right, :right, :right, :left, :right, :left, :right])
-  sentences = [found.recommendation()] + found.findings()
+  sentences = [found.recommendation()] + found.findings() + ["Chart: {chart_path}"]
   "{found.title()}\n{columns}{sentences.join("\n")}\n"
 }
 

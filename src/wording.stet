@@ -1,6 +1,7 @@
 // How numbers and names are written for people.
 import big { Integer }
 import printf
+import unicode
 
 pub fn processors(count: Int) -> Text {
   if count == 1 { "1 processor" } else { "{count.with_commas()} processors" }
@@ -25,6 +26,28 @@ pub fn significant(number: F64) -> Text {
   number.to_fixed(places).without_trailing_zeros().with_commas()
 }
 
+// Like `significant`, but with an exponent where that would be too long for an axis.
+pub fn compact(number: F64) -> Text {
+  if number == 0.0 or 1e-4 <= number < 1e7 { return significant(number) }
+  exponent = number.log10().floor()
+  "{significant(number / F64(10).pow(exponent))}e{exponent}"
+}
+
+// Breaks text into lines at its spaces. A word that's longer than a line is cut short.
+pub fn wrap(text: Str, columns: Int) -> List<Text> {
+  var lines = List<Text>()
+  for whole_word in text.words() {
+    word = unicode.truncate(whole_word, columns)
+    if edit lines.last() is some(line) and unicode.display_width("{line} {word}") <= columns {
+      line.add(" {word}")
+    } else {
+      lines.push(word)
+    }
+  }
+
+  lines
+}
+
 // The names come from the file, so they mustn't be able to control a terminal.
 pub fn series_prefix(series: [Text]) -> Text {
   if series.is_empty() { "" } else { "{printf.replace_control_chars(series.join(", "))}: " }
@@ -38,3 +61,8 @@ expect [0.0, 1.5e-9, 12.3456, 100.0, 123456.7].map(x => significant(x))
   == ["0", "0.0000000015", "12.35", "100", "123,457"]
 
 expect series_prefix(["A\u{1b}da", "machine x"]) == "A\u{fffd}da, machine x: "
+
+expect [0.25, 1_048_576.0, 2.5e12, 1e-9].map(x => compact(x))
+  == ["0.25", "1,048,576", "2.5e12", "1e-9"]
+
+expect wrap("to be or not extraordinary", 8) == ["to be or", "not", "extraor…"]

@@ -2,9 +2,17 @@
 # Tries the built program, $PROGRAM, on real files. It runs in an empty folder.
 set -eu
 
-printf 'size,processors,seconds\n100,1,10\n100,2,5.5\n100,4,4\n' > runs.csv
+printf 'student,size,processors,seconds\n' > runs.csv
+printf '<Ada> & co\001,100,%s\n' 1,10 2,5.5 2,5.7 4,4 >> runs.csv
 "$PROGRAM" runs.csv > report
 grep -qF 'Use 2 processors' report
+
+# The chart is well-formed XML, whatever is in a name.
+python3 -c 'import sys, xml.dom.minidom; xml.dom.minidom.parse(sys.argv[1])' plots/ada-co-strong-100.svg
+
+# Standard input gives the same chart, and a new folder is made for it.
+"$PROGRAM" - --out day/2 < runs.csv > report
+cmp plots/ada-co-strong-100.svg day/2/ada-co-strong-100.svg
 
 code=0
 "$PROGRAM" missing.csv 2> errors || code=$?

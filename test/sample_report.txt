@@ -8,6 +8,7 @@ Adding more stops paying: every larger count that was run missed the target or w
 Baseline: 1 processor, median 10 s.
 Serial share: 0.0% of the time on 1 processor. It's rough, since three counts leave none to check the model with.
 Model: 0 s serial and 10 s divisible at the baseline, and 0.5 s of communication for each added processor.
+Chart: plots/ada-strong-100.svg
 
 Ada: Weak scaling, size 100 per processor
 Processors  Runs  Seconds  (range)   Scaled speedup  (range)      Efficiency  (range)
@@ -17,6 +18,7 @@ Use 2 processors: scaled speedup 1.60 at 80.0% efficiency, for a target of 80%.
 That's the largest count that was run, so more may still pay.
 Baseline: 1 processor, median 10 s.
 No serial share is fitted, since that takes 3 processor counts.
+Chart: plots/ada-weak-100.svg
 
 Not charted, since no other processor count has the same size or size per processor:
   Grace: size 100 on 8 processors, 1 run

@@ -1,0 +1,195 @@
+// Draws one plot against processor count. The classes are styled in chart_style.html.
+import markup
+import ./analysis { Analysis }
+import ./axis { Axis, Label }
+import ./measurements { HalfNanoseconds, Measurement }
+import ./scaling
+import ./wording
+
+pub type Metric = speedup | efficiency
+
+pub const width = 430.0
+pub const height = 330.0
+
+const model_segments = 60
+const tick_character_width = 7.0
+
+// A point of a line, with its processors as a multiple of the baseline's.
+data Point { ratio: F64, value: F64 }
+
+type Panel { found: read Analysis, metric: Metric, x: Axis, y: Axis }
+
+// The plot's top left corner is at the origin, and its labels lie around it.
+pub fn draw(found: Analysis, metric: Metric) -> Html {
+  all_counts = found.experiment.measurements
+  ratios = all_counts.map(each => scaling.ideal_speedup(found.experiment, each))
+  widest = ratios[ratios.size - 1]
+  ideal = [1.0, widest].map(ratio => metric.point(ratio, ratio))
+  model = model_line(found, metric, widest)
+
+  var values = (ideal + model).map(point => point.value)
+  for measured in all_counts {
+    for time in [measured.fastest(), measured.slowest()] {
+      values.push(metric.of_run(found, measured, time).value)
+    }
+  }
+
+  y = match metric {
+    :speedup => Axis.logarithmic(values, height, 0.0)
+    :efficiency => Axis.from_zero(values, height, 0.0)
+  }
+
+  panel = Panel { found, metric, x: Axis.logarithmic(ratios, 0.0, width), y }
+  Html.join([
+    panel.unpaid_region(),
+    panel.frame(),
+    panel.value_ticks(),
+    panel.count_ticks(),
+    panel.line(:ideal, ideal),
+    panel.target_line(),
+    panel.line(:model, model),
+    panel.recommendation_mark(),
+    Html.join(all_counts.map(measured => panel.measurement(measured))),
+  ])
+}
+
+fn Metric.point(self, ratio: F64, speedup: F64) -> Point {
+  match self {
+    :speedup => Point { ratio, value: speedup }
+    :efficiency => Point { ratio, value: 100.0 * speedup / ratio }
+  }
+}
+
+fn Metric.of_run(self, found: Analysis, measured: Measurement, time: HalfNanoseconds) -> Point {
+  ratio = scaling.ideal_speedup(found.experiment, measured)
+  @point(ratio, scaling.speedup(found.experiment, measured, time))
+}
+
+// The model is drawn only between the counts that were run.
+fn model_line(found: Analysis, metric: Metric, widest: F64) -> List<Point> {
+  :fitted(model, _) = found.fit else return []
+  baseline_seconds = measurements.seconds(found.experiment.baseline().median())
+  List.filled_by(model_segments + 1, step => {
+    ratio = widest.pow(F64(step) / F64(model_segments))
+    metric.point(ratio, model.speedup(baseline_seconds, ratio))
+  })
+}
+
+fn Panel.x_of(self, measured: Measurement) -> F64 {
+  @x.pixel(scaling.ideal_speedup(@found.experiment, measured))
+}
+
+fn Panel.y_of(self, measured: Measurement, time: HalfNanoseconds) -> F64 {
+  @y.pixel(@metric.of_run(@found, measured, time).value)
+}
+
+fn Panel.frame(self) -> Html {
+  name = match @metric {
+    :speedup => @found.speedup_name()
+    :efficiency => "Efficiency"
+  }
+
+  baseline = wording.processors(@found.experiment.baseline().processors())
+  """
+    <text class="heading" y="-28">{name} relative to {baseline}</text>
+    <rect class="frame" width="{width}" height="{height}"/>
+    <text x="{width / 2.0}" y="{height + 40.0}" text-anchor="middle">Processors (log scale)</text>
+
+    """
+}
+
+fn Panel.value_ticks(self) -> Html {
+  unit = if @metric is :efficiency { "%" } else { "×" }
+  Html.join(@y.ticks().map(value => {
+    y = @y.pixel(value)
+    tick: Html = """
+      <line class="grid" x2="{width}" y1="{y}" y2="{y}"/>
+      <text class="tick" x="-7" y="{y}" dy="4" text-anchor="end">{wording.compact(value)}{unit}</text>
+
+      """
+    tick
+  }))
+}
+
+// Only counts that were run are labeled. Where they crowd, the recommended one comes first, and
+// then the baseline and its doublings.
+fn Panel.count_ticks(self) -> Html {
+  experiment = @found.experiment
+  by_priority = experiment.measurements.sorted_by(measured => {
+    doublings = scaling.ideal_speedup(experiment, measured).log2()
+    (measured.setup != @found.recommended.setup, doublings != doublings.round())
+  })
+
+  labels = by_priority.map(measured => {
+    text = wording.compact(F64(measured.processors()))
+    Label { center: @x_of(measured), width: tick_character_width * F64(text.size + 2), text }
+  })
+
+  Html.join(axis.without_overlaps(labels).map(label => {
+    tick: Html = """
+      <line class="grid" x1="{label.center}" x2="{label.center}" y2="{height}"/>
+      <text class="tick" x="{label.center}" y="{height + 18.0}" text-anchor="middle">{label.text}</text>
+
+      """
+    tick
+  }))
+}
+
+type LineStyle = ideal | model
+
+fn Panel.line(self, style: LineStyle, points: [Point]) -> Html {
+  if points.is_empty() { return "" }
+  pixels = points.map(point => "{@x.pixel(point.ratio)},{@y.pixel(point.value)}").join(" ")
+  "<polyline class=\"{style}\" points=\"{pixels}\"/>\n"
+}
+
+fn Panel.target_line(self) -> Html {
+  if @metric is :speedup { return "" }
+  y = @y.pixel(F64(@found.target.units) / 10.0)
+  "<line class=\"target\" x2=\"{width}\" y1=\"{y}\" y2=\"{y}\"/>\n"
+}
+
+fn Panel.unpaid_region(self) -> Html {
+  if not @found.stops_paying() { return "" }
+  x = @x_of(@found.recommended)
+  region: Html =
+    "<rect class=\"unpaid\" x=\"{x}\" width=\"{(width - x).round_to(1)}\" height=\"{height}\"/>\n"
+
+  // In a narrow region there's no room for words, and the legend has them.
+  if width - x < 130.0 { return region }
+  """
+    {region}<text class="unpaid-label" x="{width}" y="-8" text-anchor="end">stops paying</text>
+
+    """
+}
+
+fn Panel.recommendation_mark(self) -> Html {
+  chosen = @found.recommended
+  x = @x_of(chosen)
+  label = "use {chosen.processors().with_commas()}"
+  label_x = min(x, width - tick_character_width * F64(label.size) / 2.0)
+  """
+    <line class="chosen" x1="{x}" x2="{x}" y1="-3" y2="{height}"/>
+    <circle class="chosen" cx="{x}" cy="{@y_of(chosen, chosen.median())}" r="8.5"/>
+    <text class="chosen-label" x="{label_x}" y="-8" text-anchor="middle">{label}</text>
+
+    """
+}
+
+// A dot at the median, on a bar from the slowest repeat to the fastest.
+fn Panel.measurement(self, measured: Measurement) -> Html {
+  (x, median) = (@x_of(measured), measured.median())
+  (slowest, fastest) = (@y_of(measured, measured.slowest()), @y_of(measured, measured.fastest()))
+  outline = "M{x} {slowest}m-6 0h12m-6 0V{fastest}m-6 0h12"
+  bar: Html = if measured.times.size > 1 { "<path class=\"range\" d=\"{outline}\"/>" } else { "" }
+  style = if @found.meets_target(measured, median) { "met" } else { "missed" }
+  value = match @metric {
+    :speedup => @found.speedup_text(measured, median)
+    :efficiency => @found.efficiency_text(measured, median)
+  }
+
+  """
+    <g><title>{wording.processors(measured.processors())}: {value}</title>{bar}<circle class="{style}" cx="{x}" cy="{@y_of(measured, median)}" r="3.5"/></g>
+
+    """
+}
