@@ -1,0 +1,25 @@
+#!/bin/sh
+# Runs $PROGRAM on far more than a workshop would collect. It runs in an empty folder.
+set -eu
+
+# A million runs from 500 students, whose programs are all 5% serial.
+awk 'BEGIN {
+  print "student,size,processors,seconds"
+  for (repeat = 0; repeat < 250; repeat++)
+    for (student = 0; student < 500; student++)
+      for (count = 1; count <= 128; count *= 2)
+        printf "s%d,1000,%d,%.6f\n", student, count, (5 + 95 / count) * (1 + repeat / 10000)
+}' > class.csv
+"$PROGRAM" class.csv --out class > report
+test "$(ls class | wc -l)" -eq 500
+test "$(grep -c '^Use 4 processors' report)" -eq 500
+test "$(grep -c '^Serial share: 5.0%' report)" -eq 500
+
+# One experiment with 50,000 processor counts. Efficiency is exactly 80% on six.
+awk 'BEGIN {
+  print "size,processors,seconds"
+  for (count = 1; count <= 50000; count++) printf "1000,%d,%.9f\n", count, 6 + 114 / count
+}' > sweep.csv
+"$PROGRAM" sweep.csv --out sweep > report
+grep -q '^Use 6 processors' report
+grep -q '^Serial share: 5.0%' report
