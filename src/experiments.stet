@@ -62,7 +62,11 @@ pub data Sorted {
 // A measurement can be in one experiment of each kind, as a shared baseline often is. `measured`
 // is as `measurements.gather` returns it, with each setup once.
 pub fn sort(measured: [Measurement]) -> Sorted {
+  // Every experiment is found, whole, and nothing in it is made up.
   claim every experiment in result.experiments { is_drawn_from(experiment, measured) }
+
+  claim misses_none(:strong, result.experiments, measured)
+    and misses_none(:weak, result.experiments, measured)
 
   // No measurement is dropped silently.
   claim every each in measured {
@@ -84,11 +88,19 @@ pub fn sort(measured: [Measurement]) -> Sorted {
 
 fn of_kind(kind: Kind, measured: [Measurement]) -> List<Experiment> {
   claim every experiment in result { is_drawn_from(experiment, measured) }
+  claim misses_none(kind, result, measured)
 
   proof keys_decide(kind)
   var experiments = List<Experiment>()
-  for _, members in measured.group_by(each => key_of(kind, each.setup)) {
+  groups = measured.group_by(each => key_of(kind, each.setup))
+  for _, members in groups {
     invariant every experiment in experiments { is_drawn_from(experiment, measured) }
+
+    invariant every a in measured {
+      if has_partner(kind, a, measured) and not _rest.has(key_of(kind, a.setup)) {
+        is_in_one(kind, a, experiments)
+      }
+    }
 
     if members.size < 2 { continue }
     by_count = members.sorted_by(each => each.setup.processors)
@@ -105,6 +117,23 @@ spec fn is_drawn_from(experiment: Experiment, measured: [Measurement]) -> Bool {
       experiment.measurements.has(each)
     }
   }
+}
+
+// Whatever can be compared with something is in an experiment of that kind.
+spec fn misses_none(kind: Kind, experiments: [Experiment], measured: [Measurement]) -> Bool {
+  every a in measured {
+    if has_partner(kind, a, measured) { is_in_one(kind, a, experiments) }
+  }
+}
+
+spec fn has_partner(kind: Kind, a: Measurement, measured: [Measurement]) -> Bool {
+  any b in measured {
+    a.setup != b.setup and are_comparable(kind, a.setup, b.setup)
+  }
+}
+
+spec fn is_in_one(kind: Kind, a: Measurement, experiments: [Experiment]) -> Bool {
+  any experiment in experiments { experiment.kind == kind and experiment.measurements.has(a) }
 }
 
 proof fn keys_decide(kind: Kind) {
