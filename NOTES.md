@@ -23,3 +23,25 @@
    to be compared with, or the file is refused with its line number.
 6. Every chart shows the ideal line, the ranges and the recommendation, and none is saved over
    another from the same file.
+
+## Other rules
+- One run can be in both a strong and a weak experiment. An experiment needs two different counts.
+- A size per processor needn't be whole: 1,000 on 3 and 2,000 on 6 are one experiment.
+- Headings ignore case, and spaces around any cell are dropped. Otherwise names match exactly, so
+  "Ada" and "ada" are two students.
+- Commas, tabs, semicolons or bars separate the cells. Decimals need a point. Empty rows are skipped.
+- A blank student or `--by` cell is refused. Any column that isn't used is named in the report.
+- Sizes and counts are whole numbers from 1 to 9.2e18, and may be written as `1e6`. Times are from
+  1e-9 to 9.2e9 seconds, and are rounded to the nanosecond.
+- A bad row stops the command before any chart is saved.
+- Efficiency is shown rounded down, so a count that missed the target never seems to reach it.
+- If no larger count is both faster and on target, the baseline is recommended, and called that.
+- A count that was run once has no range.
+- A fit is called unreliable if it misses a median by over 10%, and rough if it has only three
+  counts. If the closest model is all communication, no serial share is given.
+- In weak scaling, communication that grows in step with the count is counted as serial work, since
+  the timings can't tell the two apart.
+- A chart replaces an earlier one of the same name, but never the input. Other files in the folder
+  stay, including charts of experiments that are no longer in the file.
+- When two charts' names would be alike, the later one ends in `_2`, and so on. The report gives
+  each chart's path.
