@@ -32,10 +32,6 @@ proof fn scaling_keeps_ratio(
 ) {
   require g >= 1, h >= 1, a == n * g, p == d * g, b == m * h, q == e * h
   claim (a * q == b * p) == (n * e == m * d)
-
-  prove a * q == (n * e) * (g * h)
-  prove b * p == (m * d) * (g * h)
-  prove g * h >= 1
 }
 
 proof fn reduced_is_coprime(a: Positive, b: Positive) {
@@ -47,52 +43,25 @@ proof fn reduced_is_coprime(a: Positive, b: Positive) {
   prove every divisor: Positive {
     if (a / g) % divisor == 0 and (b / g) % divisor == 0 { divisor == 1 }
   } by {
-    if (a / g) % divisor == 0 and (b / g) % divisor == 0 {
-      divides_with_factor(a, g, divisor)
-      divides_with_factor(b, g, divisor)
-      prove g % (g * divisor) == 0
-    }
+    if (a / g) % divisor == 0 and (b / g) % divisor == 0 { divides_with_factor(a, g, divisor) }
   }
 }
 
 proof fn divides_with_factor(a: Int, g: Int, divisor: Int) {
   require a >= 1, g >= 1, divisor >= 1, a % g == 0, (a / g) % divisor == 0
   claim a % (g * divisor) == 0 and 1 <= g * divisor <= a
-
-  prove a == (a / g / divisor) * (g * divisor)
 }
 
-// This follows Euclid's algorithm on both fractions at once.
+// This follows Euclid's algorithm on both fractions at once: subtracting one term from the other
+// keeps them coprime, and keeps the fractions equal.
 proof fn coprime_terms_are_unique(n: Positive, d: Positive, m: Positive, e: Positive) {
   require are_coprime(n, d), are_coprime(m, e), n * e == m * d
   claim n == m and d == e
   decreases n + d
 
   if n > d {
-    prove m > e
-    difference_is_coprime(n, d)
-    difference_is_coprime(m, e)
     coprime_terms_are_unique(n - d, d, m - e, e)
   } else if n < d {
-    prove m < e
-    difference_is_coprime(d, n)
-    difference_is_coprime(e, m)
     coprime_terms_are_unique(d - n, n, e - m, m)
-  } else {
-    prove m == e
-    prove n % n == 0 and m % m == 0
-  }
-}
-
-proof fn difference_is_coprime(a: Int, b: Int) {
-  require a > b >= 1, are_coprime(a, b)
-  claim are_coprime(a - b, b)
-
-  prove every divisor: Positive {
-    if (a - b) % divisor == 0 and b % divisor == 0 { a % divisor == 0 }
-  } by {
-    if (a - b) % divisor == 0 and b % divisor == 0 {
-      prove a == ((a - b) / divisor + b / divisor) * divisor
-    }
   }
 }

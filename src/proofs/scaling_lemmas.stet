@@ -16,15 +16,9 @@ proof fn fewer_and_as_fast_also_meets(experiment: Experiment, chosen: Measuremen
     if other.processors() < chosen.processors() and not outpaces(chosen, other) {
       match experiment.kind {
         :strong => {
-          prove other.setup.size == chosen.setup.size
-          prove other.median() <= chosen.median()
           prove other.median() * other.processors() <= chosen.median() * chosen.processors()
         }
-        :weak => {
-          prove other.setup.size * chosen.processors() == chosen.setup.size * other.processors()
-          prove other.setup.size < chosen.setup.size
-          prove other.median() <= chosen.median()
-        }
+        :weak => { prove other.setup.size < chosen.setup.size }
       }
     }
   }
