@@ -1,8 +1,14 @@
 // Gathers the repeats of each setup.
+part proofs/median_lemmas
+
 import ./runs { Positive, Run, Setup }
 
-// All the repeats of one setup, with their times in nanoseconds, fastest first.
-pub data Measurement { setup: Setup, times: Times }
+// All the repeats of one setup, with their times in nanoseconds.
+pub type Measurement { pub readonly setup: Setup, pub readonly times: Times }
+  // The fastest comes first.
+  claim every i in 0..@times.size {
+    every j in i..@times.size { @times[i] <= @times[j] }
+  }
 
 pub type Times = List<Positive> where it.size >= 1
 
@@ -32,13 +38,49 @@ spec fn times_of(runs: [Run], setup: Setup) -> [Positive] {
 
 pub fn Measurement.processors(self) -> Positive { @setup.processors }
 
-pub fn Measurement.fastest(self) -> HalfNanoseconds { 2 * i128(@times[0]) }
+pub fn Measurement.fastest(self) -> HalfNanoseconds {
+  // A repeat took this long, and none was faster.
+  claim any time in @times { result == 2 * time }
+  claim every time in @times { result <= 2 * time }
 
-pub fn Measurement.slowest(self) -> HalfNanoseconds { 2 * i128(@times[@times.size - 1]) }
+  2 * i128(@times[0])
+}
+
+pub fn Measurement.slowest(self) -> HalfNanoseconds {
+  // A repeat took this long, and none was slower.
+  claim any time in @times { result == 2 * time }
+  claim every time in @times { result >= 2 * time }
+
+  2 * i128(@times[@times.size - 1])
+}
 
 // One disturbed repeat hardly moves the median, as it would the mean.
 pub fn Measurement.median(self) -> HalfNanoseconds {
-  i128(@times[(@times.size - 1) / 2]) + @times[@times.size / 2]
+  // It's halfway between the two middle repeats, which are the same one if their number is odd.
+  claim any low in @times {
+    any high in @times {
+      is_low_middle(@times, low) and is_high_middle(@times, high) and result == low + high
+    }
+  }
+
+  // At least half of the repeats were this fast, and at least half were this slow.
+  claim 2 * @times.count(time => 2 * time <= result) >= @times.size
+  claim 2 * @times.count(time => 2 * time >= result) >= @times.size
+
+  (lower, upper) = ((@times.size - 1) / 2, @times.size / 2)
+  proof position_gives_counts(@times, lower)
+  proof position_gives_counts(@times, upper)
+  prove is_low_middle(@times, @times[lower]) and is_high_middle(@times, @times[upper])
+  i128(@times[lower]) + @times[upper]
+}
+
+// These two count the repeats, so they share no order or position with the code.
+spec fn is_low_middle(times: [Positive], middle: Int) -> Bool {
+  2 * times.count(time => time < middle) < times.size <= 2 * times.count(time => time <= middle)
+}
+
+spec fn is_high_middle(times: [Positive], middle: Int) -> Bool {
+  2 * times.count(time => time > middle) < times.size <= 2 * times.count(time => time >= middle)
 }
 
 // In this unit, the median of an even number of repeats is exact.

@@ -93,6 +93,9 @@ pub fn recommend(experiment: Experiment, target: Target) -> Measurement {
   claim experiment.measurements.has(result)
   claim met_target(experiment, result, target)
 
+  // It isn't down to one lucky run: at least half of its repeats met the target too.
+  claim half_met_target(experiment, result, target)
+
   // Nothing faster met the target.
   claim every other in experiment.measurements {
     if met_target(experiment, other, target) { not outpaces(other, result) }
@@ -121,9 +124,18 @@ pub fn recommend(experiment: Experiment, target: Target) -> Measurement {
   }
 
   proof fewer_and_as_fast_also_meets(experiment, all_counts[best], target)
+  proof half_follow_the_median(experiment, all_counts[best], target)
   all_counts[best]
 }
 
 pub spec fn met_target(experiment: Experiment, measured: Measurement, target: Target) -> Bool {
   reaches(experiment.kind, experiment.baseline(), measured, measured.median(), target.units)
+}
+
+pub spec fn half_met_target(experiment: Experiment, measured: Measurement, target: Target) -> Bool {
+  on_target = measured.times.count(
+    time => reaches(experiment.kind, experiment.baseline(), measured, 2 * time, target.units)
+  )
+
+  2 * on_target >= measured.times.size
 }

@@ -23,3 +23,15 @@ proof fn fewer_and_as_fast_also_meets(experiment: Experiment, chosen: Measuremen
     }
   }
 }
+
+// A repeat that's as fast as the median is at least as efficient.
+proof fn half_follow_the_median(experiment: Experiment, chosen: Measurement, target: Target) {
+  require met_target(experiment, chosen, target)
+  claim half_met_target(experiment, chosen, target)
+
+  prove every time in chosen.times {
+    if 2 * time <= chosen.median() {
+      reaches(experiment.kind, experiment.baseline(), chosen, 2 * time, target.units)
+    }
+  }
+}
