@@ -1,5 +1,5 @@
 // Sorts measurements into experiments, which are the only place where runs are compared.
-import ./measurements { Measurement }
+import ./measurements { Measurement, has_each_setup_once }
 import ./proofs/fractions
 import ./runs { Setup }
 
@@ -11,10 +11,11 @@ pub type Experiment { pub readonly kind: Kind, pub readonly measurements: List<M
   claim every a in @measurements {
     every b in @measurements { are_comparable(@kind, a.setup, b.setup) }
   }
+  // It has at least two counts, each once, from the smallest up.
   claim @measurements.size >= 2
   claim every i in 0..@measurements.size {
-    every j in i..@measurements.size {
-      @measurements[i].setup.processors <= @measurements[j].setup.processors
+    every j in i + 1..@measurements.size {
+      @measurements[i].setup.processors < @measurements[j].setup.processors
     }
   }
 
@@ -59,9 +60,10 @@ pub data Sorted {
   left_over: List<Measurement>,   // Those that are in no experiment.
 }
 
-// A measurement can be in one experiment of each kind, as a shared baseline often is. `measured`
-// is as `measurements.gather` returns it, with each setup once.
+// A measurement can be in one experiment of each kind, as a shared baseline often is.
 pub fn sort(measured: [Measurement]) -> Sorted {
+  proved require has_each_setup_once(measured)
+
   // Every experiment is found, whole, and nothing in it is made up.
   claim every experiment in result.experiments { is_drawn_from(experiment, measured) }
 
@@ -75,6 +77,13 @@ pub fn sort(measured: [Measurement]) -> Sorted {
     }
   }
 
+  // Nothing is set aside that could have been compared.
+  claim every each in result.left_over {
+    measured.has(each)
+      and not has_partner(:strong, each, measured)
+      and not has_partner(:weak, each, measured)
+  }
+
   experiments = (of_kind(:strong, measured) + of_kind(:weak, measured)).sorted_by(
     experiment => experiment.measurements[0].setup.series[..]
   )
@@ -83,10 +92,17 @@ pub fn sort(measured: [Measurement]) -> Sorted {
     for member in experiment.measurements { compared.add(member.setup) }
   }
 
+  prove every experiment in experiments {
+    every member in experiment.measurements { compared.has(member.setup) }
+  }
+
+  prove misses_none(:strong, experiments, measured) and misses_none(:weak, experiments, measured)
+
   Sorted { experiments, left_over: measured.filter(each => not compared.has(each.setup)) }
 }
 
 fn of_kind(kind: Kind, measured: [Measurement]) -> List<Experiment> {
+  proved require has_each_setup_once(measured)
   claim every experiment in result { is_drawn_from(experiment, measured) }
   claim misses_none(kind, result, measured)
 
@@ -103,11 +119,33 @@ fn of_kind(kind: Kind, measured: [Measurement]) -> List<Experiment> {
     }
 
     if members.size < 2 { continue }
-    by_count = members.sorted_by(each => each.setup.processors)
-    experiments.push(Experiment { kind, measurements: by_count })
+    experiments.push(in_order_of_count(kind, members))
   }
 
   experiments
+}
+
+fn in_order_of_count(kind: Kind, members: [Measurement]) -> Experiment {
+  proved require members.size >= 2, has_each_setup_once(members)
+  proved require every a in members {
+    every b in members { are_comparable(kind, a.setup, b.setup) }
+  }
+
+  claim result.kind == kind and is_permutation(result.measurements, members)
+
+  by_count = members.sorted_by(each => each.setup.processors)
+  prove has_each_setup_once(by_count)
+  prove every a in by_count {
+    every b in by_count { are_comparable(kind, a.setup, b.setup) }
+  }
+
+  prove every a in by_count {
+    every b in by_count {
+      if a.setup.processors == b.setup.processors { a.setup == b.setup }
+    }
+  }
+
+  Experiment { kind, measurements: by_count }
 }
 
 // The experiment has only real measurements, and all of those that belong in it.

@@ -21,15 +21,30 @@ pub fn gather(runs: [Run]) -> List<Measurement> {
 
   claim every measured in result { measured.times == times_of(runs, measured.setup).sorted() }
 
-  runs
-    .group_by(run => run.setup)
-    .map((setup, repeats) => Measurement {
-      setup,
-      times: repeats.map(run => run.nanoseconds).sorted(),
-    })
-    .sorted_by(
-      measured => (measured.setup.series[..], measured.setup.size, measured.setup.processors)
-    )
+  // No run is counted twice.
+  claim has_each_setup_once(result)
+
+  groups = runs.group_by(run => run.setup)
+  var gathered = List<Measurement>()
+  for setup, repeats in groups {
+    invariant has_each_setup_once(gathered)
+    invariant every each in gathered {
+      not _rest.has(each.setup) and each.times == times_of(runs, each.setup).sorted()
+    }
+
+    invariant every run in runs {
+      _rest.has(run.setup) or any each in gathered { each.setup == run.setup }
+    }
+
+    gathered.push(Measurement { setup, times: repeats.map(run => run.nanoseconds).sorted() })
+  }
+
+  prove has_each_setup_once(gathered)
+  gathered.sorted_by(each => (each.setup.series[..], each.setup.size, each.setup.processors))
+}
+
+pub spec fn has_each_setup_once(measured: [Measurement]) -> Bool {
+  measured.all_distinct(each => each.setup)
 }
 
 spec fn times_of(runs: [Run], setup: Setup) -> [Positive] {
