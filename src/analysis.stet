@@ -17,13 +17,24 @@ pub type Analysis {
   // The report and the chart can only be given a count that was measured and met the target.
   claim @experiment.measurements.has(@recommended)
   claim scaling.met_target(@experiment, @recommended, @target)
+  claim scaling.half_met_target(@experiment, @recommended, @target)
+  // It's the fastest such count, and fewer processors never did as well.
+  claim scaling.is_fastest_on_target(@experiment, @recommended, @target)
+  claim scaling.beats_every_smaller_count(@experiment, @recommended)
 
 pub fn Analysis.new(take experiment: Experiment, target: Target) -> Analysis {
+  claim result.experiment == old experiment and result.target == target
+
   recommended = scaling.recommend(experiment, target)
   Analysis { fit: fit.to_medians(experiment), experiment, target, recommended }
 }
 
 pub fn Analysis.meets_target(self, measured: Measurement, time: HalfNanoseconds) -> Bool {
+  // A count is marked as below the target by the same rule that the recommendation follows.
+  claim if time == measured.median() {
+    result == scaling.met_target(@experiment, measured, @target)
+  }
+
   scaling.meets(@experiment, measured, time, @target)
 }
 

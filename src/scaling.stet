@@ -55,8 +55,8 @@ spec fn reaches(
   tenths: Int,
 ) -> Bool {
   match kind {
-    :strong =>
-      1000 * (baseline.median() * baseline.processors()) >= tenths * (time * measured.processors())
+    :strong => 1000 * (baseline.median() * baseline.setup.processors)
+      >= tenths * (time * measured.setup.processors)
     :weak => 1000 * baseline.median() >= tenths * time
   }
 }
@@ -97,14 +97,10 @@ pub fn recommend(experiment: Experiment, target: Target) -> Measurement {
   claim half_met_target(experiment, result, target)
 
   // Nothing faster met the target.
-  claim every other in experiment.measurements {
-    if met_target(experiment, other, target) { not outpaces(other, result) }
-  }
+  claim is_fastest_on_target(experiment, result, target)
 
   // Nobody is told to use more processors when fewer did as well.
-  claim every other in experiment.measurements {
-    if other.processors() < result.processors() { outpaces(result, other) }
-  }
+  claim beats_every_smaller_count(experiment, result)
 
   all_counts = experiment.measurements
   var best = 0
@@ -138,4 +134,20 @@ pub spec fn half_met_target(experiment: Experiment, measured: Measurement, targe
   )
 
   2 * on_target >= measured.times.size
+}
+
+pub spec fn is_fastest_on_target(
+  experiment: Experiment,
+  chosen: Measurement,
+  target: Target,
+) -> Bool {
+  every other in experiment.measurements {
+    if met_target(experiment, other, target) { not outpaces(other, chosen) }
+  }
+}
+
+pub spec fn beats_every_smaller_count(experiment: Experiment, chosen: Measurement) -> Bool {
+  every other in experiment.measurements {
+    if other.setup.processors < chosen.setup.processors { outpaces(chosen, other) }
+  }
 }
