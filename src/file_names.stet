@@ -5,18 +5,26 @@ import ./experiments { Experiment }
 // With the rest of the name, this stays well within the 255 bytes that file systems allow.
 const longest_series_bytes = 80
 
-// Counts the uses of each stem, since different series can be spelled alike in a file name.
-pub type FileNames { uses_of_stem: Map<Text, Int> = Map() }
+// Different series can be spelled alike in a file name, so this keeps the names that are in use.
+pub type FileNames {
+  pub readonly taken: Set<Text> = Set(),  // With their case folded.
+  uses_of_stem: Map<Text, Int> = Map(),   // Saves trying every number again for each new name.
+}
 
 pub fn FileNames.new() -> FileNames { FileNames {} }
 
-// Returns a name that hasn't been given out, even where file names ignore case. No stem has an
-// underscore, so a numbered name can't be another experiment's plain one.
 pub fn FileNames.next(edit self, experiment: Experiment) -> Text {
+  // The name is new, even where file names ignore case, and no name is ever forgotten.
+  claim not (old @taken).has(unicode.fold_full(result))
+  claim @taken.has(unicode.fold_full(result)) and @taken.has_all(old @taken)
+
   stem = stem_of(experiment)
   edit count = @uses_of_stem.get_or_insert(unicode.fold_full(stem), 0)
-  count += 1
-  if count == 1 { "{stem}.svg" } else { "{stem}_{count}.svg" }
+  loop {
+    count += 1
+    name: Text = if count == 1 { "{stem}.svg" } else { "{stem}_{count}.svg" }
+    if @taken.add(unicode.fold_full(name)) { return name }
+  }
 }
 
 fn stem_of(experiment: Experiment) -> Text {

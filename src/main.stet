@@ -2,6 +2,7 @@
 import cli
 import io
 import system
+import unicode
 import ./analysis { Analysis }
 import ./chart
 import ./experiments
@@ -27,6 +28,8 @@ Options is cli.Cli {
   by as "--by COLUMN"
 }
 
+fn Options.folder(self) -> Path { @out?.path() else "plots" }
+
 table ExitCode | number: u8 {
   bad_runs     | 1
   read_failed  | 2
@@ -44,16 +47,37 @@ fn read_sheet(options: Options) -> runs.Sheet {
   runs.parse(text, options.by) catch e { fail Failure { code: :bad_runs, message: e.message } }
 }
 
+// No chart is saved over another from the same file, even where file names ignore case.
+claim before save_chart(_, name, _) {
+  every save_chart(_, earlier, _) returned _ {
+    unicode.fold_full(earlier) != unicode.fold_full(name)
+  }
+}
+
+// A bad row stops the command before any chart is saved.
+claim before save_chart(_, _, _) { runs.parse returned _ }
+
+claim never uses files except [files.read, save_chart]
+
+fn chart_path(options: Options, name: Str) -> Path { "{options.folder()}/{name}" }
+
 // Returns the chart's path, for the report. A chart can be made again, so it isn't synced.
 fn save_chart(options: Options, name: Str, svg: Str) -> Text {
-  folder: Path = options.out?.path() else "plots"
-  path: Path = "{folder}/{name}"
+  // It saves the chart under that name, and changes no other file.
+  claim before io.save(saved, contents, _) {
+    saved.display() == chart_path(options, name).display() and contents == svg.bytes
+  }
+
+  claim if succeeds { io.save returned _ }
+  claim never uses files except [files.read, io.make_folders, io.save]
+
+  path = chart_path(options, name)
   {
     if options.file.path() is some(input) and io.is_same_file(input, path) {
       fail Failure { code: :write_failed, message: "the chart {name} would replace the input" }
     }
 
-    io.make_folders(folder, durable: false)
+    io.make_folders(options.folder(), durable: false)
     io.save(path, svg, durable: false)
   } catch io.Error(e) {
     fail Failure { code: :write_failed, message: "{e}" }
@@ -73,6 +97,8 @@ fn run(options: Options) {
   sorted = experiments.sort(measurements.gather(sheet.runs))
   var sections = List<Text>(), names = FileNames()
   for experiment in sorted.experiments {
+    invariant every save_chart(_, name, _) returned _ { names.taken.has(unicode.fold_full(name)) }
+
     found = Analysis(experiment, options.efficiency)
     saved_as = save_chart(options, names.next(experiment), chart.svg(found))
     sections.push(report.experiment_section(found, saved_as))

@@ -34,6 +34,40 @@ test "saves a chart for each experiment, in the chosen folder" with scenarios {
   })
 }
 
+test "students whose names are spelled alike each keep their own chart" with scenarios {
+  students = ["ADA", "Ada", "ada", "ada!"]
+  rows = students.map(student => "{student},8,1,10\n{student},8,2,6\n").join("")
+  with_tool(() => {
+    report = run_command("-", input: "student,size,processors,seconds\n{rows}").stdout
+    paths = ["", "_2", "_3", "_4"].map(ending => "plots/ada-strong-8{ending}.svg")
+    expect report.lines().filter_map(line => Text(try line.strip_prefix("Chart: "))) == paths
+    for at, student in students {
+      expect (read_file(paths[at]) else "").contains("<title>{student}: Strong scaling")
+    }
+  })
+}
+
+test "a chart replaces an earlier one of the same name, and other files stay" with scenarios {
+  with_tool(() => {
+    write_file("plots/ada-strong-100.svg", "stale")
+    write_file("plots/bob-strong-100.svg", "kept")
+    expect run_command("runs.csv") == CommandResult { stdout: sample_report }
+    expect (read_file("plots/ada-strong-100.svg") else "").contains("Ada: Strong scaling")
+    expect read_file("plots/bob-strong-100.svg") == "kept"
+  })
+}
+
+test "a bad row at the end stops the command before any chart is saved" with scenarios {
+  with_tool(() => {
+    expect run_command("-", input: "{sample}\nZoe,100,2,soon,\n") == CommandResult {
+      exit_code: 1,
+      stderr: "speedup: line 9: seconds must be a number from 1e-9 to 9.2e9, but is \"soon\"\n",
+    }
+
+    expect read_file("plots/ada-strong-100.svg") is none
+  })
+}
+
 test "a chart that can't be saved is a failure, and the input is never replaced" with scenarios {
   with_tool(() => {
     expect run_command("runs.csv -o runs.csv").exit_code == 3
