@@ -38,31 +38,44 @@ table ExitCode | number: u8 {
 
 data Failure { code: ExitCode, message: Text }
 
-fn read_sheet(options: Options) -> runs.Sheet {
-  contents = io.reader_or_stdin(options.file.path()).read_all() catch e {
+// `file` tells which file the runs are in, whatever it's called. A pipe has none.
+data Input { sheet: runs.Sheet, file: io.Stat? }
+
+fn read_input(options: Options) -> Input {
+  (contents, file) = read_bytes(options.file.path()) catch e {
     fail Failure { code: :read_failed, message: "{e}" }
   }
 
   text = contents.utf8() else fail Failure { code: :bad_runs, message: "the file isn't UTF-8 text" }
-  runs.parse(text, options.by) catch e { fail Failure { code: :bad_runs, message: e.message } }
+  sheet = runs.parse(text, options.by) catch e {
+    fail Failure { code: :bad_runs, message: e.message }
+  }
+
+  Input { sheet, file }
+}
+
+fn read_bytes(path: Path?) -> (List<u8>, io.Stat?) {
+  if path is some(named) { return (io.reader(named).read_all(), io.stat(named)) }
+  redirected = io.open_stdin() else return (io.read_stdin(), none)
+  (redirected.read_all(), redirected.stat())
 }
 
 // No chart is saved over another from the same file, even where file names ignore case.
-claim before save_chart(_, name, _) {
-  every save_chart(_, earlier, _) returned _ {
+claim before save_chart(_, _, name, _) {
+  every save_chart(_, _, earlier, _) returned _ {
     unicode.fold_full(earlier) != unicode.fold_full(name)
   }
 }
 
 // A bad row stops the command before any chart is saved.
-claim before save_chart(_, _, _) { runs.parse returned _ }
+claim before save_chart(_, _, _, _) { runs.parse returned _ }
 
 claim never uses files except [files.read, save_chart]
 
 fn chart_path(options: Options, name: Str) -> Path { "{options.folder()}/{name}" }
 
 // Returns the chart's path, for the report. A chart can be made again, so it isn't synced.
-fn save_chart(options: Options, name: Str, svg: Str) -> Text {
+fn save_chart(options: Options, input: Input, name: Str, svg: Str) -> Text {
   // It saves the chart under that name, and changes no other file.
   claim before io.save(saved, contents, _) {
     saved.display() == chart_path(options, name).display() and contents == svg.bytes
@@ -73,7 +86,7 @@ fn save_chart(options: Options, name: Str, svg: Str) -> Text {
 
   path = chart_path(options, name)
   {
-    if options.file.path() is some(input) and io.is_same_file(input, path) {
+    if input.file is some(source) and io.stat(path) is some(there) and there.is_same_file(source) {
       fail Failure { code: :write_failed, message: "the chart {name} would replace the input" }
     }
 
@@ -93,14 +106,17 @@ fn print(text: Str) {
 }
 
 fn run(options: Options) {
-  sheet = read_sheet(options)
+  input = read_input(options)
+  sheet = input.sheet
   sorted = experiments.sort(measurements.gather(sheet.runs))
   var sections = List<Text>(), names = FileNames()
   for experiment in sorted.experiments {
-    invariant every save_chart(_, name, _) returned _ { names.taken.has(unicode.fold_full(name)) }
+    invariant every save_chart(_, _, name, _) returned _ {
+      names.taken.has(unicode.fold_full(name))
+    }
 
     found = Analysis(experiment, options.efficiency)
-    saved_as = save_chart(options, names.next(experiment), chart.svg(found))
+    saved_as = save_chart(options, input, names.next(experiment), chart.svg(found))
     sections.push(report.experiment_section(found, saved_as))
   }
 

@@ -18,3 +18,19 @@ code=0
 "$PROGRAM" missing.csv 2> errors || code=$?
 test "$code" = 2
 grep -qF 'no such file or folder' errors
+
+# A chart doesn't replace the input, even when that's redirected to standard input.
+cp runs.csv ada-co-strong-100.svg
+code=0
+"$PROGRAM" - --out . < ada-co-strong-100.svg 2> errors || code=$?
+test "$code" = 3
+grep -qF 'would replace the input' errors
+cmp runs.csv ada-co-strong-100.svg
+
+# A report that can't be written is a failure.
+if [ -w /dev/full ]; then
+  code=0
+  "$PROGRAM" runs.csv > /dev/full 2> errors || code=$?
+  test "$code" = 3
+  grep -qF 'the report is incomplete' errors
+fi
