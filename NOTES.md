@@ -30,6 +30,8 @@
 - Headings ignore case, and spaces around any cell are dropped. Otherwise names match exactly, so
   "Ada" and "ada" are two students.
 - Commas, tabs, semicolons or bars separate the cells. Decimals need a point. Empty rows are skipped.
+- A quoted cell can have several lines, but is refused if they read as runs, which is what ditto
+  marks (`"`) would make of the rows between them.
 - A blank student or `--by` cell is refused. Any column that isn't used is named in the report.
 - Sizes and counts are whole numbers from 1 to 9.2e18, and may be written as `1e6`. Times are from
   1e-9 to 9.2e9 seconds, and are rounded to the nanosecond.

@@ -34,7 +34,8 @@ fn column_name(heading: Str) -> Text { unicode.lower(unicode.trim(heading)) }
 
 fn read_rows(text: Str, by: [Text]) -> Sheet {
   if text.is_blank() { fail InvalidSheet { message: "there are no runs" } }
-  var reader = csv.named_reader(text, csv.guess_separator(text))
+  separator = csv.guess_separator(text)
+  var reader = csv.named_reader(text, separator)
   reader.rename_columns(heading => column_name(heading))
   for column in required_columns + by {
     if not reader.names.has(column) {
@@ -50,6 +51,10 @@ fn read_rows(text: Str, by: [Text]) -> Sheet {
   while reader.next() {
     // A spreadsheet writes an empty row as bare separators.
     if reader.row.all(text_in_cell => text_in_cell.is_blank()) { continue }
+    if has_swallowed_runs(reader, separator) {
+      fail InvalidSheet { message: "line {reader.line}: a quote takes in the runs on later lines" }
+    }
+
     setup = Setup {
       series: series_columns.map(column => series_label(reader, column)),
       size: whole_number(reader, "size"),
@@ -63,6 +68,21 @@ fn read_rows(text: Str, by: [Text]) -> Sheet {
   used_columns = required_columns + series_columns
   ignored_columns = reader.names.filter(name => not name.is_empty() and not used_columns.has(name))
   Sheet { runs, ignored_columns }
+}
+
+// Two stray quotes, such as ditto marks, are valid CSV for one cell that holds every line between
+// them. This tells that from a note of several lines by reading the row again without its quotes.
+fn has_swallowed_runs(reader: csv.Reader, separator: csv.Separator) -> Bool {
+  if not reader.row.any(text => text.has('\n')) { return false }
+  between = "{Char(separator)}"
+  unquoted = reader.row.map(text => if text.has('\n') { text } else { text.replace(between, " ") })
+  seconds_at = reader.names.find("seconds") else panic("the header was checked for this column")
+  timed_lines = unquoted.join(between).lines().count(line => {
+    cells = line.split_text(between).list()
+    cells.size == reader.names.size and parse_nanoseconds(cells[seconds_at].trim()) is not none
+  })
+
+  timed_lines > 1
 }
 
 fn cell(reader: csv.Reader, column: Str) -> Text {

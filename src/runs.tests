@@ -49,3 +49,22 @@ test "a bad file is refused, with the line that's wrong" {
   expect problem("size,seconds\n8,1\n") == `the first row has no column named "processors"`
   expect problem(each("", "size,processors,seconds\n")) == "there are no runs"
 }
+
+test "ditto marks can't hide the runs between them in one cell" {
+  header = "student,size,processors,seconds,notes\nAda,8,1,10,cold\n"
+  rows: Str = each(
+    "Ada,8,2,6,\"\nAda,8,4,3,\"\n",
+    "Ada,8,2,6,\"\r\nAda,8,4,3,warm\r\nAda,8,8,2,\"\r\n",
+    "\"Lovelace, Ada\",8,2,6,\"\nAda,8,4,3,\"\n",
+    "\",8,2,6,warm\n\",8,4,3,warm\n",
+  )
+
+  expect problem("{header}{rows}".replace(",", each(",", "\t", ";", "|")))
+    == "line 3: a quote takes in the runs on later lines"
+}
+
+test "a note can have several lines, and commas" {
+  note = each("cold\nfirst run", "flags:\n-O2,-g,-Wall,-pipe,-flto", "sizes\n1,2,3\n")
+  sheet = parse("size,processors,seconds,notes\n8,1,10,\"{note}\"\n8,2,6,\n", [])
+  expect sheet.runs.map(run => run.setup.processors) == [1, 2]
+}
