@@ -32,7 +32,8 @@
 - Commas, tabs, semicolons or bars separate the cells. Decimals need a point. Empty rows are skipped.
 - A quoted cell can have several lines, but is refused if they read as runs, which is what ditto
   marks (`"`) would make of the rows between them.
-- A blank student or `--by` cell is refused. Any column that isn't used is named in the report.
+- A blank student or `--by` cell is refused. Any column that isn't used is named in the report,
+  by its position if it has no heading. An empty column with no heading isn't.
 - Sizes and counts are whole numbers from 1 to 9.2e18, and may be written as `1e6`. Times are from
   1e-9 to 9.2e9 seconds, and are rounded to the nanosecond.
 - A bad row stops the command before any chart is saved.

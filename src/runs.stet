@@ -47,7 +47,7 @@ fn read_rows(text: Str, by: [Text]) -> Sheet {
   if reader.names.has(student_column) { series_columns.push(student_column) }
   for column in by { series_columns.push_unique(column) }
 
-  var runs = List<Run>()
+  var runs = List<Run>(), is_filled = List.filled(reader.names.size, false)
   while reader.next() {
     // A spreadsheet writes an empty row as bare separators.
     if reader.row.all(text_in_cell => text_in_cell.is_blank()) { continue }
@@ -62,12 +62,30 @@ fn read_rows(text: Str, by: [Text]) -> Sheet {
     }
 
     runs.push(Run { setup, nanoseconds: time_taken(reader) })
+    for at, text_in_cell in reader.row {
+      if not is_filled[at] { is_filled[at] = not text_in_cell.is_blank() }
+    }
   }
 
   if runs.is_empty() { fail InvalidSheet { message: "there are no runs" } }
-  used_columns = required_columns + series_columns
-  ignored_columns = reader.names.filter(name => not name.is_empty() and not used_columns.has(name))
-  Sheet { runs, ignored_columns }
+  Sheet {
+    runs,
+    ignored_columns: unused_columns(reader.names, required_columns + series_columns, is_filled),
+  }
+}
+
+// A spreadsheet may add empty columns with no heading, which aren't worth a mention.
+fn unused_columns(names: [Text], used: [Text], is_filled: [Bool]) -> List<Text> {
+  var unused = List<Text>()
+  for at, name in names {
+    if name.is_empty() {
+      if is_filled[at] { unused.push("column {at + 1} (no heading)") }
+    } else if not used.has(name) {
+      unused.push(name)
+    }
+  }
+
+  unused
 }
 
 // Two stray quotes, such as ditto marks, are valid CSV for one cell that holds every line between

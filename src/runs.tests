@@ -10,6 +10,11 @@ test "columns are found by name, however they're ordered, spaced or capitalized"
   expect sheet.ignored_columns == ["notes"]
 }
 
+test "a column with no heading is named by its position, unless it's empty" {
+  sheet = parse(",size,processors,seconds,notes,,\nAda,8,1,10,,,\nGrace,8,2,6,, ,\n", [])
+  expect sheet.ignored_columns == ["column 1 (no heading)", "notes"]
+}
+
 test "tabs and semicolons separate cells too, and empty rows are skipped" {
   text = "size,processors,seconds\n8,2,3\n\n,,\n8,2,4\n".replace(",", each(",", "\t", ";"))
   expect parse(text, []).runs.map(run => run.nanoseconds) == [3_000_000_000, 4_000_000_000]
