@@ -73,3 +73,102 @@ test "a note can have several lines, and commas" {
   sheet = parse("size,processors,seconds,notes\n8,1,10,\"{note}\"\n8,2,6,\n", [])
   expect sheet.runs.map(run => run.setup.processors) == [1, 2]
 }
+
+type Name = plain | lower_case | with_separators | with_quotes | accented
+type Padding = bare | spaced | quoted
+type Separator = comma | tab | semicolon | bar
+type Rotation = Int where 0 <= it <= 5
+
+data Row {
+  student: Name,
+  machine: Name,
+  size: Positive,
+  processors: Positive,
+  nanoseconds: Positive,
+  padding: Padding,
+  follows_empty_row: Bool,
+}
+
+type Rows = List<Row> where 1 <= it.size <= 30
+
+// The ways in which one table can be written.
+data Layout { separator: Separator, rotation: Rotation, has_crlf: Bool, ends_last_line: Bool }
+
+table spelling(name: Name) -> Str {
+  :plain           => "Ada"
+  :lower_case      => "ada"
+  :with_separators => "Hopper, Grace; a|b"
+  :with_quotes     => `Ada "A" King`
+  :accented        => "Zoë"
+}
+
+table character(separator: Separator) -> Str {
+  :comma     => ","
+  :tab       => "\t"
+  :semicolon => ";"
+  :bar       => "|"
+}
+
+const headings: List<Text> = ["student", "machine", "size", "processors", "seconds", "notes"]
+
+fn Row.cells(self) -> List<Text> {
+  seconds = "{@nanoseconds / 1_000_000_000}.{(@nanoseconds % 1_000_000_000).zero_pad(9)}"
+  [spelling(@student), spelling(@machine), "{@size}", "{@processors}", seconds, "warm"]
+}
+
+fn Layout.line(self, cells: [Text], padding: Padding) -> Text {
+  written = cells.map(text => {
+    if padding is :quoted or text.has(',') or text.has('"') {
+      return "\"{text.replace("\"", "\"\"")}\""
+    }
+
+    if padding is :spaced { " {text} " } else { text }
+  })
+
+  (written[@rotation..] + written[..@rotation]).join(character(@separator))
+}
+
+fn Layout.lines(self, rows: [Row]) -> List<Text> {
+  var lines: List<Text> = [@line(headings, :bare)]
+  for row in rows {
+    if row.follows_empty_row {
+      lines.push(if row.padding is :bare { "" } else { @line(headings.map(_ => ""), :bare) })
+    }
+
+    lines.push(@line(row.cells(), row.padding))
+  }
+
+  lines
+}
+
+fn Layout.file(self, lines: [Text]) -> Text {
+  ending = if @has_crlf { "\r\n" } else { "\n" }
+  lines.join(ending) + if @ends_last_line { ending } else { "" }
+}
+
+test "every row is read back exactly, however the file is laid out" (rows: Rows, layout: Layout) {
+  sheet = parse(layout.file(layout.lines(rows)), ["machine"])
+  expect sheet.ignored_columns == ["notes"]
+  expect sheet.runs == rows.map(row => {
+    series: List<Text> = [spelling(row.student), "machine {spelling(row.machine)}"]
+    Run {
+      setup: Setup { series, size: row.size, processors: row.processors },
+      nanoseconds: row.nanoseconds,
+    }
+  })
+}
+
+test "a bad cell in any row refuses the file, with that row's line" (
+  before: List<Row>,
+  spoiled: Row,
+  after: List<Row>,
+  layout: Layout,
+) {
+  (column, bad) =
+    each((0, ""), (1, " "), (2, ""), (2, "2.5"), (3, "0"), (3, ""), (4, ""), (4, "-1"))
+  var cells = spoiled.cells(), lines = layout.lines(before)
+  cells[column] = bad
+  lines.push(layout.line(cells, spoiled.padding))
+  expect problem(layout.file(lines + layout.lines(after)[1..]), ["machine"])
+    .starts_with("line {lines.size}: {headings[column]} must be ")
+}
