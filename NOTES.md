@@ -39,7 +39,9 @@
 - A bad row stops the command before any chart is saved.
 - Efficiency is shown rounded down, so a count that missed the target never seems to reach it.
 - If no larger count is both faster and on target, the baseline is recommended, and called that.
-- A count that was run once has no range.
+- A count that was run once has no range. Any other has a bar on both plots.
+- The processor axis is labeled only with counts that were run, never rounded. Where labels would
+  overlap some are left out, but not the recommended count's.
 - A fit is called unreliable if it misses a median by over 10%, and rough if it has only three
   counts. If the closest model is all communication, no serial share is given.
 - In weak scaling, communication that grows in step with the count is counted as serial work, since

@@ -121,7 +121,7 @@ fn Panel.count_ticks(self) -> Html {
   })
 
   labels = by_priority.map(measured => {
-    text = wording.compact(F64(measured.processors()))
+    text = wording.compact_count(measured.processors())
     Label { center: @x_of(measured), width: tick_character_width * F64(text.size + 2), text }
   })
 

@@ -19,18 +19,25 @@ pub fn tenths_as_percent(tenths: Integer) -> Text {
 
 pub fn percent(share: F64) -> Text { "{(100.0 * share).to_fixed(1)}%" }
 
-// Rounds a number that isn't negative to four significant digits, or to a whole number.
-pub fn significant(number: F64) -> Text {
+// Rounds a number that isn't negative to this many significant digits, or to a whole number.
+pub fn significant(number: F64, digits: Int = 4) -> Text {
   if number == 0.0 { return "0" }
-  places = (3.0 - number.log10().floor()).to_int_clamped(0, 20)
+  places = (F64(digits - 1) - number.log10().floor()).to_int_clamped(0, 20)
   number.to_fixed(places).without_trailing_zeros().with_commas()
 }
 
 // Like `significant`, but with an exponent where that would be too long for an axis.
 pub fn compact(number: F64) -> Text {
+  // Around 1, an axis can be so short that its labels differ only in the fifth decimal place.
+  if 0.5 <= number < 2.0 { return significant(number, digits: 6) }
   if number == 0.0 or 1e-4 <= number < 1e7 { return significant(number) }
   exponent = number.log10().floor()
   "{significant(number / F64(10).pow(exponent))}e{exponent}"
+}
+
+// A count is only shortened if no digit is lost, since a rounded one is a count that nobody ran.
+pub fn compact_count(count: Int) -> Text {
+  if "{count}".trim_chars("0").size <= 4 { compact(F64(count)) } else { count.with_commas() }
 }
 
 // Breaks text into lines at its spaces. A word that's longer than a line is cut short.
@@ -64,5 +71,8 @@ expect series_prefix(["A\u{1b}da", "machine x"]) == "A\u{fffd}da, machine x: "
 
 expect [0.25, 1_048_576.0, 2.5e12, 1e-9].map(x => compact(x))
   == ["0.25", "1,048,576", "2.5e12", "1e-9"]
+
+expect [0.99995, 1.0002].map(x => compact(x)) == ["0.99995", "1.0002"]
+expect [64, 10_649_600, 20_000_000].map(n => compact_count(n)) == ["64", "10,649,600", "2e7"]
 
 expect wrap("to be or not extraordinary", 8) == ["to be or", "not", "extraor…"]

@@ -1,0 +1,174 @@
+// Checks that what a person reads from a chart's labels is what was measured.
+import decimal
+import ./analysis { Analysis }
+import ./chart
+import ./experiments
+import ./measurements
+import ./plot_reader { Plot }
+import ./runs { Positive, Run, Setup }
+import ./scaling { Target }
+
+data Timing { processors: Positive, nanoseconds: Positive }
+
+// The figures are worked out here from the timings. Only the proved decisions come from `found`.
+fn expect_true_readings(timings: [Timing], is_weak: Bool, target: Target) {
+  counts = Set.of(timings.map(timing => Int(timing.processors))).keys().sorted()
+  if counts.size < 2 { return }
+  found = analysis_of(timings, is_weak, target)
+  picture = chart.svg(found)
+  baseline_time = slowest_median_fastest(timings, counts[0])[1]
+  for id in ["speedup", "efficiency"] {
+    plot = Plot(picture, id)
+    dots = plot.dots()
+    expect dots.size == counts.size
+    expect plot.value_ticks().all(tick => plot.reads_as(tick.pixel, tick.value))
+    for at, count in counts {
+      dot = dots[at]
+      ratio = F64(count) / F64(counts[0])
+      values = slowest_median_fastest(timings, count).map(time => {
+        speedup = baseline_time / time * if is_weak { ratio } else { 1.0 }
+        if id == "speedup" { speedup } else { 100.0 * speedup / ratio }
+      })
+
+      expect plot.reads_as(dot.place.y, values[1])
+      expect (dot.bar is not none) == (timings.count(timing => timing.processors == count) > 1)
+      if dot.bar is some(bar) {
+        expect bar.x == dot.place.x
+          and plot.reads_as(bar.from, values[0])
+          and plot.reads_as(bar.to, values[2])
+        expect 0.0 <= bar.to <= bar.from <= 330.0
+      }
+
+      measured = found.experiment.measurements[at]
+      expect dot.is_met == found.meets_target(measured, measured.median())
+    }
+
+    expect_true_counts(plot, counts)
+    expect_ideal_line(plot, counts)
+    expect_recommendation(plot, counts, found.recommended.setup.processors)
+  }
+
+  efficiency = Plot(picture, "efficiency")
+  for end in ["y1", "y2"] {
+    expect efficiency.reads_as(
+      efficiency.only("line", "target").number(end),
+      F64(target.units) / 10.0,
+    )
+  }
+}
+
+fn analysis_of(timings: [Timing], is_weak: Bool, target: Target) -> Analysis {
+  timed = timings.map(timing => {
+    size = if is_weak { timing.processors } else { 8 }
+    Run {
+      setup: Setup { series: [], size, processors: timing.processors },
+      nanoseconds: timing.nanoseconds,
+    }
+  })
+
+  [experiment] =
+    experiments.sort(measurements.gather(timed)).experiments else panic("not one experiment")
+  Analysis(experiment, target)
+}
+
+fn slowest_median_fastest(timings: [Timing], count: Int) -> List<F64> {
+  times = timings
+    .filter(timing => timing.processors == count)
+    .map(timing => F64(timing.nanoseconds))
+    .sorted_by(time => -time)
+  var middle = copy times
+  while middle.size > 2 { middle = copy middle[1..middle.size - 1] }
+  [times[0], middle.sum() / F64(middle.size), times[times.size - 1]]
+}
+
+// Every label is a count that was run, under that count's dot, and the heading names the smallest.
+fn expect_true_counts(plot: Plot, counts: [Int]) {
+  dots = plot.dots()
+  for tick in plot.count_ticks() {
+    labeled = counts.find(decimal.read(tick.text.replace(",", ""), 0) else panic("not a count"))
+    expect labeled is some(at) and dots[at].place.x == tick.pixel
+  }
+
+  for at, count in counts {
+    expect dots[at].tooltip.starts_with("{count.with_noun("processor", "processors")}: ")
+  }
+
+  expect plot.only("text", "heading").text
+    .ends_with(" relative to {counts[0].with_noun("processor", "processors")}")
+}
+
+fn expect_ideal_line(plot: Plot, counts: [Int]) {
+  dots = plot.dots()
+  [start, end] = plot.line("ideal") else panic("the ideal line should be straight")
+  expect start.x == dots[0].place.x and end.x == dots[dots.size - 1].place.x
+
+  // With both axes logarithmic, it passes through each count's ideal only if the counts are too.
+  for at, count in counts {
+    ideal = if plot.is_logarithmic { F64(count) / F64(counts[0]) } else { 100.0 }
+    share = if start.x == end.x { 0.0 } else { (dots[at].place.x - start.x) / (end.x - start.x) }
+    expect plot.reads_as(start.y + share * (end.y - start.y), ideal)
+  }
+}
+
+fn expect_recommendation(plot: Plot, counts: [Int], recommended: Int) {
+  at = counts.find(recommended) else panic("it wasn't measured")
+  dot = plot.dots()[at]
+  expect dot.is_met and plot.only("circle", "chosen").center() == dot.place
+  expect ["x1", "x2"].all(end => plot.only("line", "chosen").number(end) == dot.place.x)
+  expect plot.only("text", "chosen-label").text == "use {recommended.with_commas()}"
+  expect plot.count_ticks().any(tick => tick.value == F64(recommended))
+
+  shaded = plot.all("rect", "unpaid")
+  expect shaded.size == if at == counts.size - 1 { 0 } else { 1 }
+  for region in shaded {
+    expect region.number("x") == dot.place.x
+    expect (dot.place.x + region.number("width")).is_near(
+      plot.only("rect", "frame").number("width"),
+      0.01,
+    )
+  }
+}
+
+type Count = Int where 1 <= it <= 12
+type Seconds = Int where 1 <= it <= 40
+type Workshop = List<(Count, Seconds)> where 2 <= it.size <= 24
+type AnyTimings = List<Timing> where 2 <= it.size <= 8
+
+test "a workshop's chart reads true" (timed: Workshop, is_weak: Bool, target: Target) {
+  timings = timed.map(((processors, seconds)) => Timing {
+    processors,
+    nanoseconds: seconds * 1_000_000_000,
+  })
+
+  expect_true_readings(timings, is_weak, target)
+}
+
+test "so does a chart of any counts and times" (
+  timings: AnyTimings,
+  is_weak: Bool,
+  target: Target,
+) {
+  expect_true_readings(timings, is_weak, target)
+}
+
+fn timings_of(pairs: [(Positive, Positive)]) -> List<Timing> {
+  pairs.map(((processors, nanoseconds)) => Timing { processors, nanoseconds })
+}
+
+test "a chart whose baseline is 4 is labeled from 4, with a bar for two repeats or more" {
+  timings =
+    timings_of([(4, 64), (4, 70), (8, 36), (16, 20), (16, 19), (16, 31), (48, 15), (48, 14)])
+  is_weak = each(false, true)
+  expect_true_readings(timings, is_weak, 80)
+  plot = Plot(chart.svg(analysis_of(timings, is_weak, 80)), each("speedup", "efficiency"))
+  expect plot.count_ticks().map(tick => tick.text) == ["4", "8", "16", "48"]
+  expect plot.dots().map(dot => dot.bar is not none) == [true, false, true, true]
+}
+
+test "a count of eight digits isn't rounded to one that nobody ran" {
+  expect_true_readings(timings_of([(5_324_800, 100), (10_649_600, 55)]), each(false, true), 80)
+}
+
+test "counts that are close together don't get the same speedup label twice" {
+  expect_true_readings(timings_of([(1000, 10_000), (1001, 9995)]), each(false, true), 80)
+}
