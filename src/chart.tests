@@ -1,6 +1,7 @@
 import ./experiments
 import ./helpers { experiment_of }
 import ./measurements
+import ./plot_reader { Plot, elements_of }
 import ./runs { Positive, Run, Setup }
 
 // Returns an attribute's value from each element that has the class, in the plot with this id.
@@ -83,4 +84,74 @@ test "any runs give a chart with every point inside its plot" (
         .all(curve => not curve.lower_ascii().contains("n"))
     }
   }
+}
+
+// It has a range, a count below the target and a fit, so its chart has every kind of mark.
+fn with_every_mark() -> Analysis {
+  Analysis(experiment_of(["8,2,16", "8,4,9", "8,4,8", "8,8,5", "8,16,4"]), 62.5)
+}
+
+test "each plot says what it shows, and so does each dot" {
+  picture = svg(with_every_mark())
+  expect Plot(picture, "speedup").only("text", "heading").text == "Speedup relative to 2 processors"
+  expect Plot(picture, "efficiency").only("text", "heading").text
+    == "Efficiency relative to 2 processors"
+  expect Plot(picture, "speedup").dots()[2].tooltip == "8 processors: 3.20"
+  expect Plot(picture, "efficiency").dots()[2].tooltip == "8 processors: 80.0%"
+}
+
+// Each entry as its last symbol's class and its label.
+fn legend(picture: Str) -> List<Text> {
+  picture.split_text("<g transform=").list()[1..].map(entry => {
+    parts = elements_of(entry.cut_text("</text>").0)
+    [.., symbol, label] = parts else panic("an entry has a symbol and a label")
+    "{symbol.get("class") else "?"}: {label.text}"
+  })
+}
+
+test "the legend explains the marks that are drawn" {
+  expect legend(svg(with_every_mark())) == [
+    "met: Median and range of repeats",
+    "missed: Below target",
+    "ideal: Ideal",
+    "target: 62.5% target",
+    "model: Fitted model",
+    "chosen: Recommended",
+    "unpaid: Stops paying",
+  ]
+
+  plain = legend(svg(Analysis(experiment_of(["8,1,10", "8,2,5"]), 80)))
+  expect not plain.has("model: Fitted model") and not plain.has("unpaid: Stops paying")
+}
+
+// SVG draws no line unless it's given a stroke, so a mark can be in the file and not in the
+// picture.
+test "every line and mark has a style that shows it" {
+  picture = svg(with_every_mark())
+  class = each("ideal", "target", "model", "range", "chosen", "met", "missed")
+  rule = (picture.cut_text(".{class} \{").1 else panic("it has no style")).cut('}').0
+  expect rule.contains("stroke: #") and not rule.contains("stroke: #ffffff")
+
+  // The shading is opaque, so it has to be drawn before everything else in a plot.
+  expect Plot(picture, each("speedup", "efficiency")).elements[0].get("class") == "unpaid"
+}
+
+test "the plots lie side by side, and they and the text are on the page" {
+  page = elements_of(svg(with_every_mark()))
+  corners = page.filter(element => element.get("id") is not none).map(group => {
+    move = group.get("transform") else panic("a plot isn't placed")
+    move.trim_prefix("translate(")
+      .trim_suffix(")")
+      .words()
+      .map(word => word.to_float() else panic("not a number"))
+  })
+
+  (page_width, page_height) = (page[0].number("width"), page[0].number("height"))
+  expect 0.0 < corners[0][0]
+    and corners[0][0] + panel.width < corners[1][0] < page_width - panel.width
+  findings = page.filter(element => element.get("class") == "finding")
+  expect findings.all(
+    line => corners.all(corner => corner[1] + panel.height < line.number("y") < page_height)
+  )
+  expect findings.size == with_every_mark().findings().size
 }

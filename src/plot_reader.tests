@@ -15,7 +15,7 @@ pub data Dot { place: Place, is_met: Bool, bar: Bar?, tooltip: Text }
 pub data Plot { elements: List<Element>, is_logarithmic: Bool }
 
 pub fn elements_of(source: Str) -> List<Element> {
-  source.split('<').filter_map(part => {
+  source.split('<').list()[1..].filter_map(part => {
     (tag, text) = part.cut('>')
     Element { tag, text: try text }
   })

@@ -172,3 +172,39 @@ test "a count of eight digits isn't rounded to one that nobody ran" {
 test "counts that are close together don't get the same speedup label twice" {
   expect_true_readings(timings_of([(1000, 10_000), (1001, 9995)]), each(false, true), 80)
 }
+
+test "the model's whole curve reads as the formula that made the timings" {
+  // There are 8 s of serial work, 48 s of divisible work and 2 s of communication for each
+  // doubling.
+  is_weak = each(false, true)
+  timings = timings_of(List.filled_by(4, doublings => {
+    ratio = 1 << doublings
+    work = if is_weak { 8 * ratio + 48 } else { 8 + 48 / ratio }
+    (3 * ratio, (work + 2 * doublings) * 1_000_000_000)
+  }))
+
+  plot = Plot(chart.svg(analysis_of(timings, is_weak, 80)), each("speedup", "efficiency"))
+  (left, right) = (plot.dots()[0].place.x, plot.dots()[3].place.x)
+  curve = plot.line("model")
+  expect curve.size > 20 and curve[0].x == left and curve[curve.size - 1].x == right
+  for place in curve {
+    doublings = 3.0 * (place.x - left) / (right - left)
+    ratio = F64(2).pow(doublings)
+    size = if is_weak { ratio } else { 1.0 }
+    speedup = size * 56.0 / (size * (8.0 + 48.0 / ratio) + 2.0 * doublings)
+    expect plot.reads_as(
+      place.y,
+      if plot.is_logarithmic { speedup } else { 100.0 * speedup / ratio },
+    )
+  }
+}
+
+test "the recommended count keeps its label among crowded ones" {
+  // Only the counts up to 37 keep to the ideal.
+  timings =
+    timings_of(List.filled_by(64, at => (at + 1, 1_000_000_000 / if at < 37 { at + 1 } else { 1 })))
+  expect_true_readings(timings, false, 80)
+  plot = Plot(chart.svg(analysis_of(timings, false, 80)), each("speedup", "efficiency"))
+  labels = plot.count_ticks().map(tick => tick.text)
+  expect ["1", "2", "4", "8", "16", "37"].all(count => labels.has(count)) and not labels.has("38")
+}
