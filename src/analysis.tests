@@ -38,3 +38,31 @@ test "a fit that shouldn't be trusted says so" {
   expect fit_text(["8,1,50", "8,2,30", "8,4,20"]).contains("It's rough")
   expect fit_text(["8,1,50", "8,2,10", "8,4,40", "8,8,5"]).contains("Don't rely on it")
 }
+
+test "a fit is unreliable just when it misses a median by over 10%, in either direction" {
+  // Only the time on four processors is off the model, which would give 32.5 s.
+  (time, verdict) = each(
+    ("26.5", "Don't rely on it: the model misses a median by 11.4%."),
+    ("27", "The model is within 9.9% of every median."),
+    ("36.5", "The model is within 9.1% of every median."),
+    ("37", "Don't rely on it: the model misses a median by 10.1%."),
+  )
+
+  expect fit_text(["8,1,100", "8,2,55", "8,4,{time}", "8,8,21.25", "8,16,15.625"])
+    .lines()[0]
+    .ends_with(verdict)
+}
+
+test "a poor fit of three counts is called unreliable, and not just rough" {
+  expect fit_text(["8,1,50", "8,2,10", "8,4,40"]).contains("Don't rely on it")
+}
+
+test "communication that grows with the logarithm is for each doubling" {
+  expect fit_text(["8,2,50", "8,4,33", "8,8,26", "8,16,24"]).lines()[1]
+    == "Model: 10 s serial and 40 s divisible at the baseline, and 3 s of communication for each doubling."
+}
+
+test "a model that's all communication gives no serial share" {
+  expect fit_text(["8,1,9000", "8,2,1", "8,4,3", "8,8,9"])
+    == "No serial share is fitted, since these times don't follow the model."
+}

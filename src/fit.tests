@@ -52,3 +52,64 @@ test "runs that can't settle the model get no serial share" {
   expect to_medians(experiment_of(["8,1,10", "8,2,6"])) is :too_few_counts
   expect to_medians(experiment_of(["8,1,9000", "8,2,1", "8,4,3", "8,8,9"])) is :no_work
 }
+
+type Count = Int where 1 <= it <= 9
+type Seconds = Int where 1 <= it <= 60
+type Timings = List<(Count, Seconds)> where 3 <= it.size <= 16
+
+// What README.md's formula multiplies each part by, as a share of each median.
+fn shares_of_medians(experiment: Experiment, growth: Growth) -> List<[F64; 3]> {
+  base = F64(experiment.measurements[0].setup.processors)
+  experiment.measurements.map(measured => {
+    (count, median) = (F64(measured.setup.processors), F64(measured.median()) / 2e9)
+    steps = if growth is :linear { (count - base) / base } else { (count / base).log2() }
+    if experiment.kind is :weak {
+      [count / base / median, 1.0 / median, steps / median]
+    } else {
+      [1.0 / median, base / count / median, steps / median]
+    }
+  })
+}
+
+fn miss_of(shares: [F64; 3], parts: [F64; 3]) -> F64 {
+  shares[0] * parts[0] + shares[1] * parts[1] + shares[2] * parts[2] - 1.0
+}
+
+fn squared_error(rows: [[F64; 3]], parts: [F64; 3]) -> F64 {
+  rows.sum(shares => miss_of(shares, parts).powi(2))
+}
+
+// A slow search that improves one part at a time.
+fn error_by_search(rows: [[F64; 3]]) -> F64 {
+  var parts = [0.0; 3]
+  for step in 0..300 {
+    at = step % 3
+    slope = rows.sum(shares => miss_of(shares, parts) * shares[at])
+    parts[at] = max(0.0, parts[at] - slope / rows.sum(shares => shares[at].powi(2)))
+  }
+
+  squared_error(rows, parts)
+}
+
+test "no search finds a closer model of noisy runs, and the worst miss is true" (
+  timings: Timings,
+  is_weak: Bool,
+) {
+  if Set.of(timings.map(timing => timing.0)).size < 3 { return }
+  rows: List<Text> =
+    timings.map(((count, time)) => "{if is_weak { count } else { 8 }},{count},{time}")
+  experiment = experiment_of(rows.map(row => row[..]))
+  :fitted(model, worst_miss) = to_medians(experiment) else return
+  parts = [model.serial, model.divisible, model.communication]
+  expect parts.all(part => part >= 0.0) and 0.0 <= model.serial_share() <= 1.0
+  expect model.growth is :logarithmic or not is_weak
+
+  shares = shares_of_medians(experiment, model.growth)
+  expect shares.all(row => miss_of(row, parts).abs() <= worst_miss + 1e-9)
+  expect shares.any(row => miss_of(row, parts).abs() >= worst_miss - 1e-9)
+  for growth in Growth.all {
+    if is_weak and growth is :linear { continue }
+    expect squared_error(shares, parts)
+      <= error_by_search(shares_of_medians(experiment, growth)) + 1e-9
+  }
+}
