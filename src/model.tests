@@ -1,13 +1,22 @@
 // Compares the whole command with a slow model of the spec, which uses none of the program's code.
 import server/scenarios { read_file, run_command }
 import ./main
+import ./plot_reader { Plot }
 
-// There are few values, so that runs often repeat and experiments often overlap.
-type Student = ada | bob
+// There are few values, so that runs often repeat and experiments often overlap. Two of the series
+// differ only in case, and two only in the machine.
+table Series | student: Str | machine: Str {
+  first      | "ada"        | "x"
+  alike      | "Ada"        | "x"
+  elsewhere  | "ada"        | "y"
+}
+
 type Count = Int where 1 <= it <= 4
 type Seconds = Int where 1 <= it <= 12
 type Goal = Int where 1 <= it <= 100
-data Row { student: Student, size: Count, processors: Count, seconds: Seconds }
+data Row { series: Series, size: Count, processors: Count, seconds: Seconds }
+
+fn Row.owner(self) -> Text { "{@series.student}, machine {@series.machine}" }
 
 fn is_same_experiment(is_weak: Bool, a: Row, b: Row) -> Bool {
   is_same_size = if is_weak {
@@ -16,64 +25,152 @@ fn is_same_experiment(is_weak: Bool, a: Row, b: Row) -> Bool {
     a.size == b.size
   }
 
-  a.student == b.student and is_same_size
+  a.series == b.series and is_same_size
 }
 
-fn twice_median(rows: [Row], count: Int) -> Int {
-  var times = rows.filter(row => row.processors == count).map(row => Int(row.seconds)).sorted()
+// An experiment. Its times are doubled, so that every median is whole.
+data Expected { is_weak: Bool, rows: List<Row>, goal: Goal }
+data Ratio { top: Int, bottom: Int }
+
+fn Expected.counts(self) -> List<Int> {
+  Set.of(@rows.map(row => Int(row.processors))).keys().sorted()
+}
+
+fn Expected.times(self, count: Int) -> List<Int> {
+  @rows.filter(row => row.processors == count).map(row => 2 * row.seconds).sorted()
+}
+
+fn Expected.median(self, count: Int) -> Int {
+  var times = @times(count)
   while times.size > 2 { times = copy times[1..times.size - 1] }
-  times[0] + times[times.size - 1]
+  (times[0] + times[times.size - 1]) / 2
 }
 
-// An experiment is known by its student, kind and counts, and then comes what's concluded from it.
-fn expected_summary(is_weak: Bool, rows: [Row], goal: Goal) -> Text {
-  counts = Set.of(rows.map(row => Int(row.processors))).keys().sorted()
-  base = counts[0]
-  var summary = "{rows[0].student} {if is_weak { "Weak" } else { "Strong" }}"
-  var best = base
-  for count in counts {
-    (base_time, time) = (twice_median(rows, base), twice_median(rows, count))
-    tenths = if is_weak {
-      1000 * base_time / time
-    } else {
-      1000 * base_time * base / (time * count)
-    }
-
-    summary.add(
-      " {count}x{rows.count(row => row.processors == count)}={tenths / 10}.{tenths % 10}%"
-    )
-    best_time = twice_median(rows, best)
-    is_faster = if is_weak { count * best_time > best * time } else { time < best_time }
-    if tenths >= 10 * goal and is_faster { best = count }
+fn Expected.speedup(self, count: Int, time: Int) -> Ratio {
+  base = @counts()[0]
+  if @is_weak {
+    return Ratio { top: count * @median(base), bottom: base * time }
   }
 
-  "{summary} use {best} baseline {base}"
+  Ratio { top: @median(base), bottom: time }
 }
 
-// Reads the same summary from a section of the report, and checks that its chart agrees.
-fn printed_summary(section: Str) -> Text {
-  lines = section.lines()
-  title = lines[0].words().list()
-  var summary = "{title[0].trim_suffix(":")} {title[1]}"
-  for line in lines {
-    words = line.words().list()
-    if words[0].to_int() is not none {
-      summary.add(
-        " {words[0]}x{words[1]}={words.first_where(word => word.ends_with("%")) else "?"}"
-      )
-    } else if words[0] == "Use" or words[0] == "Baseline:" {
-      summary.add(" {words[0].trim_suffix(":").lower_ascii()} {words[1]}")
-      chart =
-        read_file(lines[lines.size - 1].trim_prefix("Chart: ")) else panic("no chart was saved")
-      expect chart.contains(">{line.replace("'", "&#39;")}<")
-    }
+fn Expected.efficiency_in_tenths(self, count: Int, time: Int) -> Int {
+  speedup = @speedup(count, time)
+  1000 * speedup.top * @counts()[0] / (speedup.bottom * count)
+}
+
+fn Expected.meets_goal(self, count: Int, time: Int) -> Bool {
+  @efficiency_in_tenths(count, time) >= 10 * @goal
+}
+
+fn Expected.best(self) -> Int {
+  var best = @counts()[0]
+  for count in @counts() {
+    (this, record) = (@speedup(count, @median(count)), @speedup(best, @median(best)))
+    is_faster = this.top * record.bottom > record.top * this.bottom
+    if @meets_goal(count, @median(count)) and is_faster { best = count }
   }
 
-  summary
+  best
+}
+
+fn Expected.title(self) -> Text {
+  row = @rows[0]
+  if not @is_weak {
+    return "{row.owner()}: Strong scaling, total size {row.size}"
+  }
+
+  common = row.size.gcd(row.processors)
+  size = "{row.size / common}/{row.processors / common}"
+  "{row.owner()}: Weak scaling, size {size.trim_suffix("/1")} per processor"
+}
+
+fn seconds_text(time: Int) -> Text {
+  if time % 2 == 0 { "{time / 2}" } else { "{time / 2}.5" }
+}
+
+// A speedup that's exactly halfway may be rounded either way.
+fn is_rounding_of(text: Str, exact: Ratio) -> Bool {
+  (whole, some(places)) = text.cut('.') else return false
+  hundredths = "{whole}{places}".to_int() else return false
+  places.size == 2 and 2 * (hundredths * exact.bottom - 100 * exact.top).abs() <= exact.bottom
+}
+
+fn Expected.check_row(self, count: Int, line: Str) {
+  (times, median) = (@times(count), @median(count))
+  (fastest, slowest) = (times[0], times[times.size - 1])
+
+  // Each figure is the median's, and then its range's if there were repeats.
+  shown: List<Int> = if times.size == 1 { [median] } else { [median, slowest, fastest] }
+  cells = line.replace("(", " ").replace(")", " ").replace("-", " ").words().map(word => Text(word))
+  (speedups_at, efficiencies_at, verdict_at) =
+    (2 + shown.size, 2 + 2 * shown.size, 2 + 3 * shown.size)
+  expect cells[..2] == ["{count}", "{times.size}"]
+  expect cells[2..speedups_at] == ([median] + shown[1..].reversed()).map(time => seconds_text(time))
+  for at, time in shown {
+    expect is_rounding_of(cells[speedups_at + at], @speedup(count, time))
+    tenths = @efficiency_in_tenths(count, time)
+    expect cells[efficiencies_at + at] == "{tenths / 10}.{tenths % 10}%"
+  }
+
+  verdict = if count == @best() {
+    "recommended"
+  } else if @meets_goal(count, median) {
+    ""
+  } else {
+    "below target"
+  }
+
+  expect cells[verdict_at..].join(" ") == verdict
+}
+
+fn Expected.check_sentences(self, sentences: [Text]) {
+  (counts, best) = (@counts(), @best())
+  expect sentences[0].starts_with("Use {best.with_noun("processor", "processors")}")
+  expect sentences[0].contains("the baseline") == (best == counts[0])
+  expect sentences[1].starts_with("Adding more stops paying") == counts.any(count => count > best)
+  expect sentences.any(sentence => sentence.contains("the slowest repeat didn't"))
+    == @times(best).any(time => not @meets_goal(best, time))
+
+  baseline = "Baseline: {counts[0].with_noun("processor", "processors")}, median {seconds_text(@median(counts[0]))} s."
+  expect sentences.any(sentence => sentence.starts_with(baseline))
+  expect sentences.any(sentence => sentence.contains("no single-processor run")) == (counts[0] > 1)
+}
+
+// The file has to be this experiment's, and to say what the report does.
+fn Expected.check_chart(self, chart: Str, sentences: [Text]) {
+  for line in [@title()] + sentences {
+    expect chart.contains(">{line.replace("'", "&#39;")}</text>")
+  }
+
+  plot = Plot(chart, "speedup")
+  expect plot.count_ticks().map(tick => tick.text) == @counts().map(count => "{count}")
+  for at, count in @counts() {
+    (dot, speedup) = (plot.dots()[at], @speedup(count, @median(count)))
+    expect plot.reads_as(dot.place.y, F64(speedup.top) / F64(speedup.bottom))
+    expect dot.is_met == @meets_goal(count, @median(count))
+    expect (plot.only("circle", "chosen").center() == dot.place) == (count == @best())
+  }
+}
+
+fn Expected.check_section(self, section: Str) {
+  (lines, counts) = (section.lines().map(line => Text(line)), @counts())
+  for at, count in counts { @check_row(count, lines[2 + at]) }
+
+  sentences = lines[2 + counts.size..lines.size - 1]
+  @check_sentences(sentences)
+  path = lines[lines.size - 1].trim_prefix("Chart: ")
+  @check_chart(read_file(path) else panic("no chart was saved"), sentences)
+}
+
+fn left_over_line(row: Row, rows: [Row]) -> Text {
+  repeats = rows.count(other => other == Row { ..row, seconds: other.seconds })
+  "  {row.owner()}: size {row.size} on {row.processors.with_noun("processor", "processors")}, {repeats.with_noun("run", "runs")}"
 }
 
 test "the report and the charts match the model" (rows: List<Row>, goal: Goal) with scenarios {
-  var expected = List<Text>(), left_over = 0
+  var expected = List<Expected>(), left_over = List<Text>()
   for at, row in rows {
     var is_compared = false
     for is_weak in [false, true] {
@@ -81,22 +178,28 @@ test "the report and the charts match the model" (rows: List<Row>, goal: Goal) w
       if members.all(other => other.processors == row.processors) { continue }
       is_compared = true
       is_first = not rows[..at].any(other => is_same_experiment(is_weak, row, other))
-      if is_first { expected.push(expected_summary(is_weak, members, goal)) }
+      if is_first { expected.push(Expected { is_weak, rows: members, goal }) }
     }
 
-    if not is_compared { left_over += 1 }
+    if not is_compared { left_over.push_unique(left_over_line(row, rows)) }
   }
 
-  lines = rows.map(row => "{row.student},{row.size},{row.processors},{row.seconds}\n")
-  input = "student,size,processors,seconds\n{lines.join("")}"
+  lines = rows.map(
+    row => "{row.series.student},{row.series.machine},{row.size},{row.processors},{row.seconds}\n"
+  )
+  input = "student,machine,size,processors,seconds\n{lines.join("")}"
   scenarios.run(main.main, autostart: false, () => {
-    outcome = run_command("- -e {goal}", input: input)
+    outcome = run_command("- -e {goal} --by machine", input: input)
     expect outcome.exit_code == if expected.is_empty() { 1 } else { 0 }
     (charted, not_charted) = outcome.stdout.cut_text("Not charted")
     sections = charted.split_text("\n\n").filter(section => not section.is_blank())
-    expect sections.map(section => printed_summary(section)).sorted() == expected.sorted()
+    expect sections.size == expected.size
+    for experiment in expected {
+      section = sections.first_where(section => section.starts_with("{experiment.title()}\n"))
+      experiment.check_section(section else panic("an experiment isn't in the report"))
+    }
 
-    listed = (not_charted else "").lines().filter_map(line => line.words().get(6)?.to_int())
-    expect listed.sum() == left_over
+    listed = (not_charted else "").lines().filter(line => line.starts_with("  "))
+    expect listed.map(line => Text(line)).sorted() == left_over.sorted()
   })
 }
