@@ -11,6 +11,11 @@ test "a missing single-processor run is pointed out, and the baseline is named" 
   )
 }
 
+test "the recommendation gives the median's figures" {
+  expect Analysis(experiment_of(["8,1,10", "8,2,5", "8,2,6.25", "8,2,8"]), 80).recommendation()
+    == "Use 2 processors: speedup 1.60 at 80.0% efficiency, for a target of 80%."
+}
+
 test "when nothing beats the baseline, that's said plainly" {
   found = Analysis(experiment_of(["8,1,10", "8,2,9"]), 62.5)
   expect found.recommendation()

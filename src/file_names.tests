@@ -27,6 +27,7 @@ test "students who are spelled alike don't share a file" {
   expect names_for(["Ada", "ada", "ada!"])
     == ["ada-strong-8.svg", "ada-strong-8_2.svg", "ada-strong-8_3.svg"]
   expect names_for(["Strauss", "Strauß"]) == ["strauss-strong-8.svg", "strauß-strong-8_2.svg"]
+  expect names_for(["Zoe\u{308}", "Zo\u{eb}"]) == ["zoë-strong-8.svg", "zoë-strong-8_2.svg"]
 }
 
 test "every name is different" (students: List<Text>) {

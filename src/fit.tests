@@ -48,6 +48,10 @@ test "better than ideal speedup doesn't make the serial share negative" {
   expect model_of(["8,1,100", "8,2,45", "8,4,20", "8,8,9"]).serial_share() == 0.0
 }
 
+test "a program that gains nothing from more processors is all serial" {
+  expect model_of(["8,1,10", "8,2,10", "8,4,10", "8,8,10"]).serial_share() == 1.0
+}
+
 test "runs that can't settle the model get no serial share" {
   expect to_medians(experiment_of(["8,1,10", "8,2,6"])) is :too_few_counts
   expect to_medians(experiment_of(["8,1,9000", "8,2,1", "8,4,3", "8,8,9"])) is :no_work

@@ -103,6 +103,18 @@ test "runs that make no experiment are listed, and that's a failure" with scenar
   })
 }
 
+test "nothing in the file can control the terminal" with scenarios {
+  clear = "\u{1b}[2J"
+  input =
+    "student,size,processors,seconds,x{clear}\nA{clear},8,1,2,\nA{clear},8,2,1,\nB{clear},8,1,2,\n"
+  with_tool(() => {
+    report = run_command("-", input: input).stdout
+    expect report.count("\u{fffd}") == 3 and not report.has('\u{1b}')
+    refusal = run_command("-", input: "{input}C,8,1,{clear},\n").stderr
+    expect refusal.contains("line 5: seconds") and not refusal.has('\u{1b}')
+  })
+}
+
 test "says what's wrong with the input" with scenarios {
   with_tool(() => {
     expect run_command("x")

@@ -4,6 +4,7 @@ import ./analysis { Analysis }
 import ./chart
 import ./experiments
 import ./measurements
+import ./panel
 import ./plot_reader { Plot }
 import ./runs { Positive, Run, Setup }
 import ./scaling { Target }
@@ -36,7 +37,7 @@ fn expect_true_readings(timings: [Timing], is_weak: Bool, target: Target) {
         expect bar.x == dot.place.x
           and plot.reads_as(bar.from, values[0])
           and plot.reads_as(bar.to, values[2])
-        expect 0.0 <= bar.to <= bar.from <= 330.0
+        expect 0.0 <= bar.to <= bar.from <= panel.height
       }
 
       measured = found.experiment.measurements[at]
@@ -44,7 +45,12 @@ fn expect_true_readings(timings: [Timing], is_weak: Bool, target: Target) {
     }
 
     expect_true_counts(plot, counts)
+    expect_grid_on_labels(plot)
     expect_ideal_line(plot, counts)
+    if found.fit is :fitted(_, _) {
+      expect plot.line("model").all(place => 0.0 <= place.y <= panel.height)
+    }
+
     expect_recommendation(plot, counts, found.recommended.setup.processors)
   }
 
@@ -97,6 +103,20 @@ fn expect_true_counts(plot: Plot, counts: [Int]) {
     .ends_with(" relative to {counts[0].with_noun("processor", "processors")}")
 }
 
+fn expect_grid_on_labels(plot: Plot) {
+  grid = plot.all("line", "grid")
+  level = grid
+    .filter(line => line.get("y1") is not none)
+    .map(line => (line.number("y1"), line.number("y2")))
+  upright = grid
+    .filter(line => line.get("x1") is not none)
+    .map(line => (line.number("x1"), line.number("x2")))
+  expect level.sorted_by(ends => -ends.0)
+    == plot.value_ticks().map(tick => (tick.pixel, tick.pixel))
+  expect upright.sorted_by(ends => ends.0)
+    == plot.count_ticks().map(tick => (tick.pixel, tick.pixel))
+}
+
 fn expect_ideal_line(plot: Plot, counts: [Int]) {
   dots = plot.dots()
   [start, end] = plot.line("ideal") else panic("the ideal line should be straight")
@@ -115,7 +135,11 @@ fn expect_recommendation(plot: Plot, counts: [Int], recommended: Int) {
   dot = plot.dots()[at]
   expect dot.is_met and plot.only("circle", "chosen").center() == dot.place
   expect ["x1", "x2"].all(end => plot.only("line", "chosen").number(end) == dot.place.x)
-  expect plot.only("text", "chosen-label").text == "use {recommended.with_commas()}"
+
+  // The words are over the line, unless that would put them past the right edge.
+  label = plot.only("text", "chosen-label")
+  expect label.text == "use {recommended.with_commas()}"
+  expect label.number("x") == min(dot.place.x, panel.width - 3.5 * F64(label.text.size))
   expect plot.count_ticks().any(tick => tick.value == F64(recommended))
 
   shaded = plot.all("rect", "unpaid")
@@ -183,7 +207,9 @@ test "the model's whole curve reads as the formula that made the timings" {
     (3 * ratio, (work + 2 * doublings) * 1_000_000_000)
   }))
 
-  plot = Plot(chart.svg(analysis_of(timings, is_weak, 80)), each("speedup", "efficiency"))
+  // These repeats leave the baseline's median as it is.
+  repeated = timings + timings_of([(3, 40_000_000_000), (3, 60_000_000_000)])
+  plot = Plot(chart.svg(analysis_of(repeated, is_weak, 80)), each("speedup", "efficiency"))
   (left, right) = (plot.dots()[0].place.x, plot.dots()[3].place.x)
   curve = plot.line("model")
   expect curve.size > 20 and curve[0].x == left and curve[curve.size - 1].x == right
