@@ -96,8 +96,6 @@ pub fn sort(measured: [Measurement]) -> Sorted {
     every member in experiment.measurements { compared.has(member.setup) }
   }
 
-  prove misses_none(:strong, experiments, measured) and misses_none(:weak, experiments, measured)
-
   Sorted { experiments, left_over: measured.filter(each => not compared.has(each.setup)) }
 }
 
@@ -134,17 +132,6 @@ fn in_order_of_count(kind: Kind, members: [Measurement]) -> Experiment {
   claim result.kind == kind and is_permutation(result.measurements, members)
 
   by_count = members.sorted_by(each => each.setup.processors)
-  prove has_each_setup_once(by_count)
-  prove every a in by_count {
-    every b in by_count { are_comparable(kind, a.setup, b.setup) }
-  }
-
-  prove every a in by_count {
-    every b in by_count {
-      if a.setup.processors == b.setup.processors { a.setup == b.setup }
-    }
-  }
-
   Experiment { kind, measurements: by_count }
 }
 

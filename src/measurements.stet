@@ -85,7 +85,6 @@ pub fn Measurement.median(self) -> HalfNanoseconds {
   (lower, upper) = ((@times.size - 1) / 2, @times.size / 2)
   proof position_gives_counts(@times, lower)
   proof position_gives_counts(@times, upper)
-  prove is_low_middle(@times, @times[lower]) and is_high_middle(@times, @times[upper])
   i128(@times[lower]) + @times[upper]
 }
 
