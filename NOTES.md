@@ -30,6 +30,7 @@
 - Headings ignore case, and spaces around any cell are dropped. Otherwise names match exactly, so
   "Ada" and "ada" are two students.
 - Commas, tabs, semicolons or bars separate the cells. Decimals need a point. Empty rows are skipped.
+  A line with too few or too many cells is refused, even if it has only spaces.
 - A quoted cell can have several lines, but is refused if they read as runs, which is what ditto
   marks (`"`) would make of the rows between them.
 - A blank student or `--by` cell is refused. Any column that isn't used is named in the report,

@@ -52,16 +52,32 @@ and `T(p)` the median time on `p`:
 ## What's proved, and what's tested
 
 These are proved of the runs once they've been read:
-- Runs are pooled as repeats only if their student, `--by` columns, size and count are all equal,
-  and none is lost.
+- Runs are pooled as repeats only if their student, `--by` columns, size and count are all equal.
+  None is lost, and none is counted twice.
+- A count's median is its middle repeat, or halfway between the middle two. Its fastest and slowest
+  times are real repeats, and no repeat lies outside them.
 - An experiment has runs of only one student and one set of `--by` values, with exactly the same
-  total size or exactly the same size per processor. It has all of those runs, and no made-up ones.
-  Every such experiment is found, and a run that's in none is set aside to be listed.
+  total size or exactly the same size per processor, on at least two different counts. It has all of
+  those runs, and no made-up ones. Every such experiment is found, and a run is set aside to be
+  listed just when it's in none.
 - The baseline was measured, and nothing in its experiment used fewer processors.
-- The recommended count was measured, and its median met the target, in exact arithmetic. No count
-  that met the target was faster, and every smaller count was slower.
+- The recommended count was measured. Its median met the target, in exact arithmetic, and so did at
+  least half of its repeats. No count that met the target was faster, and every smaller count was
+  slower.
 
-Reading the file, taking the median and the range, the speedup figures, the fit, the file names, and
-everything about how the results are printed and drawn are only tested. The tests compare the whole
-command with a slow model on generated files, recover known models from their timings, check where
-the charts' marks land, and run the built program on a million runs.
+These are proved of the whole command:
+- It saves no chart until the file has been read and accepted.
+- It never saves two charts under the same name, even ignoring case. Making a path from the name is
+  only tested.
+
+The proofs stop at those values, and don't rule out a crash. The rest is only tested:
+
+| Only tested | How |
+|-|-|
+| Reading the file | Generated files in each layout are read back exactly, or refused at the bad line. |
+| That every experiment and left-over run reaches the report once, with the right figures and warnings, and that each experiment's chart is saved | The whole command is compared with a slow model, on generated files. |
+| What a chart shows | Dots, bars, the ideal and target lines and the recommendation are read back against the axes' labels, and compared with generated timings. Each processor label has to be a count that was run. Examples cover the fitted curve and the legend. No test renders the picture. |
+| The fit and the serial share | Known models are recovered from their timings. On noisy runs, a slow search finds no closer model, and the worst miss is worked out again. Examples lie on both sides of the 10% limit. |
+| Exit codes, and a million runs | Examples, and scripts that run the built program. |
+
+That a chart doesn't replace the input is checked at run time, before each save.
