@@ -68,6 +68,22 @@ test "ditto marks can't hide the runs between them in one cell" {
     == "line 3: a quote takes in the runs on later lines"
 }
 
+test "a stray quote can't hide a run that has a bad time, or follows a note with a comma" {
+  expect problem(
+    each(
+      "size,processors,notes,seconds\n8,1,cold,10\n8,2,\",crashed\n8,4,\",3\n",
+      "size,processors,seconds,notes\n8,1,10,cold\n8,2,6,\"\n8,4,3s,\"\n",
+      "size,processors,seconds,notes\n8,1,10,cold\n8,2,6,\"\n8,4,3\u{a0},\"\n",
+      "size,processors,seconds,notes\n8,1,10,cold\n8,2,6,\"cold, slow\n8,4,3,warm\"\n",
+    )
+  ) == "line 3: a quote takes in the runs on later lines"
+}
+
+test "a stray quote in the header can't hide the first run" {
+  expect problem("size,processors,seconds,\"notes\n8,1,10,laptop 13\"\n8,2,6,\n8,4,3,\n")
+    == "line 1: a quote takes in the runs on later lines"
+}
+
 test "a note can have several lines, and commas" {
   note = each("cold\nfirst run", "flags:\n-O2,-g,-Wall,-pipe,-flto", "sizes\n1,2,3\n")
   sheet = parse("size,processors,seconds,notes\n8,1,10,\"{note}\"\n8,2,6,\n", [])
