@@ -141,7 +141,11 @@ fn Layout.line(self, cells: [Text], padding: Padding) -> Text {
     if padding is :spaced { " {text} " } else { text }
   })
 
-  (written[@rotation..] + written[..@rotation]).join(character(@separator))
+  @joined(written)
+}
+
+fn Layout.joined(self, cells: [Text]) -> Text {
+  (cells[@rotation..] + cells[..@rotation]).join(character(@separator))
 }
 
 fn Layout.lines(self, rows: [Row]) -> List<Text> {
@@ -187,4 +191,41 @@ test "a bad cell in any row refuses the file, with that row's line" (
   lines.push(layout.line(cells, spoiled.padding))
   expect problem(layout.file(lines + layout.lines(after)[1..]), ["machine"])
     .starts_with("line {lines.size}: {headings[column]} must be ")
+}
+
+// What a person may have typed in a row, besides its quotes.
+type Slip = nothing | separator_in_note | bad_size | bad_count | bad_time | odd_spaces
+
+fn Row.typed(self, slip: Slip, separator: Separator) -> List<Text> {
+  var cells = Row { ..self, student: :plain, machine: :accented }.cells()
+  match slip {
+    :nothing => {}
+    :separator_in_note => cells[5] = "cold{character(separator)} slow"
+    :bad_size => cells[2] = ""
+    :bad_count => cells[3] = "all"
+    :bad_time => cells[4] = "crashed"
+    :odd_spaces => cells = cells.map(text => "{text}\u{a0}")
+  }
+
+  cells
+}
+
+// A ditto mark is the whole cell, and any other stray quote is at one end of it.
+data StrayQuote { line: u8, is_ditto: Bool }
+type TypedRows = List<(Row, Slip)> where 1 <= it.size <= 5
+
+test "a file is never accepted with a run inside another row's quotes" (
+  rows: TypedRows,
+  opening: StrayQuote,
+  closing: StrayQuote,
+  layout: Layout,
+) {
+  var sheet = [headings] + rows.map(((row, slip)) => row.typed(slip, layout.separator))
+  first = Int(opening.line) % rows.size
+  last = first + 1 + Int(closing.line) % (rows.size - first)
+  column = each(0..headings.size)
+  sheet[first][column] = if opening.is_ditto { "\"" } else { "\"{sheet[first][column]}" }
+  sheet[last][column] = if closing.is_ditto { "\"" } else { "{sheet[last][column]}\"" }
+  lines = sheet.map(cells => layout.joined(cells)) + [layout.line(rows[0].0.cells(), :bare)]
+  expect problem(layout.file(lines)) != "accepted"
 }
