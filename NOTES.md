@@ -31,8 +31,9 @@
   "Ada" and "ada" are two students.
 - Commas, tabs, semicolons or bars separate the cells. Decimals need a point. Empty rows are skipped.
   A line with too few or too many cells is refused, even if it has only spaces.
-- A quoted cell can have several lines, but is refused if they read as runs, which is what ditto
-  marks (`"`) would make of the rows between them.
+- A quoted cell or heading can have several lines, but is refused if they read as runs, which is
+  what two stray quotes or ditto marks (`"`) would make of the rows between them. A line reads as a
+  run if it has at least as many cells as the header, and two of them are numbers.
 - A blank student or `--by` cell is refused. Any column that isn't used is named in the report,
   by its position if it has no heading. An empty column with no heading isn't.
 - Sizes and counts are whole numbers from 1 to 9.2e18, and may be written as `1e6`. Times are from

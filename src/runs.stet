@@ -36,6 +36,7 @@ fn read_rows(text: Str, by: [Text]) -> Sheet {
   if text.is_blank() { fail InvalidSheet { message: "there are no runs" } }
   separator = csv.guess_separator(text)
   var reader = csv.named_reader(text, separator)
+  refuse_swallowed_runs(reader.names, reader.line, separator, own_runs: 0)
   reader.rename_columns(heading => column_name(heading))
   for column in required_columns + by {
     if not reader.names.has(column) {
@@ -51,10 +52,7 @@ fn read_rows(text: Str, by: [Text]) -> Sheet {
   while reader.next() {
     // A spreadsheet writes an empty row as bare separators.
     if reader.row.all(text_in_cell => text_in_cell.is_blank()) { continue }
-    if has_swallowed_runs(reader, separator) {
-      fail InvalidSheet { message: "line {reader.line}: a quote takes in the runs on later lines" }
-    }
-
+    refuse_swallowed_runs(reader.row, reader.line, separator, own_runs: 1)
     setup = Setup {
       series: series_columns.map(column => series_label(reader, column)),
       size: whole_number(reader, "size"),
@@ -90,17 +88,22 @@ fn unused_columns(names: [Text], used: [Text], is_filled: [Bool]) -> List<Text> 
 
 // Two stray quotes, such as ditto marks, are valid CSV for one cell that holds every line between
 // them. This tells that from a note of several lines by reading the row again without its quotes.
-fn has_swallowed_runs(reader: csv.Reader, separator: csv.Separator) -> Bool {
-  if not reader.row.any(text => text.has('\n')) { return false }
+fn refuse_swallowed_runs(cells: [Text], line: Int, separator: csv.Separator, own_runs: Int) {
+  if not cells.any(text => text.has('\n')) { return }
   between = "{Char(separator)}"
-  unquoted = reader.row.map(text => if text.has('\n') { text } else { text.replace(between, " ") })
-  seconds_at = reader.names.find("seconds") else panic("the header was checked for this column")
-  timed_lines = unquoted.join(between).lines().count(line => {
-    cells = line.split_text(between).list()
-    cells.size == reader.names.size and parse_nanoseconds(cells[seconds_at].trim()) is not none
-  })
+  lines = cells.join(between).lines()
+  if lines.count(text => looks_like_run(text.split_text(between).list(), cells.size)) > own_runs {
+    fail InvalidSheet { message: "line {line}: a quote takes in the runs on later lines" }
+  }
+}
 
-  timed_lines > 1
+// A run has three figures, but one may be mistyped, and a separator in a note may have moved them.
+fn looks_like_run(cells: [Str], columns: Int) -> Bool {
+  cells.size >= columns and cells.count(text => is_figure(unicode.trim(text))) >= 2
+}
+
+fn is_figure(text: Str) -> Bool {
+  parse_whole_number(text) is not none or parse_nanoseconds(text) is not none
 }
 
 fn cell(reader: csv.Reader, column: Str) -> Text {

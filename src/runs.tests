@@ -84,6 +84,10 @@ test "a stray quote in the header can't hide the first run" {
     == "line 1: a quote takes in the runs on later lines"
 }
 
+test "a heading can have several lines" {
+  expect parse("size,processors,seconds,\"notes\n(if any)\"\n8,1,10,\n", []).runs.size == 1
+}
+
 test "a note can have several lines, and commas" {
   note = each("cold\nfirst run", "flags:\n-O2,-g,-Wall,-pipe,-flto", "sizes\n1,2,3\n")
   sheet = parse("size,processors,seconds,notes\n8,1,10,\"{note}\"\n8,2,6,\n", [])
