@@ -84,6 +84,13 @@ test "a stray quote in the header can't hide the first run" {
     == "line 1: a quote takes in the runs on later lines"
 }
 
+test "ditto marks that a spreadsheet saved don't make one student of two" {
+  ditto = `""""`
+  rows = "Ada,8,1,100\n{ditto},8,2,50\nGrace,8,1,10\n{ditto},8,4,3\n"
+  expect problem("student,size,processors,seconds\n{rows}")
+    == `line 3: student must be filled in, but is """`
+}
+
 test "a heading can have several lines" {
   expect parse("size,processors,seconds,\"notes\n(if any)\"\n8,1,10,\n", []).runs.size == 1
 }
