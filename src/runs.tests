@@ -240,3 +240,41 @@ test "a file is never accepted with a run inside another row's quotes" (
   lines = sheet.map(cells => layout.joined(cells)) + [layout.line(rows[0].0.cells(), :bare)]
   expect problem(layout.file(lines)) != "accepted"
 }
+
+// The ways to write "as above", as a keyboard or a spreadsheet's autocorrect leaves them.
+const as_above: List<Text> = [
+  "",
+  "\u{200b}",
+  "\"",
+  "''",
+  "“",
+  "”",
+  "„",
+  "’’",
+  "»",
+  "\u{2033}",
+  "\u{3003}",
+  "\u{ff02}",
+  "-\"-",
+  "— „ —",
+]
+
+test "a row is never filed under a mark that means the one above" (
+  before: Rows,
+  marked: Row,
+  layout: Layout,
+) {
+  column = each(0, 1)
+  var cells = marked.cells(), lines = layout.lines(before)
+  cells[column] = as_above[each(0..as_above.size)]
+  lines.push(layout.line(cells, marked.padding))
+  expect problem(layout.file(lines), ["machine"])
+    .starts_with("line {lines.size}: {headings[column]} must be filled in")
+}
+
+test "a name can have quotes in it, and a --by value can be a symbol" {
+  label = each("O'Neil", "„Ada“", "13\"", "李", "-", "✓")
+  cell = "\"{label.replace("\"", "\"\"")}\""
+  sheet = parse("student,simd,size,processors,seconds\n{cell},{cell},8,1,10\n", ["simd"])
+  expect sheet.runs[0].setup.series == [label, "simd {label}"]
+}
