@@ -34,8 +34,10 @@
 - A quoted cell or heading can have several lines, but is refused if they read as runs, which is
   what two stray quotes or ditto marks (`"`) would make of the rows between them. A line reads as a
   run if it has at least as many cells as the header, and two of them are numbers.
-- A blank student or `--by` cell is refused. Any column that isn't used is named in the report,
-  by its position if it has no heading. An empty column with no heading isn't.
+- A student or `--by` cell is refused if it's blank or a ditto mark: a quote of any kind, with no
+  letter or digit. Anything else is a name, even `-` or `same`.
+- Any column that isn't used is named in the report, by its position if it has no heading. An empty
+  column with no heading isn't.
 - Sizes and counts are whole numbers from 1 to 9.2e18, and may be written as `1e6`. Times are from
   1e-9 to 9.2e9 seconds, and are rounded to the nanosecond.
 - A bad row stops the command before any chart is saved.

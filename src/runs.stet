@@ -22,6 +22,7 @@ type Seconds = Decimal(9)
 
 const required_columns: List<Text> = ["size", "processors", "seconds"]
 const student_column = "student"
+const ditto_marks = "\"'“”„‘’«»\u{2033}\u{3003}\u{ff02}"
 
 // Reads every row, or fails at the first bad one. `by` names more columns that keep runs apart.
 pub fn parse(text: Str, by: [Text]) -> Sheet {
@@ -115,11 +116,16 @@ fn invalid_cell(reader: csv.Reader, column: Str, expected: Str) -> InvalidSheet 
   InvalidSheet { message: "line {reader.line}: {column} must be {expected}, but is \"{found}\"" }
 }
 
-// A blank is refused because it often means "as above", and would pool different people's runs.
 fn series_label(reader: csv.Reader, column: Str) -> Text {
   value = cell(reader, column)
-  if value.is_empty() { fail invalid_cell(reader, column, "filled in") }
+  if means_as_above(value) { fail invalid_cell(reader, column, "filled in") }
   if column == student_column { value } else { "{column} {value}" }
+}
+
+// Taking a blank or a ditto mark for a name would pool different people's runs.
+fn means_as_above(label: Str) -> Bool {
+  if label.chars.any(c => unicode.is_letter(c) or unicode.is_digit(c)) { return false }
+  label.is_blank() or label.chars.any(c => ditto_marks.chars.has(c))
 }
 
 fn whole_number(reader: csv.Reader, column: Str) -> Positive {
