@@ -20,6 +20,12 @@ test "tabs and semicolons separate cells too, and empty rows are skipped" {
   expect parse(text, []).runs.map(run => run.nanoseconds) == [3_000_000_000, 4_000_000_000]
 }
 
+test "a line of spaces is an empty row, and so is one above the header" {
+  file = "size,processors,seconds\n8,2,3\n"
+  text: Text = each("{file} \n", ",,\n{file}")
+  expect problem(text) == "accepted"
+}
+
 test "the student and the --by columns make the series" {
   text = "machine,student,size,processors,seconds\nlaptop,Ada,8,2,3\n"
   expect parse(text, []).runs[0].setup.series == ["Ada"]
