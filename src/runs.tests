@@ -110,6 +110,7 @@ test "a note can have several lines, and commas" {
 type Name = plain | lower_case | with_separators | with_quotes | accented
 type Padding = bare | spaced | quoted
 type Separator = comma | tab | semicolon | bar
+type EmptyRow = nothing | spaces | separators | one_separator
 type Rotation = Int where 0 <= it <= 5
 
 data Row {
@@ -119,13 +120,19 @@ data Row {
   processors: Positive,
   nanoseconds: Positive,
   padding: Padding,
-  follows_empty_row: Bool,
+  follows: EmptyRow?,
 }
 
 type Rows = List<Row> where 1 <= it.size <= 30
 
 // The ways in which one table can be written.
-data Layout { separator: Separator, rotation: Rotation, has_crlf: Bool, ends_last_line: Bool }
+data Layout {
+  separator: Separator,
+  rotation: Rotation,
+  above_header: EmptyRow?,
+  has_crlf: Bool,
+  ends_last_line: Bool,
+}
 
 table spelling(name: Name) -> Str {
   :plain           => "Ada"
@@ -165,17 +172,24 @@ fn Layout.joined(self, cells: [Text]) -> Text {
   (cells[@rotation..] + cells[..@rotation]).join(character(@separator))
 }
 
-fn Layout.lines(self, rows: [Row]) -> List<Text> {
-  var lines: List<Text> = [@line(headings, :bare)]
-  for row in rows {
-    if row.follows_empty_row {
-      lines.push(if row.padding is :bare { "" } else { @line(headings.map(_ => ""), :bare) })
-    }
-
-    lines.push(@line(row.cells(), row.padding))
+fn Layout.empty_lines(self, row: EmptyRow?) -> List<Text> {
+  kind = row else return []
+  line: Text = match kind {
+    :nothing => ""
+    :spaces => " \t\u{a0}"
+    :separators => @joined(headings.map(_ => ""))
+    :one_separator => " {character(@separator)}"
   }
 
-  lines
+  [line]
+}
+
+fn Layout.row_lines(self, rows: [Row]) -> List<Text> {
+  rows.flat_map(row => @empty_lines(row.follows) + [@line(row.cells(), row.padding)])
+}
+
+fn Layout.lines(self, rows: [Row]) -> List<Text> {
+  @empty_lines(@above_header) + [@line(headings, :bare)] + @row_lines(rows)
 }
 
 fn Layout.file(self, lines: [Text]) -> Text {
@@ -206,7 +220,7 @@ test "a bad cell in any row refuses the file, with that row's line" (
   var cells = spoiled.cells(), lines = layout.lines(before)
   cells[column] = bad
   lines.push(layout.line(cells, spoiled.padding))
-  expect problem(layout.file(lines + layout.lines(after)[1..]), ["machine"])
+  expect problem(layout.file(lines + layout.row_lines(after)), ["machine"])
     .starts_with("line {lines.size}: {headings[column]} must be ")
 }
 
