@@ -2,6 +2,7 @@
 import csv
 import decimal
 import unicode
+import ./rows { Rows, column_name }
 
 pub type Positive = Int where it >= 1
 
@@ -31,14 +32,11 @@ pub fn parse(text: Str, by: [Text]) -> Sheet {
   }
 }
 
-fn column_name(heading: Str) -> Text { unicode.lower(unicode.trim(heading)) }
-
 fn read_rows(text: Str, by: [Text]) -> Sheet {
-  if text.is_blank() { fail InvalidSheet { message: "there are no runs" } }
   separator = csv.guess_separator(text)
-  var reader = csv.named_reader(text, separator)
-  refuse_swallowed_runs(reader.names, reader.line, separator, own_runs: 0)
-  reader.rename_columns(heading => column_name(heading))
+  var reader = Rows(text, separator)
+  if reader.names.is_empty() { fail InvalidSheet { message: "there are no runs" } }
+  refuse_swallowed_runs(reader, separator, own_runs: 0)
   for column in required_columns + by {
     if not reader.names.has(column) {
       fail InvalidSheet { message: "the first row has no column named \"{column}\"" }
@@ -51,9 +49,7 @@ fn read_rows(text: Str, by: [Text]) -> Sheet {
 
   var runs = List<Run>(), is_filled = List.filled(reader.names.size, false)
   while reader.next() {
-    // A spreadsheet writes an empty row as bare separators.
-    if reader.row.all(text_in_cell => text_in_cell.is_blank()) { continue }
-    refuse_swallowed_runs(reader.row, reader.line, separator, own_runs: 1)
+    refuse_swallowed_runs(reader, separator, own_runs: 1)
     setup = Setup {
       series: series_columns.map(column => series_label(reader, column)),
       size: whole_number(reader, "size"),
@@ -61,7 +57,7 @@ fn read_rows(text: Str, by: [Text]) -> Sheet {
     }
 
     runs.push(Run { setup, nanoseconds: time_taken(reader) })
-    for at, text_in_cell in reader.row {
+    for at, text_in_cell in reader.cells() {
       if not is_filled[at] { is_filled[at] = not text_in_cell.is_blank() }
     }
   }
@@ -89,12 +85,13 @@ fn unused_columns(names: [Text], used: [Text], is_filled: [Bool]) -> List<Text> 
 
 // Two stray quotes, such as ditto marks, are valid CSV for one cell that holds every line between
 // them. This tells that from a note of several lines by reading the row again without its quotes.
-fn refuse_swallowed_runs(cells: [Text], line: Int, separator: csv.Separator, own_runs: Int) {
+fn refuse_swallowed_runs(reader: Rows, separator: csv.Separator, own_runs: Int) {
+  cells = reader.cells()
   if not cells.any(text => text.has('\n')) { return }
   between = "{Char(separator)}"
   lines = cells.join(between).lines()
   if lines.count(text => looks_like_run(text.split_text(between).list(), cells.size)) > own_runs {
-    fail InvalidSheet { message: "line {line}: a quote takes in the runs on later lines" }
+    fail InvalidSheet { message: "line {reader.line()}: a quote takes in the runs on later lines" }
   }
 }
 
@@ -107,16 +104,16 @@ fn is_figure(text: Str) -> Bool {
   parse_whole_number(text) is not none or parse_nanoseconds(text) is not none
 }
 
-fn cell(reader: csv.Reader, column: Str) -> Text {
+fn cell(reader: Rows, column: Str) -> Text {
   unicode.trim(reader.get(column) else panic("the header was checked for this column"))
 }
 
-fn invalid_cell(reader: csv.Reader, column: Str, expected: Str) -> InvalidSheet {
+fn invalid_cell(reader: Rows, column: Str, expected: Str) -> InvalidSheet {
   found = cell(reader, column)
-  InvalidSheet { message: "line {reader.line}: {column} must be {expected}, but is \"{found}\"" }
+  InvalidSheet { message: "line {reader.line()}: {column} must be {expected}, but is \"{found}\"" }
 }
 
-fn series_label(reader: csv.Reader, column: Str) -> Text {
+fn series_label(reader: Rows, column: Str) -> Text {
   value = cell(reader, column)
   if means_as_above(value) { fail invalid_cell(reader, column, "filled in") }
   if column == student_column { value } else { "{column} {value}" }
@@ -128,12 +125,12 @@ fn means_as_above(label: Str) -> Bool {
   label.is_blank() or label.chars.any(c => ditto_marks.chars.has(c))
 }
 
-fn whole_number(reader: csv.Reader, column: Str) -> Positive {
+fn whole_number(reader: Rows, column: Str) -> Positive {
   parse_whole_number(cell(reader, column))
     else fail invalid_cell(reader, column, "a whole number from 1 to 9.2e18")
 }
 
-fn time_taken(reader: csv.Reader) -> Positive {
+fn time_taken(reader: Rows) -> Positive {
   parse_nanoseconds(cell(reader, "seconds"))
     else fail invalid_cell(reader, "seconds", "a number from 1e-9 to 9.2e9")
 }

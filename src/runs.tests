@@ -56,9 +56,10 @@ test "a bad file is refused, with the line that's wrong" {
     == `line 4: seconds must be a number from 1e-9 to 9.2e9, but is "fast"`
   expect problem("{header},8,2,1\n") == `line 3: student must be filled in, but is ""`
   expect problem("{header}Ada,8,2\n").starts_with("line 3: ")
+  expect problem("{header}Ada,8,2,1,5\n").starts_with("line 3: ")
   expect problem("size,Size,processors,seconds\n1,2,3,4\n").starts_with("line 1: ")
   expect problem("size,seconds\n8,1\n") == `the first row has no column named "processors"`
-  expect problem(each("", "size,processors,seconds\n")) == "there are no runs"
+  expect problem(each("", " \n,,\n", "size,processors,seconds\n")) == "there are no runs"
 }
 
 test "ditto marks can't hide the runs between them in one cell" {
@@ -123,7 +124,7 @@ data Row {
   follows: EmptyRow?,
 }
 
-type Rows = List<Row> where 1 <= it.size <= 30
+type SomeRows = List<Row> where 1 <= it.size <= 30
 
 // The ways in which one table can be written.
 data Layout {
@@ -197,7 +198,10 @@ fn Layout.file(self, lines: [Text]) -> Text {
   lines.join(ending) + if @ends_last_line { ending } else { "" }
 }
 
-test "every row is read back exactly, however the file is laid out" (rows: Rows, layout: Layout) {
+test "every row is read back exactly, however the file is laid out" (
+  rows: SomeRows,
+  layout: Layout,
+) {
   sheet = parse(layout.file(layout.lines(rows)), ["machine"])
   expect sheet.ignored_columns == ["notes"]
   expect sheet.runs == rows.map(row => {
@@ -280,7 +284,7 @@ const as_above: List<Text> = [
 ]
 
 test "a row is never filed under a mark that means the one above" (
-  before: Rows,
+  before: SomeRows,
   marked: Row,
   layout: Layout,
 ) {

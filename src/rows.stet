@@ -1,0 +1,47 @@
+// Reads the rows of a CSV file that a person wrote. csv's named reader would take an empty row for
+// the header, and refuse a line of spaces for having too few cells.
+import csv
+import unicode
+
+// The current row is the header until `next` is called. With no header, there are no names.
+pub type Rows { reader: csv.Reader, pub readonly names: List<Text> }
+
+pub fn column_name(heading: Str) -> Text { unicode.lower(unicode.trim(heading)) }
+
+pub fn Rows.new(text: Str, separator: csv.Separator) -> Rows {
+  var reader = csv.reader(text, separator)
+  if not next_filled_row(edit reader) { return Rows { reader, names: [] } }
+  names = reader.row.map(heading => column_name(heading))
+  filled = names.filter(name => not name.is_empty())
+  if Set.of(filled).size < filled.size {
+    fail csv.ParseError { line: reader.line, kind: :duplicate_column }
+  }
+
+  Rows { reader, names }
+}
+
+// Moves to the next row that isn't empty, and returns false if there's none.
+pub fn Rows.next(edit self) -> Bool {
+  if not next_filled_row(edit @reader) { return false }
+  if @reader.row.size != @names.size {
+    fail csv.ParseError { line: @reader.line, kind: :wrong_cell_count }
+  }
+
+  true
+}
+
+// A spreadsheet writes an empty row as bare separators.
+fn next_filled_row(edit reader: csv.Reader) -> Bool {
+  while reader.next() {
+    if not reader.row.all(text => text.is_blank()) { return true }
+  }
+
+  false
+}
+
+// The line on which the current row starts.
+pub fn Rows.line(self) -> Int { @reader.line }
+
+pub fn Rows.cells(self) -> [Text] { @reader.row }
+
+pub fn Rows.get(self, name: Str) -> Str? { @reader.row[try @names.find(name)] }
