@@ -26,6 +26,15 @@ test "a line of spaces is an empty row, and so is one above the header" {
   expect problem(text) == "accepted"
 }
 
+test "tabs that line up the cells, or commas in a heading, aren't taken for the separator" {
+  text: Str = each(
+    "size,\tprocessors,\tseconds\n8,\t1,\t10\n",
+    "size\tprocessors\tseconds\tflags, such as -O2, -g, -Wall, -flto\n8\t1\t10\t-O2,-g\n",
+  )
+
+  expect problem(text) == "accepted"
+}
+
 test "the student and the --by columns make the series" {
   text = "machine,student,size,processors,seconds\nlaptop,Ada,8,2,3\n"
   expect parse(text, []).runs[0].setup.series == ["Ada"]
