@@ -118,7 +118,7 @@ test "a note can have several lines, and commas" {
 }
 
 type Name = plain | lower_case | with_separators | with_quotes | accented
-type Padding = bare | spaced | quoted
+type Padding = bare | spaced | tabbed | quoted
 type Separator = comma | tab | semicolon | bar
 type EmptyRow = nothing | spaces | separators | one_separator
 type Rotation = Int where 0 <= it <= 5
@@ -140,6 +140,8 @@ data Layout {
   separator: Separator,
   rotation: Rotation,
   above_header: EmptyRow?,
+  header_padding: Padding,
+  has_separators_in_heading: Bool,
   has_crlf: Bool,
   ends_last_line: Bool,
 }
@@ -172,6 +174,7 @@ fn Layout.line(self, cells: [Text], padding: Padding) -> Text {
       return "\"{text.replace("\"", "\"\"")}\""
     }
 
+    if padding is :tabbed and @separator is not :tab { return "\t{text}\t" }
     if padding is :spaced { " {text} " } else { text }
   })
 
@@ -180,6 +183,13 @@ fn Layout.line(self, cells: [Text], padding: Padding) -> Text {
 
 fn Layout.joined(self, cells: [Text]) -> Text {
   (cells[@rotation..] + cells[..@rotation]).join(character(@separator))
+}
+
+// It can have more of each other separator than the header has of its own.
+fn Layout.notes_heading(self) -> Text {
+  if not @has_separators_in_heading { return "notes" }
+  others = Separator.all.filter(other => other != @separator)
+  "notes{others.map(other => "{character(other)}x".repeat(6)).join("")}"
 }
 
 fn Layout.empty_lines(self, row: EmptyRow?) -> List<Text> {
@@ -199,7 +209,9 @@ fn Layout.row_lines(self, rows: [Row]) -> List<Text> {
 }
 
 fn Layout.lines(self, rows: [Row]) -> List<Text> {
-  @empty_lines(@above_header) + [@line(headings, :bare)] + @row_lines(rows)
+  @empty_lines(@above_header)
+    + [@line(headings[..5] + [@notes_heading()], @header_padding)]
+    + @row_lines(rows)
 }
 
 fn Layout.file(self, lines: [Text]) -> Text {
@@ -212,7 +224,7 @@ test "every row is read back exactly, however the file is laid out" (
   layout: Layout,
 ) {
   sheet = parse(layout.file(layout.lines(rows)), ["machine"])
-  expect sheet.ignored_columns == ["notes"]
+  expect sheet.ignored_columns == [layout.notes_heading()]
   expect sheet.runs == rows.map(row => {
     series: List<Text> = [spelling(row.student), "machine {spelling(row.machine)}"]
     Run {
@@ -310,4 +322,13 @@ test "a name can have quotes in it, and a --by value can be a symbol" {
   cell = "\"{label.replace("\"", "\"\"")}\""
   sheet = parse("student,simd,size,processors,seconds\n{cell},{cell},8,1,10\n", ["simd"])
   expect sheet.runs[0].setup.series == [label, "simd {label}"]
+}
+
+test "a missing column is the one that's named, however the file is laid out" (
+  rows: SomeRows,
+  layout: Layout,
+) {
+  missing = each("size", "processors", "seconds")
+  expect problem(layout.file(layout.lines(rows)).replace(missing, "other"))
+    == "the first row has no column named \"{missing}\""
 }
