@@ -29,9 +29,10 @@
 - A size per processor needn't be whole: 1,000 on 3 and 2,000 on 6 are one experiment.
 - Headings ignore case, and spaces around any cell are dropped. Otherwise names match exactly, so
   "Ada" and "ada" are two students.
-- Commas, tabs, semicolons or bars separate the cells. Decimals need a point. A row with nothing but
-  spaces and separators is skipped, even above the header. Any other with too few or too many cells
-  is refused.
+- Commas, tabs, semicolons or bars separate the cells, whichever separates the required headings.
+  Decimals need a point.
+- A row with nothing but spaces and separators is skipped, even above the header. Any other with too
+  few or too many cells is refused.
 - A quoted cell or heading can have several lines, but is refused if they read as runs, which is
   what two stray quotes or ditto marks (`"`) would make of the rows between them. A line reads as a
   run if it has at least as many cells as the header, and two of them are numbers.

@@ -3,21 +3,41 @@
 import csv
 import unicode
 
+// The tab comes last, since it can also pad cells that something else separates.
+const separators: List<csv.Separator> = [',', ';', '|', '\t']
+
 // The current row is the header until `next` is called. With no header, there are no names.
-pub type Rows { reader: csv.Reader, pub readonly names: List<Text> }
+pub type Rows {
+  reader: csv.Reader,
+  pub readonly separator: csv.Separator,
+  pub readonly names: List<Text>,
+}
 
 pub fn column_name(heading: Str) -> Text { unicode.lower(unicode.trim(heading)) }
 
-pub fn Rows.new(text: Str, separator: csv.Separator) -> Rows {
+// The separator is the one that gives the header the most of the `wanted` columns.
+pub fn Rows.new(text: Str, wanted: [Text]) -> Rows {
+  separator = separators.max_by(each => columns_found(text, each, wanted)) else never
   var reader = csv.reader(text, separator)
-  if not next_filled_row(edit reader) { return Rows { reader, names: [] } }
-  names = reader.row.map(heading => column_name(heading))
+  names = read_header(edit reader)
   filled = names.filter(name => not name.is_empty())
   if Set.of(filled).size < filled.size {
     fail csv.ParseError { line: reader.line, kind: :duplicate_column }
   }
 
-  Rows { reader, names }
+  Rows { reader, separator, names }
+}
+
+// A header that can't be read with this separator ranks below any that can.
+fn columns_found(text: Str, separator: csv.Separator, wanted: [Text]) -> Int {
+  var reader = csv.reader(text, separator)
+  names = read_header(edit reader) catch _ { return -1 }
+  wanted.count(name => names.has(name))
+}
+
+fn read_header(edit reader: csv.Reader) -> List<Text> {
+  if not next_filled_row(edit reader) { return [] }
+  reader.row.map(heading => column_name(heading))
 }
 
 // Moves to the next row that isn't empty, and returns false if there's none.

@@ -33,10 +33,9 @@ pub fn parse(text: Str, by: [Text]) -> Sheet {
 }
 
 fn read_rows(text: Str, by: [Text]) -> Sheet {
-  separator = csv.guess_separator(text)
-  var reader = Rows(text, separator)
+  var reader = Rows(text, required_columns)
   if reader.names.is_empty() { fail InvalidSheet { message: "there are no runs" } }
-  refuse_swallowed_runs(reader, separator, own_runs: 0)
+  refuse_swallowed_runs(reader, own_runs: 0)
   for column in required_columns + by {
     if not reader.names.has(column) {
       fail InvalidSheet { message: "the first row has no column named \"{column}\"" }
@@ -49,7 +48,7 @@ fn read_rows(text: Str, by: [Text]) -> Sheet {
 
   var runs = List<Run>(), is_filled = List.filled(reader.names.size, false)
   while reader.next() {
-    refuse_swallowed_runs(reader, separator, own_runs: 1)
+    refuse_swallowed_runs(reader, own_runs: 1)
     setup = Setup {
       series: series_columns.map(column => series_label(reader, column)),
       size: whole_number(reader, "size"),
@@ -85,10 +84,10 @@ fn unused_columns(names: [Text], used: [Text], is_filled: [Bool]) -> List<Text> 
 
 // Two stray quotes, such as ditto marks, are valid CSV for one cell that holds every line between
 // them. This tells that from a note of several lines by reading the row again without its quotes.
-fn refuse_swallowed_runs(reader: Rows, separator: csv.Separator, own_runs: Int) {
+fn refuse_swallowed_runs(reader: Rows, own_runs: Int) {
   cells = reader.cells()
   if not cells.any(text => text.has('\n')) { return }
-  between = "{Char(separator)}"
+  between = "{Char(reader.separator)}"
   lines = cells.join(between).lines()
   if lines.count(text => looks_like_run(text.split_text(between).list(), cells.size)) > own_runs {
     fail InvalidSheet { message: "line {reader.line()}: a quote takes in the runs on later lines" }
