@@ -128,6 +128,13 @@ test "says what's wrong with the input" with scenarios {
   })
 }
 
+test "a file that isn't UTF-8 is refused with its line" with scenarios {
+  with_tool(() => {
+    expect run_command("-", input: concat([sample, "\nZo", [0xeb], ",100,2,5,\n"]))
+      == CommandResult { exit_code: 1, stderr: "speedup: line 9: the file isn't UTF-8 text\n" }
+  })
+}
+
 test "a reader that goes away ends the tool with 141" with scenarios {
   with_tool(() => {
     process = start_command("runs.csv")
