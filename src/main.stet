@@ -46,12 +46,18 @@ fn read_input(options: Options) -> Input {
     fail Failure { code: :read_failed, message: "{e}" }
   }
 
-  text = contents.utf8() else fail Failure { code: :bad_runs, message: "the file isn't UTF-8 text" }
+  text = contents.utf8() else fail not_utf8(contents)
   sheet = runs.parse(text, options.by) catch e {
     fail Failure { code: :bad_runs, message: e.message }
   }
 
   Input { sheet, file }
+}
+
+fn not_utf8(contents: [u8]) -> Failure {
+  at = contents.find_invalid_utf8() else panic("the file should have an invalid byte")
+  line = 1 + contents[..at].count(byte => byte == '\n')
+  Failure { code: :bad_runs, message: "line {line}: the file isn't UTF-8 text" }
 }
 
 fn read_bytes(path: Path?) -> (List<u8>, io.Stat?) {

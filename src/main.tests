@@ -120,7 +120,7 @@ test "says what's wrong with the input" with scenarios {
     expect run_command("x")
       == CommandResult { exit_code: 2, stderr: "speedup: \"x\": no such file or folder\n" }
     expect run_command("-", input: [0xff])
-      == CommandResult { exit_code: 1, stderr: "speedup: the file isn't UTF-8 text\n" }
+      == CommandResult { exit_code: 1, stderr: "speedup: line 1: the file isn't UTF-8 text\n" }
     expect run_command("runs.csv --by machine") == CommandResult {
       exit_code: 1,
       stderr: "speedup: the first row has no column named \"machine\"\n",
