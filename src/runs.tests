@@ -15,6 +15,11 @@ test "a column with no heading is named by its position, unless it's empty" {
   expect sheet.ignored_columns == ["column 1 (no heading)", "notes"]
 }
 
+test "a column with no heading isn't called ignored when --by uses it" {
+  sheet = parse(",size,processors,seconds,\nAda,8,1,10,cold\n", [""])
+  expect sheet.ignored_columns == ["column 5 (no heading)"]
+}
+
 test "tabs and semicolons separate cells too, and empty rows are skipped" {
   text = "size,processors,seconds\n8,2,3\n\n,,\n8,2,4\n".replace(",", each(",", "\t", ";"))
   expect parse(text, []).runs.map(run => run.nanoseconds) == [3_000_000_000, 4_000_000_000]
