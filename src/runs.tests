@@ -337,3 +337,27 @@ test "a missing column is the one that's named, however the file is laid out" (
   expect problem(layout.file(layout.lines(rows)).replace(missing, "other"))
     == "the first row has no column named \"{missing}\""
 }
+
+type Extra = unheaded | machine | program
+data Column { heading: Extra, is_in_by: Bool }
+type Columns = List<Column> where it.size <= 5
+
+test "each filled column either keeps runs apart or is named as ignored" (columns: Columns) {
+  names =
+    columns.map(column => Text(if column.heading is :unheaded { "" } else { column.heading.name }))
+  if names.count(name => name == "machine") > 1 or names.count(name => name == "program") > 1 {
+    return
+  }
+
+  cells = List.filled_by(columns.size, at => "cell{at}")
+  by = List
+    .filled_by(columns.size, at => at)
+    .filter(at => columns[at].is_in_by)
+    .map(at => names[at])
+  sheet = parse("{(names + required_columns).join(",")}\n{(cells + ["8,1,10"]).join(",")}\n", by)
+  for at, name in names {
+    is_used = sheet.runs[0].setup.series.any(label => label.ends_with(cells[at]))
+    listed_as: Text = if name.is_empty() { "column {at + 1} (no heading)" } else { name }
+    expect is_used != sheet.ignored_columns.has(listed_as)
+  }
+}
