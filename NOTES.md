@@ -39,7 +39,7 @@
 - A student or `--by` cell is refused if it's blank or a ditto mark: a quote of any kind, with no
   letter or digit. Anything else is a name, even `-` or `same`.
 - Any column that isn't used is named in the report, by its position if it has no heading. An empty
-  column with no heading isn't.
+  column with no heading isn't. `--by ''` uses the first column that has no heading.
 - Sizes and counts are whole numbers from 1 to 9.2e18, and may be written as `1e6`. Times are from
   1e-9 to 9.2e9 seconds, and are rounded to the nanosecond.
 - A bad row stops the command before any chart is saved.

@@ -70,12 +70,14 @@ fn read_rows(text: Str, by: [Text]) -> Sheet {
 
 // A spreadsheet may add empty columns with no heading, which aren't worth a mention.
 fn unused_columns(names: [Text], used: [Text], is_filled: [Bool]) -> List<Text> {
+  used_at = used.filter_map(name => names.find(name))
   var unused = List<Text>()
   for at, name in names {
-    if name.is_empty() {
-      if is_filled[at] { unused.push("column {at + 1} (no heading)") }
-    } else if not used.has(name) {
+    if used_at.has(at) { continue }
+    if not name.is_empty() {
       unused.push(name)
+    } else if is_filled[at] {
+      unused.push("column {at + 1} (no heading)")
     }
   }
 
