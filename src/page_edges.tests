@@ -59,3 +59,24 @@ test "a long title in capitals stays on the page" {
 test "so does the label of a very large count" {
   expect_words_on_page("Ada", [1, 9_000_000_000_000_000_001])
 }
+
+table Letter | glyph: Str {
+  small      | "b"
+  small_m    | "m"
+  small_w    | "w"
+  capital    | "O"
+  capital_w  | "W"
+  at_sign    | "@"
+  percent    | "%"
+  cyrillic   | "Ш"
+  chinese    | "李"
+}
+
+type Length = Int where 1 <= it <= 90
+type Words = List<(Letter, Length)> where 1 <= it.size <= 8
+type Counts = List<Positive> where 2 <= it.size <= 4
+
+test "so do any name and any counts" (words: Words, counts: Counts) {
+  name = words.map(((letter, length)) => letter.glyph.repeat(length)).join(" ")
+  expect_words_on_page(name, counts)
+}
