@@ -48,6 +48,8 @@
 - A count that was run once has no range. Any other has a bar on both plots.
 - The processor axis is labeled only with counts that were run, never rounded. Where labels would
   overlap some are left out, but not the recommended count's.
+- A chart's title wraps to fit the page, and a word that's longer than a line is cut short. The
+  report has it in full. The page widens for the label of a very large count.
 - A fit is called unreliable if it misses a median by over 10%, and rough if it has only three
   counts. If the closest model is all communication, no serial share is given.
 - In weak scaling, communication that grows in step with the count is counted as serial work, since

@@ -6,12 +6,12 @@ import ./wording
 
 const style: Html = embed "chart_style.html"
 
-const width = 1060
+const usual_width = 1060
 const margin = 28
 const speedup_left = 84
 const efficiency_left = 602
 
-// SVG doesn't wrap text, so each style has the number of characters that fit across the page.
+// SVG doesn't wrap text, so each style has the number of small letters that fit across the page.
 table TextStyle | columns: Int | line_height: Int {
   title         | 80           | 28
   advice        | 120          | 24
@@ -29,6 +29,7 @@ pub fn svg(found: Analysis) -> Text {
   page.add_legend(found)
   for finding in found.findings() { page.add_text(:finding, finding) }
 
+  width = max(usual_width, efficiency_left + panel.right_edge(found).ceil().to_int_clamped())
   height = page.bottom + 24
   document: Html = """
     <svg xmlns="http://www.w3.org/2000/svg" width="{width}" height="{height}" viewBox="0 0 {width} {height}" role="img">

@@ -53,6 +53,13 @@ pub fn draw(found: Analysis, metric: Metric) -> Html {
   ])
 }
 
+// The label of a large count can reach past the plot, but no further than this.
+pub fn right_edge(found: Analysis) -> F64 {
+  lengths = found.experiment.measurements.map(each => wording.compact_count(each.processors()).size)
+  width
+    + tick_character_width * F64(lengths.max() else panic("an experiment has measurements")) / 2.0
+}
+
 fn Metric.point(self, ratio: F64, speedup: F64) -> Point {
   match self {
     :speedup => Point { ratio, value: speedup }

@@ -44,8 +44,8 @@ pub fn compact_count(count: Int) -> Text {
 pub fn wrap(text: Str, columns: Int) -> List<Text> {
   var lines = List<Text>()
   for whole_word in text.words() {
-    word = unicode.truncate(whole_word, columns)
-    if edit lines.last() is some(line) and unicode.display_width("{line} {word}") <= columns {
+    word = shortened(whole_word, columns)
+    if edit lines.last() is some(line) and printed_width("{line} {word}") <= columns {
       line.add(" {word}")
     } else {
       lines.push(word)
@@ -53,6 +53,25 @@ pub fn wrap(text: Str, columns: Int) -> List<Text> {
   }
 
   lines
+}
+
+fn shortened(word: Str, columns: Int) -> Text {
+  var short = unicode.truncate(word, columns), room = columns
+  while printed_width(short) > columns {
+    room -= 1
+    short = unicode.truncate(short, room)
+  }
+
+  short
+}
+
+// A column is as wide as a small letter such as b, and a broad character can take two thirds more.
+fn printed_width(text: Str) -> Int {
+  broad = text.char_list().count(c => {
+    c is 'A'..='Z' | 'm' | 'w' | '@' | '%' | '&' or (Int(c) > 127 and unicode.char_width(c) == 1)
+  })
+
+  unicode.display_width(text) + (2 * broad).ceil_div(3)
 }
 
 // The names come from the file, so they mustn't be able to control a terminal.
@@ -75,4 +94,5 @@ expect [0.25, 1_048_576.0, 2.5e12, 1e-9].map(x => compact(x))
 expect [0.99995, 1.0002].map(x => compact(x)) == ["0.99995", "1.0002"]
 expect [64, 10_649_600, 20_000_000].map(n => compact_count(n)) == ["64", "10,649,600", "2e7"]
 
-expect wrap("to be or not extraordinary", 8) == ["to be or", "not", "extraor…"]
+expect wrap("to be or not extraordinary", 8) == ["to be or", "not", "extrao…"]
+expect wrap("TO BE OR", 8) == ["TO BE", "OR"]
