@@ -95,6 +95,26 @@ fn error_by_search(rows: [[F64; 3]]) -> F64 {
   squared_error(rows, parts)
 }
 
+// With three counts or more, that's the only reason to give no fit.
+fn expect_all_communication(experiment: Experiment) {
+  growths: List<Growth> = if experiment.kind is :weak {
+    [:logarithmic]
+  } else {
+    [:logarithmic, :linear]
+  }
+
+  shares = growths.map(growth => shares_of_medians(experiment, growth))
+  expect shares.any(rows => {
+    communication = rows.sum(row => row[2]) / rows.sum(row => row[2].powi(2))
+    error = squared_error(rows, [0.0, 0.0, communication])
+    shares.all(other => error <= error_by_search(other) + 1e-9)
+  })
+}
+
+test "the closest model can be all communication" {
+  expect_all_communication(experiment_of(["8,1,9000", "8,2,1", "8,4,3", "8,8,9"]))
+}
+
 test "no search finds a closer model of noisy runs, and the worst miss is true" (
   timings: Timings,
   is_weak: Bool,
@@ -103,7 +123,11 @@ test "no search finds a closer model of noisy runs, and the worst miss is true" 
   rows: List<Text> =
     timings.map(((count, time)) => "{if is_weak { count } else { 8 }},{count},{time}")
   experiment = experiment_of(rows.map(row => row[..]))
-  :fitted(model, worst_miss) = to_medians(experiment) else return
+  :fitted(model, worst_miss) = to_medians(experiment) else {
+    expect_all_communication(experiment)
+    return
+  }
+
   parts = [model.serial, model.divisible, model.communication]
   expect parts.all(part => part >= 0.0) and 0.0 <= model.serial_share() <= 1.0
   expect model.growth is :logarithmic or not is_weak
