@@ -11,6 +11,21 @@
   recommended count doesn't, the report and the chart say so.
 - **Are different students' runs one experiment?** No, since they time different code. A file with
   no `student` column is taken to be one person's.
+- **Should the serial share come with a range?** It's one figure, and "the model is within 2% of
+  every median" says nothing of how sure it is, since communication can stand in for serial work. On
+  1, 2, 4 and 8 processors with 2% noise, a program that's 5% serial gets 1.0% to 5.4% nine times in
+  ten, and now and then 0.0%. The alternative is to give the range of shares that fit about as well.
+- **In weak scaling, does serial work grow with the size?** The model takes it to. A fixed serial
+  part, as in Gustafson's law, can't be seen in these timings, and gets a share of 0.0%. The
+  alternative is to give no share for weak scaling, or to say this beside it.
+- **Should an efficiency far over 100% be questioned?** It's taken as measured. So a run that crashed
+  at once gets its count recommended if it's the only repeat, and otherwise stretches the efficiency
+  axis until the rest is flat. The alternative is a warning, and an axis that stops short of it.
+- **May one file's charts replace another's?** They do if their names match, as they will when each
+  student has a file with no `student` column and the same `--out`. The alternative is to put the
+  input's name in the chart's.
+- **Should a size that a spreadsheet reformatted be refused?** It's read as written, so `1.000` is 1,
+  and two sizes that were both saved as `1.23457E+11` are one. The alternative is to allow only digits.
 
 ## Rules that must always hold
 1. My runs are only compared with my own runs of the same experiment: exactly the same total size,
@@ -27,8 +42,9 @@
 ## Other rules
 - One run can be in both a strong and a weak experiment. An experiment needs two different counts.
 - A size per processor needn't be whole: 1,000 on 3 and 2,000 on 6 are one experiment.
-- Headings ignore case, and spaces around any cell are dropped. Otherwise names match exactly, so
-  "Ada" and "ada" are two students.
+- Headings ignore case, and spaces around a cell's text are dropped. Otherwise names match exactly,
+  so "Ada" and "ada" are two students. A space outside a cell's quotes is refused.
+- The file is UTF-8, with lines that end in LF or CR LF.
 - Commas, tabs, semicolons or bars separate the cells, whichever separates the required headings.
   Decimals need a point.
 - A row with nothing but spaces and separators is skipped, even above the header. Any other with too
@@ -54,7 +70,8 @@
   counts. If the closest model is all communication, no serial share is given.
 - In weak scaling, communication that grows in step with the count is counted as serial work, since
   the timings can't tell the two apart.
-- A chart replaces an earlier one of the same name, but never the input. Other files in the folder
-  stay, including charts of experiments that are no longer in the file.
+- A chart replaces an earlier one of the same name, but never the input, if that's named or comes
+  by `< FILE`. Other files in the folder stay, including charts of experiments that are no longer
+  in the file.
 - When two charts' names would be alike, the later one ends in `_2`, and so on. The report gives
   each chart's path.

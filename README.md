@@ -30,7 +30,8 @@ The file is CSV with a row for each run. Repeat a row's size and count to get a 
 number of cells and not its side. The timings in examples/workshop.csv are made up.
 
 It exits with 1 if a row is bad or there's nothing to compare, with 2 for a wrong option or a file
-that can't be read, and with 3 if a chart or the report can't be written.
+that can't be read, and with 3 if a chart or the report can't be written. If the report's reader
+goes away, as with `| head`, it ends quietly with 141.
 
 ## Reading the results
 
@@ -62,8 +63,8 @@ These are proved of the runs once they've been read:
   listed just when it's in none.
 - The baseline was measured, and nothing in its experiment used fewer processors.
 - The recommended count was measured. Its median met the target, in exact arithmetic, and so did at
-  least half of its repeats. No count that met the target was faster, and every smaller count was
-  slower.
+  least half of its repeats. No count that met the target had a greater speedup, and every smaller
+  count had less. In weak scaling that's the scaled speedup, so a smaller count may take less time.
 
 These are proved of the whole command:
 - It saves no chart until the file has been read and accepted.
@@ -74,10 +75,11 @@ The proofs stop at those values, and don't rule out a crash. The rest is only te
 
 | Only tested | How |
 |-|-|
-| Reading the file | Generated files in each layout are read back exactly, or refused at the bad line. |
-| That every experiment and left-over run reaches the report once, with the right figures and warnings, and that each experiment's chart is saved | The whole command is compared with a slow model, on generated files. |
-| What a chart shows | Dots, bars, the ideal and target lines and the recommendation are read back against the axes' labels, and compared with generated timings. Each processor label has to be a count that was run. Examples cover the fitted curve and the legend. No test renders the picture. |
+| Reading the file | Generated files in each layout are read back exactly, or refused at the bad line. Those with runs inside stray quotes, or ditto marks for names, have to be refused. |
+| That all the runs and the chosen target reach the proved code, that every experiment and left-over run reaches the report once, with the right figures and warnings, and that each experiment's chart is saved | The whole command is compared with a slow model, on generated files. |
+| What a chart shows | Dots, bars, the ideal and target lines, the recommendation and the region that stops paying are read back against the axes' labels, and compared with generated timings. Each processor label has to be a count that was run. Examples cover the fitted curve and the legend. Titles and processor labels are measured against the page's edges, by a table of the font's widths. No test renders the picture. |
 | The fit and the serial share | Known models are recovered from their timings. On noisy runs, a slow search finds no closer model, and the worst miss is worked out again. Examples lie on both sides of the 10% limit. |
 | Exit codes, and a million runs | Examples, and scripts that run the built program. |
 
-That a chart doesn't replace the input is checked at run time, before each save.
+That a chart doesn't replace the input is checked at run time, before each save. For standard input
+that takes a plain `< FILE`: after a pipe, `<>` or an earlier read, the command can't tell the file.

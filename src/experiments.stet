@@ -56,7 +56,7 @@ fn key_of(kind: Kind, setup: Setup) -> Key {
 }
 
 pub data Sorted {
-  experiments: List<Experiment>,  // By series, and then strong before weak, and then by size.
+  experiments: List<Experiment>,  // By series, and then strong before weak.
   left_over: List<Measurement>,   // Those that are in no experiment.
 }
 

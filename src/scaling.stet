@@ -96,7 +96,7 @@ pub fn recommend(experiment: Experiment, target: Target) -> Measurement {
   // It isn't down to one lucky run: at least half of its repeats met the target too.
   claim half_met_target(experiment, result, target)
 
-  // Nothing faster met the target.
+  // Nothing with a greater speedup met the target.
   claim is_fastest_on_target(experiment, result, target)
 
   // Nobody is told to use more processors when fewer did as well.
