@@ -1,23 +1,6 @@
 # Notes
 
 ## Open questions about the spec
-- **What is the serial share when there's no single-processor run?** Amdahl's share is of the time
-  on one processor, and the spec forbids inventing that time. So the share is of the time at the
-  actual baseline, and says so. It isn't comparable with a share that has another baseline.
-- **Which count is recommended when several meet the target?** The one with the greatest speedup,
-  and the smallest of those on a tie. The largest one that meets a low target can be slower than a
-  smaller one, and nobody should be told to pay for that.
-- **What "meets the target" when repeats differ?** The median does. If the slowest repeat at the
-  recommended count doesn't, the report and the chart say so.
-- **Are different students' runs one experiment?** No, since they time different code. A file with
-  no `student` column is taken to be one person's.
-- **Should the serial share come with a range?** It's one figure, and "the model is within 2% of
-  every median" says nothing of how sure it is, since communication can stand in for serial work. On
-  1, 2, 4 and 8 processors with 2% noise, a program that's 5% serial gets 1.0% to 5.4% nine times in
-  ten, and now and then 0.0%. The alternative is to give the range of shares that fit about as well.
-- **In weak scaling, does serial work grow with the size?** The model takes it to. A fixed serial
-  part, as in Gustafson's law, can't be seen in these timings, and gets a share of 0.0%. The
-  alternative is to give no share for weak scaling, or to say this beside it.
 - **Should an efficiency far over 100% be questioned?** It's taken as measured. So a run that crashed
   at once gets its count recommended if it's the only repeat, and otherwise stretches the efficiency
   axis until the rest is flat. The alternative is a warning, and an axis that stops short of it.
@@ -38,9 +21,12 @@
    to be compared with, or the file is refused with its line number.
 6. Every chart shows the ideal line, the ranges and the recommendation, and none is saved over
    another from the same file.
+7. The range of serial shares always contains the share, and leaves out no share that fits about as
+   well, beyond rounding.
 
 ## Other rules
 - One run can be in both a strong and a weak experiment. An experiment needs two different counts.
+- Different students' runs are never one experiment. A file with no `student` column is one person's.
 - A size per processor needn't be whole: 1,000 on 3 and 2,000 on 6 are one experiment.
 - Headings ignore case, and spaces around a cell's text are dropped. Otherwise names match exactly,
   so "Ada" and "ada" are two students. A space outside a cell's quotes is refused.
@@ -60,12 +46,20 @@
   1e-9 to 9.2e9 seconds, and are rounded to the nanosecond.
 - A bad row stops the command before any chart is saved.
 - Efficiency is shown rounded down, so a count that missed the target never seems to reach it.
+- A count meets the target if its median does. If the slowest repeat at the recommended count
+  doesn't, the report and the chart say so.
+- Of the counts that meet the target, the one with the greatest speedup is recommended, and the
+  smallest of those on a tie.
 - If no larger count is both faster and on target, the baseline is recommended, and called that.
 - A count that was run once has no range. Any other has a bar on both plots.
 - The processor axis is labeled only with counts that were run, never rounded. Where labels would
   overlap some are left out, but not the recommended count's.
 - A chart's title wraps to fit the page, and a word that's longer than a line is cut short. The
   report has it in full. The page widens for the label of a very large count.
+- The serial share is of the time at the actual baseline, and says so. It isn't comparable with a
+  share that has another baseline.
+- In the report and on the chart, every serial share is followed by its range, and in weak scaling
+  then by a reminder that only serial work that grows with the size is shown.
 - A fit is called unreliable if it misses a median by over 10%, and rough if it has only three
   counts. If the closest model is all communication, no serial share is given.
 - In weak scaling, communication that grows in step with the count is counted as serial work, since
