@@ -49,6 +49,11 @@ and `T(p)` the median time on `p`:
 - The **serial share** is `serial / (serial + divisible)`. The model is fitted to the medians by
   least squares on relative errors, with no negative part, and needs three counts. Communication
   grows from the baseline with `log2(p/b)` or, for strong scaling if that fits better, with `p - b`.
+- The **shares that fit about as well** run from the lowest to the highest share of any model whose
+  sum of squared relative errors is at most twice the closest model's, plus 0.001. In strong scaling
+  that's with either growth of communication, which can stand in for serial work. This isn't a
+  confidence interval: it takes no account of how much the repeats differ, and gives no odds that
+  the true share is inside.
 
 ## What's proved, and what's tested
 
@@ -79,6 +84,7 @@ The proofs stop at those values, and don't rule out a crash. The rest is only te
 | That all the runs and the chosen target reach the proved code, that every experiment and left-over run reaches the report once, with the right figures and warnings, and that each experiment's chart is saved | The whole command is compared with a slow model, on generated files. |
 | What a chart shows | Dots, bars, the ideal and target lines, the recommendation and the region that stops paying are read back against the axes' labels, and compared with generated timings. Each processor label has to be a count that was run. Examples cover the fitted curve and the legend. Titles and processor labels are measured against the page's edges, by a table of the font's widths. No test renders the picture. |
 | The fit and the serial share | Known models are recovered from their timings. On noisy runs, a slow search finds no closer model, and the worst miss is worked out again. Examples lie on both sides of the 10% limit. |
+| The range of shares | On generated timings it has to contain the share. By a separate calculation, both of its ends have to fit about as well, and no share that's tried outside it may. |
 | Exit codes, and a million runs | Examples, and scripts that run the built program. |
 
 That a chart doesn't replace the input is checked at run time, before each save. For standard input

@@ -116,10 +116,11 @@ fn Analysis.fit_findings(self) -> List<Text> {
       "No serial share is fitted, since that takes {fit.fewest_counts} processor counts.",
     ]
     :no_work => ["No serial share is fitted, since these times don't follow the model."]
-    :fitted(model, worst_miss) => {
+    :fitted(model, worst_miss, shares) => {
       baseline = wording.processors(@experiment.baseline().processors())
       [
         "Serial share: {wording.percent(model.serial_share())} of the time on {baseline}. {@fit_quality(worst_miss)}",
+        "Shares from {wording.percent(shares.lowest)} to {wording.percent(shares.highest)} fit about as well.",
         @model_parts(model),
       ]
     }

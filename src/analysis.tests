@@ -35,6 +35,7 @@ fn fit_text(rows: [Str]) -> Text { Analysis(experiment_of(rows), 80).fit_finding
 test "the serial share names its baseline, and communication is for each added processor" {
   expect fit_text(["8,2,50", "8,4,31", "8,8,23", "8,16,22"]) == """
     Serial share: 20.0% of the time on 2 processors. The model is within 0.0% of every median.
+    Shares from 0.0% to 24.6% fit about as well.
     Model: 10 s serial and 40 s divisible at the baseline, and 0.5 s of communication for each added processor.
     """
 }
@@ -63,7 +64,7 @@ test "a poor fit of three counts is called unreliable, and not just rough" {
 }
 
 test "communication that grows with the logarithm is for each doubling" {
-  expect fit_text(["8,2,50", "8,4,33", "8,8,26", "8,16,24"]).lines()[1]
+  expect fit_text(["8,2,50", "8,4,33", "8,8,26", "8,16,24"]).lines()[2]
     == "Model: 10 s serial and 40 s divisible at the baseline, and 3 s of communication for each doubling."
 }
 

@@ -84,7 +84,7 @@ fn legend_entries(found: Analysis) -> List<LegendEntry> {
     },
   ]
 
-  if found.fit is :fitted(_, _) {
+  if found.fit is :fitted(_, _, _) {
     entries.push(LegendEntry {
       symbol: `<line class="model" x2="24"/>`,
       label: "Fitted model",

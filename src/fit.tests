@@ -1,7 +1,7 @@
 import ./helpers { experiment_of }
 
 fn model_of(rows: [Str]) -> Model {
-  :fitted(model, _) = to_medians(experiment_of(rows)) else panic("these runs should fit")
+  :fitted(model, _, _) = to_medians(experiment_of(rows)) else panic("these runs should fit")
   model
 }
 
@@ -123,7 +123,7 @@ test "no search finds a closer model of noisy runs, and the worst miss is true" 
   rows: List<Text> =
     timings.map(((count, time)) => "{if is_weak { count } else { 8 }},{count},{time}")
   experiment = experiment_of(rows.map(row => row[..]))
-  :fitted(model, worst_miss) = to_medians(experiment) else {
+  :fitted(model, worst_miss, _) = to_medians(experiment) else {
     expect_all_communication(experiment)
     return
   }
@@ -140,4 +140,89 @@ test "no search finds a closer model of noisy runs, and the worst miss is true" 
     expect squared_error(shares, parts)
       <= error_by_search(shares_of_medians(experiment, growth)) + 1e-9
   }
+}
+
+// The least error of a model with this share. It solves the two normal equations, and also tries
+// each of their unknowns alone.
+fn error_with_share(rows: [[F64; 3]], share: F64) -> F64 {
+  pairs = rows.map(row => (share * row[0] + (1.0 - share) * row[1], row[2]))
+  (work, talk) = (pairs.sum(pair => pair.0), pairs.sum(pair => pair.1))
+  (work_squared, talk_squared) =
+    (pairs.sum(pair => pair.0.powi(2)), pairs.sum(pair => pair.1.powi(2)))
+  crossed = pairs.sum(pair => pair.0 * pair.1)
+  determinant = work_squared * talk_squared - crossed * crossed
+  weights = [
+    (work / work_squared, 0.0),
+    (0.0, talk / talk_squared),
+    (
+      (work * talk_squared - talk * crossed) / determinant,
+      (talk * work_squared - work * crossed) / determinant,
+    ),
+  ]
+
+  errors = weights
+    .filter(pair => pair.0 >= 0.0 and pair.1 >= 0.0)
+    .map(pair => squared_error(rows, [share * pair.0, (1.0 - share) * pair.0, pair.1]))
+  errors.min() else never
+}
+
+fn expect_true_range(experiment: Experiment) {
+  :fitted(model, _, range) = to_medians(experiment) else {
+    expect_all_communication(experiment)
+    return
+  }
+
+  expect 0.0 <= range.lowest <= model.serial_share() <= range.highest <= 1.0
+
+  parts = [model.serial, model.divisible, model.communication]
+  allowed = 2.0 * squared_error(shares_of_medians(experiment, model.growth), parts) + 0.001
+  choices = Growth.all
+    .filter(growth => growth is :logarithmic or experiment.kind is :strong)
+    .map(growth => shares_of_medians(experiment, growth))
+
+  // Both ends fit, and nothing beyond them does, whether it's just beyond or far.
+  for end in [range.lowest, range.highest] {
+    expect choices.any(rows => error_with_share(rows, end) <= allowed + 1e-9)
+  }
+
+  tried =
+    List.filled_by(201, step => F64(step) / 200.0) + [range.lowest - 1e-6, range.highest + 1e-6]
+  for share in tried {
+    if not (0.0 <= share <= 1.0) or range.lowest <= share <= range.highest { continue }
+    expect choices.all(rows => error_with_share(rows, share) > allowed - 1e-9)
+  }
+}
+
+type Noise = Int where -8 <= it <= 8  // In percent.
+type Noises = List<Noise> where 3 <= it.size <= 7
+data Program { serial: Part, work: Part, talk: Part, growth: Growth }
+
+test "the range has just the shares that fit a noisy program about as well" (
+  program: Program,
+  noises: Noises,
+  baseline: Count,
+  is_weak: Bool,
+) {
+  rows: List<Text> = List.filled_by(noises.size, doublings => {
+    ratio = 1 << doublings
+    size = if is_weak { ratio } else { 1 }
+    steps = if program.growth is :linear { ratio - 1 } else { doublings }
+    time = size * (program.serial + 64 * (program.work + 1) / ratio) + program.talk * steps
+    "{size},{baseline * ratio},{time * (100 + noises[doublings])}"
+  })
+
+  expect_true_range(experiment_of(rows.map(row => row[..])))
+}
+
+test "and so it does for times that follow no model" (timings: Timings, is_weak: Bool) {
+  if Set.of(timings.map(timing => timing.0)).size < 3 { return }
+  rows: List<Text> =
+    timings.map(((count, time)) => "{if is_weak { count } else { 8 }},{count},{time}")
+  expect_true_range(experiment_of(rows.map(row => row[..])))
+}
+
+test "every share fits when communication alone does about as well" {
+  experiment = experiment_of(["8,1,9", "8,2,1", "8,4,2", "8,8,3"])
+  :fitted(_, _, range) = to_medians(experiment) else panic("these runs should fit")
+  expect range == ShareRange { lowest: 0.0, highest: 1.0 }
 }

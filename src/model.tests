@@ -136,6 +136,16 @@ fn Expected.check_sentences(self, sentences: [Text]) {
   baseline = "Baseline: {counts[0].with_noun("processor", "processors")}, median {seconds_text(@median(counts[0]))} s."
   expect sentences.any(sentence => sentence.starts_with(baseline))
   expect sentences.any(sentence => sentence.contains("no single-processor run")) == (counts[0] > 1)
+
+  if sentences.find_where(sentence => sentence.starts_with("Serial share: ")) is some(at) {
+    expect sentences[at + 1].starts_with("Shares from ")
+    [lowest, highest] = percentages(sentences[at + 1]) else panic("a range has two ends")
+    expect lowest <= percentages(sentences[at])[0] <= highest
+  }
+}
+
+fn percentages(sentence: Str) -> List<F64> {
+  sentence.words().filter_map(word => (try word.strip_suffix("%")).to_float())
 }
 
 // The file has to be this experiment's, and to say what the report does.

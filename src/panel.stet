@@ -74,7 +74,7 @@ fn Metric.of_run(self, found: Analysis, measured: Measurement, time: HalfNanosec
 
 // The model is drawn only between the counts that were run.
 fn model_line(found: Analysis, metric: Metric, widest: F64) -> List<Point> {
-  :fitted(model, _) = found.fit else return []
+  :fitted(model, _, _) = found.fit else return []
   baseline_seconds = measurements.seconds(found.experiment.baseline().median())
   List.filled_by(model_segments + 1, step => {
     ratio = widest.pow(F64(step) / F64(model_segments))

@@ -47,7 +47,7 @@ fn expect_true_readings(timings: [Timing], is_weak: Bool, target: Target) {
     expect_true_counts(plot, counts)
     expect_grid_on_labels(plot)
     expect_ideal_line(plot, counts)
-    if found.fit is :fitted(_, _) {
+    if found.fit is :fitted(_, _, _) {
       expect plot.line("model").all(place => 0.0 <= place.y <= panel.height)
     }
 

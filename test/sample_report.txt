@@ -7,6 +7,7 @@ Use 2 processors: speedup 1.82 at 90.9% efficiency, for a target of 80%.
 Adding more stops paying: every larger count that was run missed the target or was no faster.
 Baseline: 1 processor, median 10 s.
 Serial share: 0.0% of the time on 1 processor. It's rough, since three counts leave none to check the model with.
+Shares from 0.0% to 9.1% fit about as well.
 Model: 0 s serial and 10 s divisible at the baseline, and 0.5 s of communication for each added processor.
 Chart: plots/ada-strong-100.svg
 
