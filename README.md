@@ -54,6 +54,8 @@ and `T(p)` the median time on `p`:
   that's with either growth of communication, which can stand in for serial work. This isn't a
   confidence interval: it takes no account of how much the repeats differ, and gives no odds that
   the true share is inside.
+- In weak scaling the model's serial work grows with the size. A fixed serial part can't be told
+  from divisible work there, so it isn't in the share or its range.
 
 ## What's proved, and what's tested
 

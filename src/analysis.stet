@@ -118,11 +118,16 @@ fn Analysis.fit_findings(self) -> List<Text> {
     :no_work => ["No serial share is fitted, since these times don't follow the model."]
     :fitted(model, worst_miss, shares) => {
       baseline = wording.processors(@experiment.baseline().processors())
-      [
+      var findings: List<Text> = [
         "Serial share: {wording.percent(model.serial_share())} of the time on {baseline}. {@fit_quality(worst_miss)}",
         "Shares from {wording.percent(shares.lowest)} to {wording.percent(shares.highest)} fit about as well.",
-        @model_parts(model),
       ]
+
+      if @experiment.kind is :weak {
+        findings.push("Weak scaling shows only serial work that grows with the size.")
+      }
+
+      findings + [@model_parts(model)]
     }
   }
 }

@@ -137,7 +137,10 @@ fn Expected.check_sentences(self, sentences: [Text]) {
   expect sentences.any(sentence => sentence.starts_with(baseline))
   expect sentences.any(sentence => sentence.contains("no single-processor run")) == (counts[0] > 1)
 
-  if sentences.find_where(sentence => sentence.starts_with("Serial share: ")) is some(at) {
+  share_at = sentences.find_where(sentence => sentence.starts_with("Serial share: "))
+  expect sentences.find("Weak scaling shows only serial work that grows with the size.")
+    == if @is_weak { share_at.map(at => at + 2) } else { none }
+  if share_at is some(at) {
     expect sentences[at + 1].starts_with("Shares from ")
     [lowest, highest] = percentages(sentences[at + 1]) else panic("a range has two ends")
     expect lowest <= percentages(sentences[at])[0] <= highest
