@@ -155,3 +155,12 @@ test "the plots lie side by side, and they and the text are on the page" {
   )
   expect findings.size == with_every_mark().findings().size
 }
+
+test "a crashed run doesn't flatten the rest of a plot" {
+  // As a count's only run, it also pulls the fitted model up with it.
+  crashed: Str = each("8,8,0.02", "8,16,0.02")
+  rows = ["8,1,100", "8,2,52", "8,4,27", "8,8,16", "8,8,17", crashed]
+  picture = svg(Analysis(experiment_of(rows), 80))
+  expect Plot(picture, "efficiency").value_ticks().last()?.text == "200%"
+  expect Plot(picture, "speedup").value_ticks().all(tick => tick.value <= 32.0)
+}

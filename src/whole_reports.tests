@@ -45,3 +45,109 @@ test "weak scaling says which serial work it can show" with scenarios {
     """
   expect_report("-", runs, report)
 }
+
+test "a crashed run that gets its count recommended is questioned" with scenarios {
+  runs = """
+    size,processors,seconds
+    1000,1,100
+    1000,2,52
+    1000,4,27
+    1000,8,16
+    1000,16,0.02
+
+    """
+  report = """
+    Strong scaling, total size 1,000
+    Processors  Runs  Seconds  (range)   Speedup  (range)  Efficiency  (range)
+             1     1      100               1.00               100.0%
+             2     1       52               1.92                96.1%
+             4     1       27               3.70                92.5%
+             8     1       16               6.25                78.1%           below target
+            16     1     0.02           5,000.00             31250.0%           recommended
+    Use 16 processors: speedup 5,000.00 at 31250.0% efficiency, for a target of 80%.
+    Check the 0.02 s run on 16 processors: over 200% efficiency may mean that it crashed.
+    That's the largest count that was run, so more may still pay.
+    Baseline: 1 processor, median 100 s.
+    Serial share: 0.0% of the time on 1 processor. Don't rely on it: the model misses a median by 99.7%.
+    Shares from 0.0% to 100.0% fit about as well.
+    Model: 0 s serial and 0.3237 s divisible at the baseline, and 0 s of communication for each doubling.
+    Chart: plots/strong-1000.svg
+
+    """
+  expect_report("-", runs, report)
+}
+
+test "so is one crashed repeat" with scenarios {
+  runs = """
+    size,processors,seconds
+    1000,1,100
+    1000,1,101
+    1000,1,99
+    1000,2,52
+    1000,2,53
+    1000,2,51
+    1000,4,27
+    1000,4,28
+    1000,4,0.02
+    1000,8,16
+    1000,8,17
+    1000,8,18
+
+    """
+  report = """
+    Strong scaling, total size 1,000
+    Processors  Runs  Seconds  (range)    Speedup  (range)          Efficiency  (range)
+             1     3      100  (99-101)      1.00  (0.99-1.01)          100.0%  (99.0%-101.0%)
+             2     3       52  (51-53)       1.92  (1.89-1.96)           96.1%  (94.3%-98.0%)
+             4     3       27  (0.02-28)     3.70  (3.57-5,000.00)       92.5%  (89.2%-125000.0%)  recommended
+             8     3       17  (16-18)       5.88  (5.56-6.25)           73.5%  (69.4%-78.1%)      below target
+    Use 4 processors: speedup 3.70 at 92.5% efficiency, for a target of 80%.
+    Check the 0.02 s run on 4 processors: over 200% efficiency may mean that it crashed.
+    Adding more stops paying: every larger count that was run missed the target or was no faster.
+    Baseline: 1 processor, median 100 s.
+    Serial share: 0.4% of the time on 1 processor. The model is within 1.6% of every median.
+    Shares from 0.0% to 3.8% fit about as well.
+    Model: 0.3535 s serial and 100.5 s divisible at the baseline, and 0.5798 s of communication for each added processor.
+    Chart: plots/strong-1000.svg
+
+    """
+  expect_report("-", runs, report)
+}
+
+test "the baseline can be questioned, and exactly 200% isn't" with scenarios {
+  runs = """
+    student,size,processors,seconds
+    Ada,1000,1,100
+    Ada,1000,2,25
+    Bo,1000,1,100
+    Bo,1000,1,0.5
+    Bo,1000,1,102
+    Bo,1000,2,24.9
+
+    """
+  report = """
+    Ada: Strong scaling, total size 1,000
+    Processors  Runs  Seconds  (range)  Speedup  (range)  Efficiency  (range)
+             1     1      100              1.00               100.0%
+             2     1       25              4.00               200.0%           recommended
+    Use 2 processors: speedup 4.00 at 200.0% efficiency, for a target of 80%.
+    That's the largest count that was run, so more may still pay.
+    Baseline: 1 processor, median 100 s.
+    No serial share is fitted, since that takes 3 processor counts.
+    Chart: plots/ada-strong-1000.svg
+
+    Bo: Strong scaling, total size 1,000
+    Processors  Runs  Seconds  (range)    Speedup  (range)        Efficiency  (range)
+             1     3      100  (0.5-102)     1.00  (0.98-200.00)      100.0%  (98.0%-20000.0%)
+             2     1     24.9                4.02                     200.8%                    recommended
+    Use 2 processors: speedup 4.02 at 200.8% efficiency, for a target of 80%.
+    Check the 0.5 s run on 1 processor: over 200% efficiency may mean that it crashed.
+    Check the 24.9 s run on 2 processors: over 200% efficiency may mean that it crashed.
+    That's the largest count that was run, so more may still pay.
+    Baseline: 1 processor, median 100 s.
+    No serial share is fitted, since that takes 3 processor counts.
+    Chart: plots/bo-strong-1000.svg
+
+    """
+  expect_report("class.csv", runs, report)
+}
