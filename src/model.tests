@@ -64,6 +64,19 @@ fn Expected.meets_goal(self, count: Int, time: Int) -> Bool {
   @efficiency_in_tenths(count, time) >= 10 * @goal
 }
 
+fn Expected.is_over_200_percent(self, count: Int, time: Int) -> Bool {
+  speedup = @speedup(count, time)
+  speedup.top * @counts()[0] > 2 * speedup.bottom * count
+}
+
+fn Expected.crash_warnings(self) -> List<Text> {
+  @counts()
+    .filter(count => @times(count).any(time => @is_over_200_percent(count, time)))
+    .map(count => {
+      "Check the {seconds_text(@times(count)[0])} s run on {count.with_noun("processor", "processors")}: over 200% efficiency may mean that it crashed."
+    })
+}
+
 fn Expected.best(self) -> Int {
   var best = @counts()[0]
   for count in @counts() {
@@ -129,7 +142,11 @@ fn Expected.check_sentences(self, sentences: [Text]) {
   (counts, best) = (@counts(), @best())
   expect sentences[0].starts_with("Use {best.with_noun("processor", "processors")}")
   expect sentences[0].contains("the baseline") == (best == counts[0])
-  expect sentences[1].starts_with("Adding more stops paying") == counts.any(count => count > best)
+  warnings = @crash_warnings()
+  expect sentences[1..1 + warnings.size] == warnings
+  expect sentences.count(sentence => sentence.contains("crashed")) == warnings.size
+  expect sentences[1 + warnings.size].starts_with("Adding more stops paying")
+    == counts.any(count => count > best)
   expect sentences.any(sentence => sentence.contains("the slowest repeat didn't"))
     == @times(best).any(time => not @meets_goal(best, time))
 
@@ -161,7 +178,8 @@ fn Expected.check_chart(self, chart: Str, sentences: [Text]) {
   expect plot.count_ticks().map(tick => tick.text) == @counts().map(count => "{count}")
   for at, count in @counts() {
     (dot, speedup) = (plot.dots()[at], @speedup(count, @median(count)))
-    expect plot.reads_as(dot.place.y, F64(speedup.top) / F64(speedup.bottom))
+    at_200_percent = 2.0 * F64(count) / F64(@counts()[0])
+    expect plot.reads_as(dot.place.y, min(F64(speedup.top) / F64(speedup.bottom), at_200_percent))
     expect dot.is_met == @meets_goal(count, @median(count))
     expect (plot.only("circle", "chosen").center() == dot.place) == (count == @best())
   }

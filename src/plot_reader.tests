@@ -10,7 +10,7 @@ pub data Element { tag: Text, text: Text }
 pub data Place { x: F64, y: F64 }
 pub data Tick { text: Text, value: F64, pixel: F64 }
 pub data Bar { x: F64, from: F64, to: F64 }
-pub data Dot { place: Place, is_met: Bool, bar: Bar?, tooltip: Text }
+pub data Dot { place: Place, is_met: Bool, bar: Bar?, arrow: Place?, tooltip: Text }
 
 pub data Plot { elements: List<Element>, is_logarithmic: Bool }
 
@@ -67,8 +67,18 @@ pub fn Plot.value_ticks(self) -> List<Tick> {
     .sorted_by(tick => -tick.pixel)
 }
 
-// Whether a mark at height `y` reads as `value`, going by the lowest and highest labels.
+// Whether a mark at height `y` reads as `value`.
 pub fn Plot.reads_as(self, y: F64, value: F64) -> Bool {
+  y.is_near(@y_of(value), tolerance_in_pixels)
+}
+
+// Whether a mark at height `y` reads as `value` or less.
+pub fn Plot.reads_at_most(self, y: F64, value: F64) -> Bool {
+  y >= @y_of(value) - tolerance_in_pixels
+}
+
+// Where `value` would be, going by the lowest and highest labels.
+fn Plot.y_of(self, value: F64) -> F64 {
   ticks = @value_ticks()
   (low, high) = (ticks[0], ticks[ticks.size - 1])
   share = if @is_logarithmic {
@@ -77,7 +87,7 @@ pub fn Plot.reads_as(self, y: F64, value: F64) -> Bool {
     (value - low.value) / (high.value - low.value)
   }
 
-  y.is_near(low.pixel + share * (high.pixel - low.pixel), tolerance_in_pixels)
+  low.pixel + share * (high.pixel - low.pixel)
 }
 
 pub fn Plot.line(self, class: Str) -> List<Place> {
@@ -87,19 +97,27 @@ pub fn Plot.line(self, class: Str) -> List<Place> {
   })
 }
 
-// Each dot comes after its tooltip and its bar.
+// Each dot comes after its tooltip, its bar and its arrow.
 pub fn Plot.dots(self) -> List<Dot> {
-  var dots = List<Dot>(), tooltip = "", bar: Bar? = none
+  var dots = List<Dot>(), tooltip = "", bar: Bar? = none, arrow: Place? = none
   for element in @elements {
     class = element.get("class") else ""
     if element.tag == "title" { tooltip = element.text }
     if class == "range" { bar = bar_of(element) }
+    if class == "arrow" { arrow = start_of(element) }
     if class == "met" or class == "missed" {
-      dots.push(Dot { place: element.center(), is_met: class == "met", bar: bar.take(), tooltip })
+      (place, is_met) = (element.center(), class == "met")
+      dots.push(Dot { place, is_met, bar: bar.take(), arrow: arrow.take(), tooltip })
     }
   }
 
   dots
+}
+
+fn start_of(path: Element) -> Place {
+  outline = path.get("d") else panic("no outline")
+  (x, y) = outline.trim_prefix("M").cut('m').0.cut(' ')
+  Place { x: number_in(x), y: number_in(y else panic("no y")) }
 }
 
 fn bar_of(path: Element) -> Bar {

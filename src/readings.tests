@@ -1,11 +1,12 @@
 // Checks that what a person reads from a chart's labels is what was measured.
+import big { Integer }
 import decimal
 import ./analysis { Analysis }
 import ./chart
 import ./experiments
 import ./measurements
 import ./panel
-import ./plot_reader { Plot }
+import ./plot_reader { Place, Plot }
 import ./runs { Positive, Run, Setup }
 import ./scaling { Target }
 
@@ -18,6 +19,8 @@ fn expect_true_readings(timings: [Timing], is_weak: Bool, target: Target) {
   found = analysis_of(timings, is_weak, target)
   picture = chart.svg(found)
   baseline_time = slowest_median_fastest(timings, counts[0])[1]
+  questioned = counts.filter(count => has_run_over_200_percent(timings, count, is_weak))
+  expect picture.count("may mean that it crashed") == questioned.size
   for id in ["speedup", "efficiency"] {
     plot = Plot(picture, id)
     dots = plot.dots()
@@ -27,7 +30,7 @@ fn expect_true_readings(timings: [Timing], is_weak: Bool, target: Target) {
       dot = dots[at]
       ratio = F64(count) / F64(counts[0])
       values = slowest_median_fastest(timings, count).map(time => {
-        speedup = baseline_time / time * if is_weak { ratio } else { 1.0 }
+        speedup = min(baseline_time / time * if is_weak { ratio } else { 1.0 }, 2.0 * ratio)
         if id == "speedup" { speedup } else { 100.0 * speedup / ratio }
       })
 
@@ -40,6 +43,9 @@ fn expect_true_readings(timings: [Timing], is_weak: Bool, target: Target) {
         expect 0.0 <= bar.to <= bar.from <= panel.height
       }
 
+      top = Place { x: dot.place.x, y: dot.bar?.to else dot.place.y }
+      expect dot.arrow == if questioned.has(count) { top } else { none }
+
       measured = found.experiment.measurements[at]
       expect dot.is_met == found.meets_target(measured, measured.median())
     }
@@ -51,6 +57,7 @@ fn expect_true_readings(timings: [Timing], is_weak: Bool, target: Target) {
       expect plot.line("model").all(place => 0.0 <= place.y <= panel.height)
     }
 
+    if not questioned.is_empty() { expect_axis_to_stop_at_200_percent(plot, counts) }
     expect_recommendation(plot, counts, found.recommended.setup.processors)
   }
 
@@ -85,6 +92,27 @@ fn slowest_median_fastest(timings: [Timing], count: Int) -> List<F64> {
   var middle = copy times
   while middle.size > 2 { middle = copy middle[1..middle.size - 1] }
   [times[0], middle.sum() / F64(middle.size), times[times.size - 1]]
+}
+
+// It's exact, since floats can't tell 200% from just over.
+fn has_run_over_200_percent(timings: [Timing], count: Int, is_weak: Bool) -> Bool {
+  baseline = timings.map(timing => timing.processors).min() else never
+  times = timings
+    .filter(timing => timing.processors == baseline)
+    .map(timing => timing.nanoseconds)
+    .sorted()
+  twice_median = Integer.from_i128(i128(times[(times.size - 1) / 2]) + times[times.size / 2])
+  ideal_cost = twice_median.mul_int(if is_weak { 1 } else { baseline })
+  timings.filter(timing => timing.processors == count).any(timing => {
+    cost = Integer.from_int(timing.nanoseconds).mul_int(if is_weak { 1 } else { count })
+    ideal_cost.compare(cost.mul_int(4)) > 0
+  })
+}
+
+// Past its usual margin of under 20 pixels, it goes no higher than 200% on the largest count.
+fn expect_axis_to_stop_at_200_percent(plot: Plot, counts: [Int]) {
+  widest = F64(counts[counts.size - 1]) / F64(counts[0])
+  expect plot.reads_at_most(20.0, if plot.is_logarithmic { 2.0 * widest } else { 200.0 })
 }
 
 // Every label is a count that was run, under that count's dot, and the heading names the smallest.
@@ -233,4 +261,11 @@ test "the recommended count keeps its label among crowded ones" {
   plot = Plot(chart.svg(analysis_of(timings, false, 80)), each("speedup", "efficiency"))
   labels = plot.count_ticks().map(tick => tick.text)
   expect ["1", "2", "4", "8", "16", "37"].all(count => labels.has(count)) and not labels.has("38")
+}
+
+test "a run is questioned if it's a nanosecond over 200% efficient, and not if it's on it" {
+  (nanoseconds, is_over) = each((25_000_000_000, false), (24_999_999_999, true))
+  timings = timings_of([(3, 100_000_000_000), (6, nanoseconds)])
+  expect has_run_over_200_percent(timings, 6, false) == is_over
+  expect_true_readings(timings, false, 80)
 }
