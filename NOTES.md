@@ -1,9 +1,6 @@
 # Notes
 
 ## Open questions about the spec
-- **Should an efficiency far over 100% be questioned?** It's taken as measured. So a run that crashed
-  at once gets its count recommended if it's the only repeat, and otherwise stretches the efficiency
-  axis until the rest is flat. The alternative is a warning, and an axis that stops short of it.
 - **May one file's charts replace another's?** They do if their names match, as they will when each
   student has a file with no `student` column and the same `--out`. The alternative is to put the
   input's name in the chart's.
@@ -23,6 +20,8 @@
    another from the same file.
 7. The range of serial shares always contains the share, and leaves out no share that fits about as
    well, beyond rounding.
+8. A run that's over 200% efficient is never used without its count being questioned, in the report
+   and on the chart.
 
 ## Other rules
 - One run can be in both a strong and a weak experiment. An experiment needs two different counts.
@@ -51,6 +50,9 @@
 - Of the counts that meet the target, the one with the greatest speedup is recommended, and the
   smallest of those on a tie.
 - If no larger count is both faster and on target, the baseline is recommended, and called that.
+- "Over 200%" is exact, so a run that's shown as 200.0% may be questioned.
+- On a chart that questions a run, the fitted curve is held to 200% too, since the run can pull it
+  up. On any other chart it's drawn as fitted. A dot's tooltip always has the measured figure.
 - A count that was run once has no range. Any other has a bar on both plots.
 - The processor axis is labeled only with counts that were run, never rounded. Where labels would
   overlap some are left out, but not the recommended count's.

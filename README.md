@@ -46,6 +46,11 @@ and `T(p)` the median time on `p`:
 - A **range** runs from the slowest repeat to the fastest, each against the baseline's median.
 - The **recommended count** has the greatest speedup of the measured counts that met the target.
   The model has no say in it.
+- A count is **questioned**, straight after the recommendation, if its fastest run is over 200%
+  efficient, since that run may have crashed. It still counts in every figure, so remove its row if
+  it did. The plots draw it where 200% would be, with an arrow. A crashed baseline that was run only
+  once goes unnoticed, since it's 100% efficient by definition, and so does one whose median is a
+  crashed run's.
 - The **serial share** is `serial / (serial + divisible)`. The model is fitted to the medians by
   least squares on relative errors, with no negative part, and needs three counts. Communication
   grows from the baseline with `log2(p/b)` or, for strong scaling if that fits better, with `p - b`.
@@ -72,6 +77,8 @@ These are proved of the runs once they've been read:
 - The recommended count was measured. Its median met the target, in exact arithmetic, and so did at
   least half of its repeats. No count that met the target had a greater speedup, and every smaller
   count had less. In weak scaling that's the scaled speedup, so a smaller count may take less time.
+- There's a warning for each count that has a run over 200% efficient, in exact arithmetic, and for
+  no other. Its words, and that it reaches the report and the chart, are only tested.
 
 These are proved of the whole command:
 - It saves no chart until the file has been read and accepted.
@@ -84,7 +91,7 @@ The proofs stop at those values, and don't rule out a crash. The rest is only te
 |-|-|
 | Reading the file | Generated files in each layout are read back exactly, or refused at the bad line. Those with runs inside stray quotes, or ditto marks for names, have to be refused. |
 | That all the runs and the chosen target reach the proved code, that every experiment and left-over run reaches the report once, with the right figures and warnings, and that each experiment's chart is saved | The whole command is compared with a slow model, on generated files. |
-| What a chart shows | Dots, bars, the ideal and target lines, the recommendation and the region that stops paying are read back against the axes' labels, and compared with generated timings. Each processor label has to be a count that was run. Examples cover the fitted curve and the legend. Titles and processor labels are measured against the page's edges, by a table of the font's widths. No test renders the picture. |
+| What a chart shows | Dots, bars, arrows, the ideal and target lines, the recommendation and the region that stops paying are read back against the axes' labels, and compared with generated timings. Each processor label has to be a count that was run. Examples cover the fitted curve and the legend. Titles and processor labels are measured against the page's edges, by a table of the font's widths. No test renders the picture. |
 | The fit and the serial share | Known models are recovered from their timings. On noisy runs, a slow search finds no closer model, and the worst miss is worked out again. Examples lie on both sides of the 10% limit. |
 | The range of shares | On generated timings it has to contain the share. By a separate calculation, both of its ends have to fit about as well, and no share that's tried outside it may. |
 | Exit codes, and a million runs | Examples, and scripts that run the built program. |

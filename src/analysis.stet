@@ -76,12 +76,38 @@ pub fn Analysis.recommendation(self) -> Text {
   "Use {count}: {@speedup_name().lower_ascii()} {speedup} at {efficiency} efficiency, for a target of {@target_text()}."
 }
 
+pub fn Analysis.has_possible_crash(self) -> Bool {
+  @experiment.measurements.any(each => scaling.may_have_crashed(@experiment, each))
+}
+
+// These go straight after the recommendation, which may rest on such a run.
+pub fn Analysis.crash_warnings(self) -> List<Text> {
+  // Every count that has a run over 200% efficient is questioned, and no other is.
+  claim every measured in @experiment.measurements {
+    if scaling.has_run_over_200_percent(@experiment, measured) {
+      result.has(crash_warning(measured))
+    }
+  }
+
+  claim result.size
+    == @experiment.measurements.count(each => scaling.has_run_over_200_percent(@experiment, each))
+
+  @experiment.measurements
+    .filter(each => scaling.may_have_crashed(@experiment, each))
+    .map(each => crash_warning(each))
+}
+
+fn crash_warning(measured: Measurement) -> Text {
+  time = wording.significant(measurements.seconds(measured.fastest()))
+  "Check the {time} s run on {wording.processors(measured.processors())}: over 200% efficiency may mean that it crashed."
+}
+
 // Whether a larger count than the recommended one was tried, and so was seen not to pay.
 pub fn Analysis.stops_paying(self) -> Bool {
   @experiment.measurements.any(each => each.processors() > @recommended.processors())
 }
 
-// The sentences that go under the recommendation.
+// The sentences that go under the recommendation and its warnings.
 pub fn Analysis.findings(self) -> List<Text> {
   count = wording.processors(@recommended.processors())
   var findings: List<Text> = [

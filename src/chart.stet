@@ -15,6 +15,7 @@ const efficiency_left = 602
 table TextStyle | columns: Int | line_height: Int {
   title         | 80           | 28
   advice        | 120          | 24
+  warning       | 120          | 24
   finding       | 155          | 20
 }
 
@@ -25,6 +26,7 @@ pub fn svg(found: Analysis) -> Text {
   var page = Page {}
   page.add_text(:title, found.title())
   page.add_text(:advice, found.recommendation())
+  for warning in found.crash_warnings() { page.add_text(:warning, warning) }
   page.add_plots(found)
   page.add_legend(found)
   for finding in found.findings() { page.add_text(:finding, finding) }
@@ -103,12 +105,25 @@ fn legend_entries(found: Analysis) -> List<LegendEntry> {
     entries.push(LegendEntry { symbol: swatch, label: "Stops paying", room: 130 })
   }
 
+  if found.has_possible_crash() {
+    entries.push(LegendEntry {
+      symbol: panel.arrow(12.0, 10.0),
+      label: "Over 200% efficient. Anything over 200% is drawn where 200% would be.",
+      room: 470,
+    })
+  }
+
   entries
 }
 
 fn Page.add_legend(edit self, found: Analysis) {
   var left = margin
   for entry in legend_entries(found) {
+    if left + entry.room > usual_width - margin {
+      left = margin
+      @bottom += 24
+    }
+
     @parts.push("""
       <g transform="translate({left} {@bottom + 22})">{entry.symbol}<text x="30" y="4.5">{entry.label}</text></g>
 

@@ -1,7 +1,7 @@
 import ./experiments
 import ./helpers { experiment_of }
 import ./measurements
-import ./plot_reader { Plot, elements_of }
+import ./plot_reader { Element, Plot, elements_of }
 import ./runs { Positive, Run, Setup }
 
 // Returns an attribute's value from each element that has the class, in the plot with this id.
@@ -128,7 +128,7 @@ test "the legend explains the marks that are drawn" {
 // picture.
 test "every line and mark has a style that shows it" {
   picture = svg(with_every_mark())
-  class = each("ideal", "target", "model", "range", "chosen", "met", "missed")
+  class = each("ideal", "target", "model", "range", "chosen", "met", "missed", "arrow")
   rule = (picture.cut_text(".{class} \{").1 else panic("it has no style")).cut('}').0
   expect rule.contains("stroke: #") and not rule.contains("stroke: #ffffff")
 
@@ -136,16 +136,17 @@ test "every line and mark has a style that shows it" {
   expect Plot(picture, each("speedup", "efficiency")).elements[0].get("class") == "unpaid"
 }
 
+fn corner_of(group: Element) -> List<F64> {
+  move = group.get("transform") else panic("a group isn't placed")
+  move.trim_prefix("translate(")
+    .trim_suffix(")")
+    .words()
+    .map(word => word.to_float() else panic("not a number"))
+}
+
 test "the plots lie side by side, and they and the text are on the page" {
   page = elements_of(svg(with_every_mark()))
-  corners = page.filter(element => element.get("id") is not none).map(group => {
-    move = group.get("transform") else panic("a plot isn't placed")
-    move.trim_prefix("translate(")
-      .trim_suffix(")")
-      .words()
-      .map(word => word.to_float() else panic("not a number"))
-  })
-
+  corners = page.filter(element => element.get("id") is not none).map(group => corner_of(group))
   (page_width, page_height) = (page[0].number("width"), page[0].number("height"))
   expect 0.0 < corners[0][0]
     and corners[0][0] + panel.width < corners[1][0] < page_width - panel.width
@@ -163,4 +164,26 @@ test "a crashed run doesn't flatten the rest of a plot" {
   picture = svg(Analysis(experiment_of(rows), 80))
   expect Plot(picture, "efficiency").value_ticks().last()?.text == "200%"
   expect Plot(picture, "speedup").value_ticks().all(tick => tick.value <= 32.0)
+}
+
+test "the legend explains an arrow, and stays on the page and above the findings" {
+  rows = ["8,1,100", "8,2,52", "8,4,27", "8,4,28", "8,4,0.02", "8,8,17"]
+  picture = svg(Analysis(experiment_of(rows), 80))
+  expect legend(picture).size == 8
+  expect legend(picture)[7]
+    == "arrow: Over 200% efficient. Anything over 200% is drawn where 200% would be."
+
+  page = elements_of(picture)
+  finding = page.first_where(element => element.get("class") == "finding") else never
+  last = page.last_where(element => element.tag.starts_with("g transform=")) else never
+  [left, middle] = corner_of(last) else panic("not a place")
+  expect left + 470.0 <= page[0].number("width") and middle + 20.0 <= finding.number("y")
+}
+
+test "the model's curve is only held to 200% on a chart that questions a run" {
+  // Both models are over 200% efficient at the baseline, and 25 s is exactly 200%.
+  (time, is_held) = each(("25", false), ("24.9", true))
+  experiment = experiment_of(["8,1,100", "8,2,{time}", "8,4,50", "8,8,100"])
+  plot = Plot(svg(Analysis(experiment, 80)), "efficiency")
+  expect plot.reads_at_most(plot.line("model")[0].y, 200.0) == is_held
 }

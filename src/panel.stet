@@ -69,16 +69,23 @@ fn Metric.point(self, ratio: F64, speedup: F64) -> Point {
 
 fn Metric.of_run(self, found: Analysis, measured: Measurement, time: HalfNanoseconds) -> Point {
   ratio = scaling.ideal_speedup(found.experiment, measured)
-  @point(ratio, scaling.speedup(found.experiment, measured, time))
+  @point(ratio, capped(scaling.speedup(found.experiment, measured, time), ratio))
 }
 
-// The model is drawn only between the counts that were run.
+// Drawn where it was measured, a run that crashed would flatten the rest of the plot.
+fn capped(speedup: F64, ratio: F64) -> F64 {
+  min(speedup, F64(scaling.most_plausible_efficiency) * ratio)
+}
+
+// The model is drawn only between the counts that were run. A crashed run can pull it up too.
 fn model_line(found: Analysis, metric: Metric, widest: F64) -> List<Point> {
   :fitted(model, _, _) = found.fit else return []
   baseline_seconds = measurements.seconds(found.experiment.baseline().median())
+  is_capped = found.has_possible_crash()
   List.filled_by(model_segments + 1, step => {
     ratio = widest.pow(F64(step) / F64(model_segments))
-    metric.point(ratio, model.speedup(baseline_seconds, ratio))
+    speedup = model.speedup(baseline_seconds, ratio)
+    metric.point(ratio, if is_capped { capped(speedup, ratio) } else { speedup })
   })
 }
 
@@ -189,6 +196,8 @@ fn Panel.measurement(self, measured: Measurement) -> Html {
   (slowest, fastest) = (@y_of(measured, measured.slowest()), @y_of(measured, measured.fastest()))
   outline = "M{x} {slowest}m-6 0h12m-6 0V{fastest}m-6 0h12"
   bar: Html = if measured.times.size > 1 { "<path class=\"range\" d=\"{outline}\"/>" } else { "" }
+  may_have_crashed = scaling.may_have_crashed(@found.experiment, measured)
+  above: Html = if may_have_crashed { arrow(x, fastest) } else { "" }
   style = if @found.meets_target(measured, median) { "met" } else { "missed" }
   value = match @metric {
     :speedup => @found.speedup_text(measured, median)
@@ -196,7 +205,12 @@ fn Panel.measurement(self, measured: Measurement) -> Html {
   }
 
   """
-    <g><title>{wording.processors(measured.processors())}: {value}</title>{bar}<circle class="{style}" cx="{x}" cy="{@y_of(measured, median)}" r="3.5"/></g>
+    <g><title>{wording.processors(measured.processors())}: {value}</title>{bar}{above}<circle class="{style}" cx="{x}" cy="{@y_of(measured, median)}" r="3.5"/></g>
 
     """
+}
+
+// It points up from just above the place, and fits in an axis's margin.
+pub fn arrow(x: F64, y: F64) -> Html {
+  "<path class=\"arrow\" d=\"M{x} {y}m0 -4v-12m-4.5 5l4.5 -5l4.5 5\"/>"
 }

@@ -21,7 +21,8 @@ pub fn experiment_section(found: Analysis, chart_path: Str) -> Text {
 
   for measured in found.experiment.measurements { rows.push(row(found, measured)) }
   columns = unicode.format_table(rows, [:right, :right, :right, :left, :right, :left, :right])
-  sentences = [found.recommendation()] + found.findings() + ["Chart: {chart_path}"]
+  sentences =
+    [found.recommendation()] + found.crash_warnings() + found.findings() + ["Chart: {chart_path}"]
   "{found.title()}\n{columns}{sentences.join("\n")}\n"
 }
 

@@ -10,6 +10,9 @@ import ./measurements { HalfNanoseconds, Measurement }
 pub type Target = Percent where 1 <= it <= 100, "must be a percentage from 1 to 100"
 pub type Percent = Decimal(1)
 
+// A run that's more than this many times as fast as the ideal may have crashed.
+pub const most_plausible_efficiency = 2
+
 // How many times faster than the baseline the work was done, by a run of `measured` that took
 // `time`. With weak scaling there's more work to do, which makes this the scaled speedup.
 pub fn speedup(experiment: Experiment, measured: Measurement, time: HalfNanoseconds) -> F64 {
@@ -70,6 +73,26 @@ pub fn meets(
   claim result == reaches(experiment.kind, experiment.baseline(), measured, time, target.units)
 
   efficiency(experiment, measured, time).compare(Integer.from_int(target.units)) >= 0
+}
+
+pub fn may_have_crashed(experiment: Experiment, measured: Measurement) -> Bool {
+  claim result == has_run_over_200_percent(experiment, measured)
+
+  baseline = experiment.baseline()
+  ideal = cost(experiment.kind, baseline, baseline.median())
+  actual = cost(experiment.kind, measured, measured.fastest())
+  ideal.compare(actual.mul_int(most_plausible_efficiency)) > 0
+}
+
+pub spec fn has_run_over_200_percent(experiment: Experiment, measured: Measurement) -> Bool {
+  baseline = experiment.baseline()
+  any time in measured.times {
+    match experiment.kind {
+      :strong => 100 * (baseline.median() * baseline.setup.processors)
+        > 200 * (2 * time * measured.setup.processors)
+      :weak => 100 * baseline.median() > 200 * (2 * time)
+    }
+  }
 }
 
 // Whether `a` gets through more of the problem each second than `b` does.
