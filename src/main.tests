@@ -135,6 +135,20 @@ test "a file that isn't UTF-8 is refused with its line" with scenarios {
   })
 }
 
+test "a size that a spreadsheet may have reformatted is a bad row" with scenarios {
+  (input, size) = each(
+    ("size,processors,seconds\n1048576,1,100\n1.04858e+06,2,52\n", "1.04858e+06"),
+    ("size;processors;seconds\n500;1;50\n1.000;2;52\n", "1.000"),
+  )
+
+  with_tool(() => {
+    expect run_command("-", input: input) == CommandResult {
+      exit_code: 1,
+      stderr: "speedup: line 3: size must be written in full, but is \"{size}\"\n",
+    }
+  })
+}
+
 test "a reader that goes away ends the tool with 141" with scenarios {
   with_tool(() => {
     process = start_command("runs.csv")

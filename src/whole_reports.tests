@@ -151,3 +151,27 @@ test "the baseline can be questioned, and exactly 200% isn't" with scenarios {
     """
   expect_report("class.csv", runs, report)
 }
+
+test "a size that has all its digits is read, however it's written" with scenarios {
+  runs = """
+    size,processors,seconds
+    1e3,1,100
+    1000.0,1,100
+    1.000e3,2,52
+    1.000000000000000000e+03,2,52
+
+    """
+  report = """
+    Strong scaling, total size 1,000
+    Processors  Runs  Seconds  (range)    Speedup  (range)      Efficiency  (range)
+             1     2      100  (100-100)     1.00  (1.00-1.00)      100.0%  (100.0%-100.0%)
+             2     2       52  (52-52)       1.92  (1.92-1.92)       96.1%  (96.1%-96.1%)    recommended
+    Use 2 processors: speedup 1.92 at 96.1% efficiency, for a target of 80%.
+    That's the largest count that was run, so more may still pay.
+    Baseline: 1 processor, median 100 s.
+    No serial share is fitted, since that takes 3 processor counts.
+    Chart: plots/strong-1000.svg
+
+    """
+  expect_report("-", runs, report)
+}
