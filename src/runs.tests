@@ -361,3 +361,52 @@ test "each filled column either keeps runs apart or is named as ignored" (column
     expect is_used != sheet.ignored_columns.has(listed_as)
   }
 }
+
+fn file_with_size(size: Str) -> Text { "size;processors;seconds\n8;1;10\n{size};2;6\n" }
+
+fn expect_refused_as_reformatted(size: Str) {
+  expect problem(file_with_size(size)) == "line 3: size must be written in full, but is \"{size}\""
+}
+
+fn expect_read_as(written: Str, size: Int) {
+  expect parse(file_with_size(written), []).runs[1].setup.size == size
+}
+
+type Places = Int where 0 <= it <= 20
+type Notation = short | signed | spreadsheet
+
+test "a size in scientific notation is read exactly, or refused if a digit may be lost" (
+  size: Positive,
+  places: Places,
+  notation: Notation,
+) {
+  digits = "{size}"
+  exponent = digits.size - 1
+  kept = "{digits[..1]}.{digits[1..].pad_end(places, '0')[..places]}"
+  written: Text = match notation {
+    :short => "{kept}e{exponent}"
+    :signed => "{kept}e+{exponent.zero_pad(2)}"
+    :spreadsheet => "{kept}E+{exponent.zero_pad(3)}"
+  }
+
+  if 1 + places < digits.size {
+    expect_refused_as_reformatted(written)
+  } else {
+    expect_read_as(written, size)
+  }
+}
+
+type Thousands = Int where it >= 1000
+
+test "a size with points between its thousands is never taken for a smaller one" (size: Thousands) {
+  expect_refused_as_reformatted(size.with_commas().replace(",", "."))
+  expect_refused_as_reformatted((size - size % 1000).with_commas().replace(",", "."))
+}
+
+test "zeros after a size's point are read, unless they could be its thousands" (
+  size: Positive,
+  places: Places,
+) {
+  written = "{size}.{"0".repeat(places)}"
+  if places == 3 { expect_refused_as_reformatted(written) } else { expect_read_as(written, size) }
+}
