@@ -4,8 +4,6 @@
 - **May one file's charts replace another's?** They do if their names match, as they will when each
   student has a file with no `student` column and the same `--out`. The alternative is to put the
   input's name in the chart's.
-- **Should a size that a spreadsheet reformatted be refused?** It's read as written, so `1.000` is 1,
-  and two sizes that were both saved as `1.23457E+11` are one. The alternative is to allow only digits.
 
 ## Rules that must always hold
 1. My runs are only compared with my own runs of the same experiment: exactly the same total size,
@@ -22,6 +20,8 @@
    well, beyond rounding.
 8. A run that's over 200% efficient is never used without its count being questioned, in the report
    and on the chart.
+9. A size written in either doubtful form, as `1.5e6` and `1.000` are, is never compared with
+   anything.
 
 ## Other rules
 - One run can be in both a strong and a weak experiment. An experiment needs two different counts.

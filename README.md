@@ -29,6 +29,10 @@ The file is CSV with a row for each run. Repeat a row's size and count to get a 
 `student` is optional. `size` is the total amount of work as a whole number, so for a grid, give its
 number of cells and not its side. The timings in examples/workshop.csv are made up.
 
+A size that a spreadsheet may have reformatted is a bad row. That's one with fewer digits after its
+point than its exponent, as in `1.5e6`, or with just three digits after a point and no exponent, as
+in `1.000`. `1e6`, `1000.0` and `1.024e3` are read.
+
 It exits with 1 if a row is bad or there's nothing to compare, with 2 for a wrong option or a file
 that can't be read, and with 3 if a chart or the report can't be written. If the report's reader
 goes away, as with `| head`, it ends quietly with 141.
@@ -89,7 +93,7 @@ The proofs stop at those values, and don't rule out a crash. The rest is only te
 
 | Only tested | How |
 |-|-|
-| Reading the file | Generated files in each layout are read back exactly, or refused at the bad line. Those with runs inside stray quotes, or ditto marks for names, have to be refused. |
+| Reading the file | Generated files in each layout are read back exactly, or refused at the bad line. Those with runs inside stray quotes, ditto marks for names, or sizes in a doubtful form have to be refused. |
 | That all the runs and the chosen target reach the proved code, that every experiment and left-over run reaches the report once, with the right figures and warnings, and that each experiment's chart is saved | The whole command is compared with a slow model, on generated files. |
 | What a chart shows | Dots, bars, arrows, the ideal and target lines, the recommendation and the region that stops paying are read back against the axes' labels, and compared with generated timings. Each processor label has to be a count that was run. Examples cover the fitted curve and the legend. Titles and processor labels are measured against the page's edges, by a table of the font's widths. No test renders the picture. |
 | The fit and the serial share | Known models are recovered from their timings. On noisy runs, a slow search finds no closer model, and the worst miss is worked out again. Examples lie on both sides of the 10% limit. |

@@ -51,7 +51,7 @@ fn read_rows(text: Str, by: [Text]) -> Sheet {
     refuse_swallowed_runs(reader, own_runs: 1)
     setup = Setup {
       series: series_columns.map(column => series_label(reader, column)),
-      size: whole_number(reader, "size"),
+      size: problem_size(reader),
       processors: whole_number(reader, "processors"),
     }
 
@@ -124,6 +124,25 @@ fn series_label(reader: Rows, column: Str) -> Text {
 fn means_as_above(label: Str) -> Bool {
   if label.chars.any(c => unicode.is_letter(c) or unicode.is_digit(c)) { return false }
   label.is_blank() or label.chars.any(c => ditto_marks.chars.has(c))
+}
+
+fn problem_size(reader: Rows) -> Positive {
+  if may_be_reformatted(cell(reader, "size")) {
+    fail invalid_cell(reader, "size", "written in full")
+  }
+
+  whole_number(reader, "size")
+}
+
+// A spreadsheet may have rounded 1.5e6 from any size near it, and 1.000 may mean a thousand.
+fn may_be_reformatted(size: Str) -> Bool {
+  after_point = (size.cut_last('.').1 else return false).lower_ascii()
+  (places, exponent) = after_point.cut('e')
+  if not places.bytes.all(byte => byte.is_digit()) { return false }
+  match exponent {
+    some(written) => written.to_int() is some(power) and places.size < power
+    none => places.size == 3
+  }
 }
 
 fn whole_number(reader: Rows, column: Str) -> Positive {

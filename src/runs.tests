@@ -410,3 +410,18 @@ test "zeros after a size's point are read, unless they could be its thousands" (
   written = "{size}.{"0".repeat(places)}"
   if places == 3 { expect_refused_as_reformatted(written) } else { expect_read_as(written, size) }
 }
+
+test "a doubtful size is refused as that even if it isn't whole, and no other bad size is" {
+  expect_refused_as_reformatted(each("1.5e6", "1.024", "1.5e30"))
+  expect problem(file_with_size(each("2.5", "1.2345e3", "1.5e-6", "1.5e", "in.txt")))
+    .starts_with("line 3: size must be a whole number")
+}
+
+test "a size with no point is read, and a count or a time can be in either doubtful form" {
+  expect_read_as(each("1e6", "1E+06", "10000000.0e-1"), 1_000_000)
+  run = parse(
+    "size,processors,seconds\n8,{each("100.000", "1.0e2")},{each("150.000", "1.5e2")}\n",
+    [],
+  ).runs[0]
+  expect run.setup.processors == 100 and run.nanoseconds == 150_000_000_000
+}
