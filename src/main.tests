@@ -47,6 +47,16 @@ test "students whose names are spelled alike each keep their own chart" with sce
   })
 }
 
+test "Bo's file doesn't replace the chart of Ada's" with scenarios {
+  with_tool(() => {
+    write_file("ada.csv", "size,processors,seconds\n8,1,10\n8,2,6\n")
+    write_file("bo.csv", "size,processors,seconds\n8,1,70\n8,2,60\n")
+    path = run_command("ada.csv").stdout.cut_text("Chart: ").1 else panic("there's no chart")
+    expect run_command("bo.csv").exit_code == 0
+    expect (read_file(path.trim()) else "").contains("median 10 s")
+  })
+}
+
 test "a chart replaces an earlier one of the same name, and other files stay" with scenarios {
   with_tool(() => {
     write_file("plots/ada-strong-100.svg", "stale")

@@ -175,3 +175,31 @@ test "a size that has all its digits is read, however it's written" with scenari
     """
   expect_report("-", runs, report)
 }
+
+test "a file with no student column gives its name to its charts" with scenarios {
+  runs = """
+    size,processors,seconds
+    1000,1,102
+    1000,2,52
+    1000,4,29
+    1000,8,18.6
+
+    """
+  report = """
+    Strong scaling, total size 1,000
+    Processors  Runs  Seconds  (range)  Speedup  (range)  Efficiency  (range)
+             1     1      102              1.00               100.0%
+             2     1       52              1.96                98.0%
+             4     1       29              3.52                87.9%           recommended
+             8     1     18.6              5.48                68.5%           below target
+    Use 4 processors: speedup 3.52 at 87.9% efficiency, for a target of 80%.
+    Adding more stops paying: every larger count that was run missed the target or was no faster.
+    Baseline: 1 processor, median 102 s.
+    Serial share: 2.5% of the time on 1 processor. The model is within 1.0% of every median.
+    Shares from 0.0% to 5.8% fit about as well.
+    Model: 2.498 s serial and 98.95 s divisible at the baseline, and 0.5361 s of communication for each added processor.
+    Chart: plots/ada-lovelace-strong-1000.svg
+
+    """
+  expect_report("week 1/Ada Lovelace.csv", runs, report)
+}
