@@ -1,9 +1,9 @@
 # Notes
 
 ## Open questions about the spec
-- **May one file's charts replace another's?** They do if their names match, as they will when each
-  student has a file with no `student` column and the same `--out`. The alternative is to put the
-  input's name in the chart's.
+- **What should the fitted curve do above 200%?** A crashed run can pull it up, and it would then
+  stretch the axes as the run's dot no longer may. So on a chart that questions a run, it's drawn
+  where 200% would be. The alternative is to leave that part of it out.
 
 ## Rules that must always hold
 1. My runs are only compared with my own runs of the same experiment: exactly the same total size,
@@ -51,8 +51,8 @@
   smallest of those on a tie.
 - If no larger count is both faster and on target, the baseline is recommended, and called that.
 - "Over 200%" is exact, so a run that's shown as 200.0% may be questioned.
-- On a chart that questions a run, the fitted curve is held to 200% too, since the run can pull it
-  up. On any other chart it's drawn as fitted. A dot's tooltip always has the measured figure.
+- On a chart that questions no run, the fitted curve is drawn as fitted, even above 200%.
+- A dot's tooltip has the measured figure, even if the dot is drawn at 200%.
 - A count that was run once has no range. Any other has a bar on both plots.
 - The processor axis is labeled only with counts that were run, never rounded. Where labels would
   overlap some are left out, but not the recommended count's.

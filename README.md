@@ -33,6 +33,17 @@ A size that a spreadsheet may have reformatted is a bad row. That's one with few
 point than its exponent, as in `1.5e6`, or with just three digits after a point and no exponent, as
 in `1.000`. `1e6`, `1000.0` and `1.024e3` are read.
 
+A chart's name begins with the student's. If a named file has no `student` column, it begins with the
+file's name, without its folder or last extension, so `week 1/Ada Lovelace.csv` gives
+`ada-lovelace-strong-1000.svg`. Two files' charts of the same kind and size can still collide, and
+the later one then replaces the earlier. Give each file its own `--out` if:
+- they have the same name in different folders or with different extensions, as `ada/runs.csv` and
+  `bo/runs.csv` do
+- they have the same student, or one is named as a student in the other is
+- the names are spelled alike in a chart's name, which keeps only letters and the digits 0 to 9, in
+  lower case, from the first 80 bytes of the name and any `--by` values
+- they have no `student` column, and come by standard input or have no letter or digit in their names.
+
 It exits with 1 if a row is bad or there's nothing to compare, with 2 for a wrong option or a file
 that can't be read, and with 3 if a chart or the report can't be written. If the report's reader
 goes away, as with `| head`, it ends quietly with 141.
@@ -86,8 +97,8 @@ These are proved of the runs once they've been read:
 
 These are proved of the whole command:
 - It saves no chart until the file has been read and accepted.
-- It never saves two charts under the same name, even ignoring case. Making a path from the name is
-  only tested.
+- In one run, it never saves two charts under the same name, even ignoring case. Making a path from
+  the name is only tested.
 
 The proofs stop at those values, and don't rule out a crash. The rest is only tested:
 
@@ -98,6 +109,7 @@ The proofs stop at those values, and don't rule out a crash. The rest is only te
 | What a chart shows | Dots, bars, arrows, the ideal and target lines, the recommendation and the region that stops paying are read back against the axes' labels, and compared with generated timings. Each processor label has to be a count that was run. Examples cover the fitted curve and the legend. Titles and processor labels are measured against the page's edges, by a table of the font's widths. No test renders the picture. |
 | The fit and the serial share | Known models are recovered from their timings. On noisy runs, a slow search finds no closer model, and the worst miss is worked out again. Examples lie on both sides of the 10% limit. |
 | The range of shares | On generated timings it has to contain the share. By a separate calculation, both of its ends have to fit about as well, and no share that's tried outside it may. |
+| The charts' names | Generated files are charted one after another into one folder, and each report has to point to its own charts at the end. |
 | Exit codes, and a million runs | Examples, and scripts that run the built program. |
 
 That a chart doesn't replace the input is checked at run time, before each save. For standard input

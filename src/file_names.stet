@@ -7,18 +7,28 @@ const longest_series_bytes = 80
 
 // Different series can be spelled alike in a file name, so this keeps the names that are in use.
 pub type FileNames {
+  owner: Text,  // Stands in for the student in each name, unless it's empty.
   pub readonly taken: Set<Text> = Set(),  // With their case folded.
-  uses_of_stem: Map<Text, Int> = Map(),   // Saves trying every number again for each new name.
+  uses_of_stem: Map<Text, Int> = Map(),  // Saves trying every number again for each new name.
 }
 
-pub fn FileNames.new() -> FileNames { FileNames {} }
+// If the runs don't say whose they are, pass the name of their file, without its folder.
+pub fn FileNames.new(input_name: Str = "") -> FileNames {
+  FileNames { owner: without_extension(input_name) }
+}
+
+// A point at the start of a name doesn't begin an extension.
+fn without_extension(name: Str) -> Str {
+  before = name.cut_last('.').0
+  if before.is_empty() { name } else { before }
+}
 
 pub fn FileNames.next(edit self, experiment: Experiment) -> Text {
   // The name is new, even where file names ignore case, and no name is ever forgotten.
   claim not (old @taken).has(unicode.fold_full(result))
   claim @taken.has(unicode.fold_full(result)) and @taken.has_all(old @taken)
 
-  stem = stem_of(experiment)
+  stem = stem_of(@owner, experiment)
   edit count = @uses_of_stem.get_or_insert(unicode.fold_full(stem), 0)
   loop {
     count += 1
@@ -27,7 +37,7 @@ pub fn FileNames.next(edit self, experiment: Experiment) -> Text {
   }
 }
 
-fn stem_of(experiment: Experiment) -> Text {
+fn stem_of(owner: Str, experiment: Experiment) -> Text {
   setup = experiment.baseline().setup
   fixed = experiments.fixed_size(experiment.kind, setup)
   size = if fixed.denominator == 1 {
@@ -36,7 +46,8 @@ fn stem_of(experiment: Experiment) -> Text {
     "{fixed.numerator}over{fixed.denominator}"
   }
 
-  series = slug(setup.series.join(" "))
+  labels = setup.series.join(" ")
+  series = slug(if owner.is_empty() { labels } else { "{owner} {labels}" })
   if series.is_empty() {
     "{experiment.kind.name}-{size}"
   } else {

@@ -34,3 +34,17 @@ test "every name is different" (students: List<Text>) {
   names = names_for(students)
   expect Set.of(names.map(name => unicode.fold_full(name))).size == Set.of(students).size
 }
+
+test "the input's name loses its last extension, and is spelled as a student's would be" {
+  (input_name, student): (Text, Text) = each(
+    ("Zoë O'Neil.CSV", "Zoë O'Neil"),
+    ("ada.2.csv", "ada.2"),
+    ("ada", "ada"),
+    (".ada", ".ada"),
+    ("+++.csv", "+++"),
+    ("{"é".repeat(120)}.csv", "é".repeat(120)),
+  )
+
+  var names = FileNames(input_name)
+  expect [names.next(experiment_of(["8,1,2", "8,2,1"]))] == names_for([student])
+}

@@ -78,6 +78,13 @@ claim before save_chart(_, _, _, _) { runs.parse returned _ }
 
 claim never uses files except [files.read, save_chart]
 
+// With no student column, only the file's name keeps one student's charts from replacing another's.
+fn chart_names(options: Options, sheet: runs.Sheet) -> FileNames {
+  if sheet.has_student_column { return FileNames() }
+  input_name = options.file.path()?.name() else return FileNames()
+  FileNames(input_name.bytes.utf8_lossy())
+}
+
 fn chart_path(options: Options, name: Str) -> Path { "{options.folder()}/{name}" }
 
 // Returns the chart's path, for the report. A chart can be made again, so it isn't synced.
@@ -115,7 +122,7 @@ fn run(options: Options) {
   input = read_input(options)
   sheet = input.sheet
   sorted = experiments.sort(measurements.gather(sheet.runs))
-  var sections = List<Text>(), names = FileNames()
+  var sections = List<Text>(), names = chart_names(options, sheet)
   for experiment in sorted.experiments {
     invariant every save_chart(_, _, name, _) returned _ {
       names.taken.has(unicode.fold_full(name))

@@ -15,7 +15,7 @@ pub data Setup {
 
 pub data Run { setup: Setup, nanoseconds: Positive }
 
-pub data Sheet { runs: List<Run>, ignored_columns: List<Text> }
+pub data Sheet { runs: List<Run>, has_student_column: Bool, ignored_columns: List<Text> }
 
 pub data InvalidSheet { message: Text }
 
@@ -42,8 +42,9 @@ fn read_rows(text: Str, by: [Text]) -> Sheet {
     }
   }
 
+  has_student_column = reader.names.has(student_column)
   var series_columns = List<Text>()
-  if reader.names.has(student_column) { series_columns.push(student_column) }
+  if has_student_column { series_columns.push(student_column) }
   for column in by { series_columns.push_unique(column) }
 
   var runs = List<Run>(), is_filled = List.filled(reader.names.size, false)
@@ -64,6 +65,7 @@ fn read_rows(text: Str, by: [Text]) -> Sheet {
   if runs.is_empty() { fail InvalidSheet { message: "there are no runs" } }
   Sheet {
     runs,
+    has_student_column,
     ignored_columns: unused_columns(reader.names, required_columns + series_columns, is_filled),
   }
 }

@@ -14,6 +14,12 @@ python3 -c 'import sys, xml.dom.minidom; xml.dom.minidom.parse(sys.argv[1])' plo
 "$PROGRAM" - --out day/2 < runs.csv > report
 cmp plots/ada-co-strong-100.svg day/2/ada-co-strong-100.svg
 
+# With no student column, a named file gives its name to the chart, and a redirected one doesn't.
+cut -d, -f2- runs.csv > day/Bo.csv
+"$PROGRAM" day/Bo.csv > report
+"$PROGRAM" - < day/Bo.csv > report
+cmp plots/bo-strong-100.svg plots/strong-100.svg
+
 code=0
 "$PROGRAM" missing.csv 2> errors || code=$?
 test "$code" = 2
