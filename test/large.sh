@@ -14,6 +14,7 @@ awk 'BEGIN {
 test "$(ls class | wc -l)" -eq 500
 test "$(grep -c '^Use 4 processors' report)" -eq 500
 test "$(grep -c '^Serial share: 5.0%' report)" -eq 500
+test "$(grep -c '^Shares from ' report)" -eq 500
 
 # One experiment with 50,000 processor counts. Efficiency is exactly 80% on six.
 awk 'BEGIN {
@@ -23,3 +24,12 @@ awk 'BEGIN {
 "$PROGRAM" sweep.csv --out sweep > report
 grep -q '^Use 6 processors' report
 grep -q '^Serial share: 5.0%' report
+
+# As many counts again, and the run crashed on every one but the baseline.
+awk 'BEGIN {
+  print "size,processors,seconds\n1000,1,100"
+  for (count = 2; count <= 50000; count++) printf "1000,%d,0.0001\n", count
+}' > crashes.csv
+"$PROGRAM" crashes.csv --out crashes > report
+test "$(grep -c '^Check the 0.0001 s run' report)" -eq 49999
+test "$(grep -c '>Check the 0.0001 s run' crashes/crashes-strong-1000.svg)" -eq 49999
