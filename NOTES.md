@@ -1,9 +1,12 @@
 # Notes
 
 ## Open questions about the spec
-- **What should the fitted curve do above 200%?** A crashed run can pull it up, and it would then
-  stretch the axes as the run's dot no longer may. So on a chart that questions a run, it's drawn
-  where 200% would be. The alternative is to leave that part of it out.
+- **What's a student called if even their file's path is another's name?** A file `ada` with no
+  student column can come with a file that has a student `ada`. Both are then called `ada`, as the
+  ticket says, and their runs stay apart. Giving the file as `./ada` tells them apart. The
+  alternative is to refuse the file.
+- **Should `--by` values that are numbers be sorted as numbers?** Class tables sort them as text, as
+  the report does, so `threads 16` comes before `threads 2`.
 
 ## Rules that must always hold
 1. My runs are only compared with my own runs of the same experiment: exactly the same total size,
@@ -14,18 +17,31 @@
 4. I'm never told to use more processors when fewer did as well.
 5. None of my runs is dropped silently. It's counted in an experiment, or listed as having nothing
    to be compared with, or the file is refused with its line number.
-6. Every chart shows the ideal line, the ranges and the recommendation, and none is saved over
-   another from the same file.
+6. Every chart shows the ideal line, the ranges and the recommendation, and none is saved over an
+   input or over another from the same command.
 7. The range of serial shares always contains the share, and leaves out no share that fits about as
    well, beyond rounding.
 8. A run that's over 200% efficient is never used without its count being questioned, in the report
    and on the chart.
 9. A size written in either doubtful form, as `1.5e6` and `1.000` are, is never compared with
    anything.
+10. In a summary, every experiment is in exactly one table, beside only those of the same `--by`
+    values, kind, size and baseline.
+11. My results may stand beside other students', but my figures come only from my own runs, and
+    equal those of my own report.
+12. Runs from a file with no student column are never pooled with another file's.
 
 ## Other rules
 - One run can be in both a strong and a weak experiment. An experiment needs two different counts.
 - Different students' runs are never one experiment. A file with no `student` column is one person's.
+  A named student's runs join across files, each of which has its own heading and layout.
+- With several files or `--summary`, a file with no `student` column gives its student its name,
+  without its folder or last extension, or `-` for standard input. If another file has a student
+  who'd be called that too, even by their own path, the name is the path as given.
+- With several files, a message about one begins with its path, after `speedup: ` if it's an error.
+  Such messages come in the files' order, with no blank line between.
+- Every refused file's first fault is reported. The exit code is 2 if any couldn't be read or was
+  given twice, by whatever paths, and otherwise 1. A copy of a file is another file.
 - A size per processor needn't be whole: 1,000 on 3 and 2,000 on 6 are one experiment.
 - Headings ignore case, and spaces around a cell's text are dropped. Otherwise names match exactly,
   so "Ada" and "ada" are two students. A space outside a cell's quotes is refused.
@@ -43,15 +59,16 @@
   column with no heading isn't. `--by ''` uses the first column that has no heading.
 - Sizes and counts are whole numbers from 1 to 9.2e18, and may be written as `1e6`. Times are from
   1e-9 to 9.2e9 seconds, and are rounded to the nanosecond.
-- A bad row stops the command before any chart is saved.
+- A bad row or a refused file stops the command before any chart is saved.
 - Efficiency is shown rounded down, so a count that missed the target never seems to reach it.
 - A count meets the target if its median does. If the slowest repeat at the recommended count
-  doesn't, the report and the chart say so.
+  doesn't, the report and the experiment's own chart say so, and so does a class table.
 - Of the counts that meet the target, the one with the greatest speedup is recommended, and the
   smallest of those on a tie.
 - If no larger count is both faster and on target, the baseline is recommended, and called that.
 - "Over 200%" is exact, so a run that's shown as 200.0% may be questioned.
-- On a chart that questions no run, the fitted curve is drawn as fitted, even above 200%.
+- On a chart that questions a run, the fitted curve is held to 200%. On any other it's drawn as
+  fitted, even above 200%.
 - A dot's tooltip has the measured figure, even if the dot is drawn at 200%.
 - A count that was run once has no range. Any other has a bar on both plots.
 - The processor axis is labeled only with counts that were run, never rounded. Where labels would
@@ -61,13 +78,23 @@
 - The serial share is of the time at the actual baseline, and says so. It isn't comparable with a
   share that has another baseline.
 - In the report and on the chart, every serial share is followed by its range, and in weak scaling
-  then by a reminder that only serial work that grows with the size is shown.
+  then by a reminder that only serial work that grows with the size is shown. A class table has the
+  reminder once, under its rows.
 - A fit is called unreliable if it misses a median by over 10%, and rough if it has only three
   counts. If the closest model is all communication, no serial share is given.
 - In weak scaling, communication that grows in step with the count is counted as serial work, since
   the timings can't tell the two apart.
-- A chart replaces an earlier one of the same name, but never the input, if that's named or comes
+- A chart replaces an earlier one of the same name, but never an input, if that's named or comes
   by `< FILE`. Other files in the folder stay, including charts of experiments that are no longer
   in the file.
 - When two charts' names would be alike, the later one ends in `_2`, and so on. The report gives
   each chart's path.
+- Class tables are sorted by `--by` values, kind, exact size and baseline in turn, smallest first and
+  strong before weak.
+- A table's rows go by exact speedup, greatest first, and then by name. Those with a questioned run
+  come after all the others. Its "Check" sentences are in the rows' order.
+- A row ends with whichever of these its own report would justify, in this order: `may have crashed`,
+  `more may pay`, `slowest repeat missed`, and `unreliable fit` or `rough fit`.
+- A class chart has a small efficiency plot for each row, in order, and all have the same axis ranges.
+  Each is labeled with its own student's counts, and has no fitted curve or shading. Nothing
+  overlaps or is off the page, and a long name takes more lines, so that none is cut short there.
