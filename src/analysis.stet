@@ -59,7 +59,7 @@ pub fn Analysis.title(self) -> Text {
   setup = @experiment.baseline().setup
   fixed = experiments.fixed_size(@experiment.kind, setup)
   size = wording.fraction(fixed.numerator, fixed.denominator)
-  wording.series_prefix(setup.series) + match @experiment.kind {
+  wording.series_prefix(setup.series.labels()) + match @experiment.kind {
     :strong => "Strong scaling, total size {size}"
     :weak => "Weak scaling, size {size} per processor"
   }

@@ -2,7 +2,7 @@ import ./experiments
 import ./helpers { experiment_of }
 import ./measurements
 import ./plot_reader { Element, Plot, elements_of }
-import ./runs { Positive, Run, Setup }
+import ./runs { Positive, Run, Series, Setup }
 
 // Returns an attribute's value from each element that has the class, in the plot with this id.
 fn attributes(picture: Str, plot: Str, class: Str, name: Str) -> List<Text> {
@@ -69,7 +69,7 @@ test "any runs give a chart with every point inside its plot" (
 ) {
   timed = timings.map(((processors, nanoseconds)) => {
     size = if is_weak { processors } else { 8 }
-    Run { setup: Setup { series: [student], size, processors }, nanoseconds }
+    Run { setup: Setup { series: Series { student }, size, processors }, nanoseconds }
   })
 
   for experiment in experiments.sort(measurements.gather(timed)).experiments {

@@ -1,7 +1,7 @@
 // Sorts measurements into experiments, which are the only place where runs are compared.
 import ./measurements { Measurement, has_each_setup_once }
 import ./proofs/fractions
-import ./runs { Setup }
+import ./runs { Series, Setup }
 
 // Strong scaling fixes the total size, and weak scaling fixes the size per processor.
 pub type Kind = strong | weak
@@ -49,7 +49,7 @@ pub fn fixed_size(kind: Kind, setup: Setup) -> Fraction {
   }
 }
 
-data Key { series: List<Text>, size: Fraction }
+data Key { series: Series, size: Fraction }
 
 fn key_of(kind: Kind, setup: Setup) -> Key {
   Key { series: setup.series, size: fixed_size(kind, setup) }
@@ -85,7 +85,7 @@ pub fn sort(measured: [Measurement]) -> Sorted {
   }
 
   experiments = (of_kind(:strong, measured) + of_kind(:weak, measured)).sorted_by(
-    experiment => experiment.measurements[0].setup.series[..]
+    experiment => experiment.measurements[0].setup.series
   )
   var compared = Set<Setup>()
   for experiment in experiments {

@@ -40,5 +40,5 @@ test "a student can't borrow another's single-processor run" {
   text = "student,size,processors,seconds\nAda,100,1,9\nGrace,100,2,5\nGrace,100,4,3"
   sorted = sort(measurements.gather(runs.parse(text, []).runs))
   expect outline(sorted) == ["strong 100/2 100/4"]
-  expect sorted.left_over[0].setup.series == ["Ada"]
+  expect sorted.left_over[0].setup.series.labels() == ["Ada"]
 }

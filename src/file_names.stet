@@ -46,7 +46,7 @@ fn stem_of(owner: Str, experiment: Experiment) -> Text {
     "{fixed.numerator}over{fixed.denominator}"
   }
 
-  labels = setup.series.join(" ")
+  labels = setup.series.labels().join(" ")
   series = slug(if owner.is_empty() { labels } else { "{owner} {labels}" })
   if series.is_empty() {
     "{experiment.kind.name}-{size}"

@@ -1,11 +1,11 @@
 import ./helpers { experiment_of }
 import ./measurements
-import ./runs { Run, Setup }
+import ./runs { Run, Series, Setup }
 
 // Each student gets one experiment.
 fn names_for(students: [Text]) -> List<Text> {
   timed = students.flat_map(student => [1, 2].map(processors => {
-    Run { setup: Setup { series: [student], size: 8, processors }, nanoseconds: 1 }
+    Run { setup: Setup { series: Series { student }, size: 8, processors }, nanoseconds: 1 }
   }))
 
   var names = FileNames()

@@ -40,7 +40,7 @@ pub fn gather(runs: [Run]) -> List<Measurement> {
   }
 
   prove has_each_setup_once(gathered)
-  gathered.sorted_by(each => (each.setup.series[..], each.setup.size, each.setup.processors))
+  gathered.sorted_by(each => (each.setup.series, each.setup.size, each.setup.processors))
 }
 
 pub spec fn has_each_setup_once(measured: [Measurement]) -> Bool {

@@ -1,5 +1,5 @@
 fn run_of(student: Str, size: Positive, processors: Positive, nanoseconds: Positive) -> Run {
-  Run { setup: Setup { series: [student], size, processors }, nanoseconds }
+  Run { setup: Setup { series: runs.Series { student }, size, processors }, nanoseconds }
 }
 
 test "only runs with the same student, size and count are repeats" {

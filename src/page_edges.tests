@@ -4,7 +4,7 @@ import ./chart
 import ./experiments
 import ./measurements
 import ./plot_reader { Plot, elements_of }
-import ./runs { Positive, Run, Setup }
+import ./runs { Positive, Run, Series, Setup }
 
 // In thousandths of the font's size, from Arial Bold. A row for many characters has their widest.
 table character_width(c: Char) -> Int {
@@ -26,7 +26,7 @@ fn text_width(text: Str, font_size: F64) -> F64 {
 
 fn expect_words_on_page(student: Str, counts: [Positive]) {
   timed = counts.map(processors => {
-    Run { setup: Setup { series: [student], size: 8, processors }, nanoseconds: 1 }
+    Run { setup: Setup { series: Series { student }, size: 8, processors }, nanoseconds: 1 }
   })
 
   for experiment in experiments.sort(measurements.gather(timed)).experiments {

@@ -7,7 +7,7 @@ import ./experiments
 import ./measurements
 import ./panel
 import ./plot_reader { Place, Plot }
-import ./runs { Positive, Run, Setup }
+import ./runs { Positive, Run, Series, Setup }
 import ./scaling { Target }
 
 data Timing { processors: Positive, nanoseconds: Positive }
@@ -74,7 +74,7 @@ fn analysis_of(timings: [Timing], is_weak: Bool, target: Target) -> Analysis {
   timed = timings.map(timing => {
     size = if is_weak { timing.processors } else { 8 }
     Run {
-      setup: Setup { series: [], size, processors: timing.processors },
+      setup: Setup { series: Series {}, size, processors: timing.processors },
       nanoseconds: timing.nanoseconds,
     }
   })

@@ -62,7 +62,7 @@ pub fn left_over_section(left_over: [Measurement]) -> Text {
     "Not charted, since no other processor count has the same size or size per processor:\n"
   for measured in left_over {
     setup = measured.setup
-    text.add("  {wording.series_prefix(setup.series)}size {setup.size.with_commas()} on ")
+    text.add("  {wording.series_prefix(setup.series.labels())}size {setup.size.with_commas()} on ")
     text.add(
       "{wording.processors(setup.processors)}, {measured.times.size.with_noun("run", "runs")}\n"
     )

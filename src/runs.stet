@@ -6,10 +6,23 @@ import ./rows { Rows, column_name }
 
 pub type Positive = Int where it >= 1
 
+// Whose runs they are, and what else keeps them apart from others.
+pub data Series {
+  student: Text = "",   // It's empty if nothing says who that is.
+  by: List<Text> = [],  // Each `--by` column's name and value, as in "machine x".
+}
+
+Series is Ordered
+
+// The student, if there's one, and then the `--by` values.
+pub fn Series.labels(self) -> List<Text> {
+  if @student.is_empty() { @by } else { [@student] + @by }
+}
+
 // What was run. Runs with equal setups are repeats of each other.
 pub data Setup {
-  series: List<Text>,  // Whose run it is: the student, and then each `--by` column.
-  size: Positive,      // The total problem size, over all processors.
+  series: Series,
+  size: Positive,  // The total problem size, over all processors.
   processors: Positive,
 }
 
@@ -43,15 +56,21 @@ fn read_rows(text: Str, by: [Text]) -> Sheet {
   }
 
   has_student_column = reader.names.has(student_column)
-  var series_columns = List<Text>()
-  if has_student_column { series_columns.push(student_column) }
-  for column in by { series_columns.push_unique(column) }
+  var by_columns = List<Text>()
+  for column in by {
+    if column != student_column { by_columns.push_unique(column) }
+  }
 
   var runs = List<Run>(), is_filled = List.filled(reader.names.size, false)
   while reader.next() {
     refuse_swallowed_runs(reader, own_runs: 1)
+    series = Series {
+      student: if has_student_column { filled_cell(reader, student_column) } else { "" },
+      by: by_columns.map(column => "{column} {filled_cell(reader, column)}"),
+    }
+
     setup = Setup {
-      series: series_columns.map(column => series_label(reader, column)),
+      series,
       size: problem_size(reader),
       processors: whole_number(reader, "processors"),
     }
@@ -63,11 +82,8 @@ fn read_rows(text: Str, by: [Text]) -> Sheet {
   }
 
   if runs.is_empty() { fail InvalidSheet { message: "there are no runs" } }
-  Sheet {
-    runs,
-    has_student_column,
-    ignored_columns: unused_columns(reader.names, required_columns + series_columns, is_filled),
-  }
+  used = required_columns + [student_column] + by_columns
+  Sheet { runs, has_student_column, ignored_columns: unused_columns(reader.names, used, is_filled) }
 }
 
 // A spreadsheet may add empty columns with no heading, which aren't worth a mention.
@@ -116,10 +132,10 @@ fn invalid_cell(reader: Rows, column: Str, expected: Str) -> InvalidSheet {
   InvalidSheet { message: "line {reader.line()}: {column} must be {expected}, but is \"{found}\"" }
 }
 
-fn series_label(reader: Rows, column: Str) -> Text {
+fn filled_cell(reader: Rows, column: Str) -> Text {
   value = cell(reader, column)
   if means_as_above(value) { fail invalid_cell(reader, column, "filled in") }
-  if column == student_column { value } else { "{column} {value}" }
+  value
 }
 
 // Taking a blank or a ditto mark for a name would pool different people's runs.

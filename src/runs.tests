@@ -5,7 +5,7 @@ fn problem(text: Str, by: [Text] = []) -> Text {
 
 test "columns are found by name, however they're ordered, spaced or capitalized" {
   sheet = parse("\u{feff}Seconds, Notes ,SIZE,processors,Student\r\n1.5,warm, 1e6 ,4, Ada \r\n", [])
-  setup = Setup { series: ["Ada"], size: 1_000_000, processors: 4 }
+  setup = Setup { series: Series { student: "Ada" }, size: 1_000_000, processors: 4 }
   expect sheet.runs == [Run { setup, nanoseconds: 1_500_000_000 }]
   expect sheet.ignored_columns == ["notes"]
 }
@@ -42,8 +42,9 @@ test "tabs that line up the cells, or commas in a heading, aren't taken for the 
 
 test "the student and the --by columns make the series" {
   text = "machine,student,size,processors,seconds\nlaptop,Ada,8,2,3\n"
-  expect parse(text, []).runs[0].setup.series == ["Ada"]
-  expect parse(text, ["Machine", "student"]).runs[0].setup.series == ["Ada", "machine laptop"]
+  expect parse(text, []).runs[0].setup.series.labels() == ["Ada"]
+  expect parse(text, ["Machine", "student"]).runs[0].setup.series.labels()
+    == ["Ada", "machine laptop"]
   expect parse(text, ["Machine"]).ignored_columns.is_empty()
   expect problem(text, ["program"]) == `the first row has no column named "program"`
 }
@@ -231,7 +232,7 @@ test "every row is read back exactly, however the file is laid out" (
   sheet = parse(layout.file(layout.lines(rows)), ["machine"])
   expect sheet.ignored_columns == [layout.notes_heading()]
   expect sheet.runs == rows.map(row => {
-    series: List<Text> = [spelling(row.student), "machine {spelling(row.machine)}"]
+    series = Series { student: spelling(row.student), by: ["machine {spelling(row.machine)}"] }
     Run {
       setup: Setup { series, size: row.size, processors: row.processors },
       nanoseconds: row.nanoseconds,
@@ -326,7 +327,7 @@ test "a name can have quotes in it, and a --by value can be a symbol" {
   label = each("O'Neil", "„Ada“", "13\"", "李", "-", "✓")
   cell = "\"{label.replace("\"", "\"\"")}\""
   sheet = parse("student,simd,size,processors,seconds\n{cell},{cell},8,1,10\n", ["simd"])
-  expect sheet.runs[0].setup.series == [label, "simd {label}"]
+  expect sheet.runs[0].setup.series.labels() == [label, "simd {label}"]
 }
 
 test "a missing column is the one that's named, however the file is laid out" (
@@ -356,7 +357,7 @@ test "each filled column either keeps runs apart or is named as ignored" (column
     .map(at => names[at])
   sheet = parse("{(names + required_columns).join(",")}\n{(cells + ["8,1,10"]).join(",")}\n", by)
   for at, name in names {
-    is_used = sheet.runs[0].setup.series.any(label => label.ends_with(cells[at]))
+    is_used = sheet.runs[0].setup.series.labels().any(label => label.ends_with(cells[at]))
     listed_as: Text = if name.is_empty() { "column {at + 1} (no heading)" } else { name }
     expect is_used != sheet.ignored_columns.has(listed_as)
   }
