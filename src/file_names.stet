@@ -18,7 +18,7 @@ pub fn FileNames.new(input_name: Str = "") -> FileNames {
 }
 
 // A point at the start of a name doesn't begin an extension.
-fn without_extension(name: Str) -> Str {
+pub fn without_extension(name: Str) -> Str {
   before = name.cut_last('.').0
   if before.is_empty() { name } else { before }
 }

@@ -9,26 +9,37 @@ import ./experiments
 import ./file_names { FileNames }
 import ./measurements
 import ./report
+import ./roster { HandIn }
 import ./runs
 import ./scaling
 
-// Charts speedup and efficiency from a CSV file with the columns size, processors, seconds and,
+// Charts speedup and efficiency from CSV files with the columns size, processors, seconds and,
 // optionally, student.
 data Options {
-  file: cli.FileOrDash,             // the timing runs, or - for standard input
+  files: Files,                     // the timing runs, or - for standard input
   efficiency: scaling.Target = 80,  // the efficiency that a recommended count has to reach
   out: cli.File?,                   // where to save the charts (plots by default)
   by: List<Text>,                   // also keep runs apart by this column
 }
 
+type Files = List<cli.FileOrDash> where it.size > 0
+
 Options is cli.Cli {
-  file as "FILE",
+  files as "FILE",
   efficiency as "-e --efficiency PERCENT",
   out as "-o --out FOLDER",
   by as "--by COLUMN"
 }
 
 fn Options.folder(self) -> Path { @out?.path() else "plots" }
+
+// In a class, every student needs a name.
+fn Options.is_class(self) -> Bool { @files.size > 1 }
+
+// What a message about one of the files begins with.
+fn Options.prefix(self, path: Str) -> Text {
+  if @files.size > 1 { "{path}: " } else { "" }
+}
 
 table ExitCode | number: u8 {
   bad_runs     | 1
@@ -38,20 +49,34 @@ table ExitCode | number: u8 {
 
 data Failure { code: ExitCode, message: Text }
 
-// `file` tells which file the runs are in, whatever it's called. A pipe has none.
-data Input { sheet: runs.Sheet, file: io.Stat? }
+// Tells which file a path leads to, whatever it's called. A pipe on standard input has none.
+data FileId { device: Int, inode: Int }
 
-fn read_input(options: Options) -> Input {
-  (contents, file) = read_bytes(options.file.path()) catch e {
+fn FileId.new(file: io.Stat) -> FileId { FileId { device: file.device, inode: file.inode } }
+
+// `paths` has the path that each file was given by.
+type Inputs { hand_ins: List<HandIn> = [], paths: Map<FileId, Text> = Map() }
+
+fn read_inputs(options: Options) -> Inputs {
+  var inputs = Inputs {}
+  for file in options.files { inputs.read(file, options.by) }
+  inputs
+}
+
+fn Inputs.read(edit self, file: cli.FileOrDash, by: [Text]) {
+  (contents, stat) = read_bytes(file.path()) catch e {
     fail Failure { code: :read_failed, message: "{e}" }
   }
 
+  if stat is some(known) { @paths[FileId(known)] = file.text() }
   text = contents.utf8() else fail not_utf8(contents)
-  sheet = runs.parse(text, options.by) catch e {
-    fail Failure { code: :bad_runs, message: e.message }
-  }
+  sheet = runs.parse(text, by) catch e { fail Failure { code: :bad_runs, message: e.message } }
+  @hand_ins.push(HandIn { path: file.text(), file_name: file_name(file), sheet })
+}
 
-  Input { sheet, file }
+fn file_name(file: cli.FileOrDash) -> Text {
+  name = file.path()?.name() else return file.text()
+  name.bytes.utf8_lossy()
 }
 
 fn not_utf8(contents: [u8]) -> Failure {
@@ -66,7 +91,7 @@ fn read_bytes(path: Path?) -> (List<u8>, io.Stat?) {
   (redirected.read_all(), redirected.stat())
 }
 
-// No chart is saved over another from the same file, even where file names ignore case.
+// No chart is saved over another from the same command, even where file names ignore case.
 claim before save_chart(_, _, name, _) {
   every save_chart(_, _, earlier, _) returned _ {
     unicode.fold_full(earlier) != unicode.fold_full(name)
@@ -79,16 +104,16 @@ claim before save_chart(_, _, _, _) { runs.parse returned _ }
 claim never uses files except [files.read, save_chart]
 
 // With no student column, only the file's name keeps one student's charts from replacing another's.
-fn chart_names(options: Options, sheet: runs.Sheet) -> FileNames {
-  if sheet.has_student_column { return FileNames() }
-  input_name = options.file.path()?.name() else return FileNames()
+fn chart_names(options: Options, inputs: Inputs) -> FileNames {
+  if options.is_class() or inputs.hand_ins[0].sheet.has_student_column { return FileNames() }
+  input_name = options.files[0].path()?.name() else return FileNames()
   FileNames(input_name.bytes.utf8_lossy())
 }
 
 fn chart_path(options: Options, name: Str) -> Path { "{options.folder()}/{name}" }
 
 // Returns the chart's path, for the report. A chart can be made again, so it isn't synced.
-fn save_chart(options: Options, input: Input, name: Str, svg: Str) -> Text {
+fn save_chart(options: Options, inputs: Inputs, name: Str, svg: Str) -> Text {
   // It saves the chart under that name, and changes no other file.
   claim before io.save(saved, contents, _) {
     saved.display() == chart_path(options, name).display() and contents == svg.bytes
@@ -99,8 +124,9 @@ fn save_chart(options: Options, input: Input, name: Str, svg: Str) -> Text {
 
   path = chart_path(options, name)
   {
-    if input.file is some(source) and io.stat(path) is some(there) and there.is_same_file(source) {
-      fail Failure { code: :write_failed, message: "the chart {name} would replace the input" }
+    if io.stat(path) is some(there) and inputs.paths.get(FileId(there)) is some(input) {
+      message: Text = "{options.prefix(input)}the chart {name} would replace the input"
+      fail Failure { code: :write_failed, message }
     }
 
     io.make_folders(options.folder(), durable: false)
@@ -119,24 +145,32 @@ fn print(text: Str) {
 }
 
 fn run(options: Options) {
-  input = read_input(options)
-  sheet = input.sheet
-  sorted = experiments.sort(measurements.gather(sheet.runs))
-  var sections = List<Text>(), names = chart_names(options, sheet)
+  inputs = read_inputs(options)
+  measured = if options.is_class() {
+    measurements.gather(roster.join(inputs.hand_ins))
+  } else {
+    measurements.gather(inputs.hand_ins[0].sheet.runs)
+  }
+
+  sorted = experiments.sort(measured)
+  var sections = List<Text>(), names = chart_names(options, inputs)
   for experiment in sorted.experiments {
     invariant every save_chart(_, _, name, _) returned _ {
       names.taken.has(unicode.fold_full(name))
     }
 
     found = Analysis(experiment, options.efficiency)
-    saved_as = save_chart(options, input, names.next(experiment), chart.svg(found))
+    saved_as = save_chart(options, inputs, names.next(experiment), chart.svg(found))
     sections.push(report.experiment_section(found, saved_as))
   }
 
   if not sorted.left_over.is_empty() { sections.push(report.left_over_section(sorted.left_over)) }
-  if not sheet.ignored_columns.is_empty() {
-    sections.push(report.ignored_columns_section(sheet.ignored_columns))
-  }
+  ignored = inputs.hand_ins.filter_map(each => {
+    if each.sheet.ignored_columns.is_empty() { return none }
+    report.ignored_columns_line(options.prefix(each.path), each.sheet.ignored_columns)
+  })
+
+  if not ignored.is_empty() { sections.push(ignored.join("")) }
 
   print(sections.join("\n"))
   if sorted.experiments.is_empty() {

@@ -72,7 +72,7 @@ pub fn left_over_section(left_over: [Measurement]) -> Text {
 }
 
 // A column such as "program" or a misspelled "student" may have been meant to keep runs apart.
-pub fn ignored_columns_section(names: [Text]) -> Text {
-  listed = printf.replace_control_chars(names.join(", "))
-  "Ignored columns: {listed}. To keep runs apart by one, pass --by COLUMN.\n"
+pub fn ignored_columns_line(file_prefix: Str, names: [Text]) -> Text {
+  listed = printf.replace_control_chars("{file_prefix}Ignored columns: {names.join(", ")}")
+  "{listed}. To keep runs apart by one, pass --by COLUMN.\n"
 }

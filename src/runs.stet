@@ -8,7 +8,9 @@ pub type Positive = Int where it >= 1
 
 // Whose runs they are, and what else keeps them apart from others.
 pub data Series {
-  student: Text = "",   // It's empty if nothing says who that is.
+  student: Text = "",  // It's empty if nothing says who that is.
+  // In a class, each file with no student column has its own number, from 1, since names can clash.
+  file_number: Int = 0,
   by: List<Text> = [],  // Each `--by` column's name and value, as in "machine x".
 }
 
