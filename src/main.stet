@@ -10,7 +10,7 @@ import ./file_names { FileNames }
 import ./measurements
 import ./report
 import ./roster { HandIn }
-import ./runs
+import ./runs { InvalidSheet }
 import ./scaling
 
 // Charts speedup and efficiency from CSV files with the columns size, processors, seconds and,
@@ -47,31 +47,66 @@ table ExitCode | number: u8 {
   write_failed | 3
 }
 
-data Failure { code: ExitCode, message: Text }
+data Failure { code: ExitCode, messages: List<Text> }
 
-// Tells which file a path leads to, whatever it's called. A pipe on standard input has none.
-data FileId { device: Int, inode: Int }
+fn Failure.new(code: ExitCode, message: Str) -> Failure { Failure { code, messages: [message] } }
 
-fn FileId.new(file: io.Stat) -> FileId { FileId { device: file.device, inode: file.inode } }
+// Tells which file a path leads to, whatever it's called.
+type FileId = on_disk(device: Int, inode: Int) | standard_input
+
+fn id_of(file: io.Stat) -> FileId { :on_disk(file.device, file.inode) }
 
 // `paths` has the path that each file was given by.
 type Inputs { hand_ins: List<HandIn> = [], paths: Map<FileId, Text> = Map() }
 
+// Tries every file, so that all of those that are refused can be mended at once.
 fn read_inputs(options: Options) -> Inputs {
-  var inputs = Inputs {}
-  for file in options.files { inputs.read(file, options.by) }
+  var inputs = Inputs {}, messages = List<Text>(), code = ExitCode.bad_runs
+  for file in options.files {
+    inputs.read(file, options.by) catch e {
+      match e {
+        InvalidSheet(invalid) => messages.push(options.prefix(file.text()) + invalid.message)
+        GivenTwice(twice) => {
+          code = :read_failed
+          messages.push("{file.text()}: the same file is given twice, first as {twice.first_path}")
+        }
+        io.Error(error) => {
+          code = :read_failed
+          as_given = io.Error { ..error, path: file.text() }
+          messages.push(if options.files.size > 1 { as_given.unquoted() } else { "{error}" })
+        }
+      }
+    }
+  }
+
+  if not messages.is_empty() { fail Failure { code, messages } }
   inputs
 }
 
 fn Inputs.read(edit self, file: cli.FileOrDash, by: [Text]) {
-  (contents, stat) = read_bytes(file.path()) catch e {
-    fail Failure { code: :read_failed, message: "{e}" }
+  contents = @read_bytes(file)
+  sheet = runs.parse(contents.utf8() else fail not_utf8(contents), by)
+  @hand_ins.push(HandIn { path: file.text(), file_name: file_name(file), sheet })
+}
+
+// A file is recognized before it's read, since a named pipe would wait forever the second time.
+fn Inputs.read_bytes(edit self, file: cli.FileOrDash) -> List<u8> {
+  if file.path() is some(named) {
+    if io.stat(named) is some(stat) { @add_path(id_of(stat), file.text()) }
+    return io.reader(named).read_all()
   }
 
-  if stat is some(known) { @paths[FileId(known)] = file.text() }
-  text = contents.utf8() else fail not_utf8(contents)
-  sheet = runs.parse(text, by) catch e { fail Failure { code: :bad_runs, message: e.message } }
-  @hand_ins.push(HandIn { path: file.text(), file_name: file_name(file), sheet })
+  @add_path(:standard_input, file.text())
+  redirected = io.open_stdin() else return io.read_stdin()
+  @add_path(id_of(redirected.stat()), file.text())
+  redirected.read_all()
+}
+
+data GivenTwice { first_path: Text }
+
+fn Inputs.add_path(edit self, id: FileId, path: Str) {
+  if @paths.get(id) is some(first_path) { fail GivenTwice { first_path } }
+  @paths[id] = path
 }
 
 fn file_name(file: cli.FileOrDash) -> Text {
@@ -79,16 +114,10 @@ fn file_name(file: cli.FileOrDash) -> Text {
   name.bytes.utf8_lossy()
 }
 
-fn not_utf8(contents: [u8]) -> Failure {
+fn not_utf8(contents: [u8]) -> InvalidSheet {
   at = contents.find_invalid_utf8() else panic("the file should have an invalid byte")
   line = 1 + contents[..at].count(byte => byte == '\n')
-  Failure { code: :bad_runs, message: "line {line}: the file isn't UTF-8 text" }
-}
-
-fn read_bytes(path: Path?) -> (List<u8>, io.Stat?) {
-  if path is some(named) { return (io.reader(named).read_all(), io.stat(named)) }
-  redirected = io.open_stdin() else return (io.read_stdin(), none)
-  (redirected.read_all(), redirected.stat())
+  InvalidSheet { message: "line {line}: the file isn't UTF-8 text" }
 }
 
 // No chart is saved over another from the same command, even where file names ignore case.
@@ -124,15 +153,14 @@ fn save_chart(options: Options, inputs: Inputs, name: Str, svg: Str) -> Text {
 
   path = chart_path(options, name)
   {
-    if io.stat(path) is some(there) and inputs.paths.get(FileId(there)) is some(input) {
-      message: Text = "{options.prefix(input)}the chart {name} would replace the input"
-      fail Failure { code: :write_failed, message }
+    if io.stat(path) is some(there) and inputs.paths.get(id_of(there)) is some(input) {
+      fail Failure(:write_failed, "{options.prefix(input)}the chart {name} would replace the input")
     }
 
     io.make_folders(options.folder(), durable: false)
     io.save(path, svg, durable: false)
   } catch io.Error(e) {
-    fail Failure { code: :write_failed, message: "{e}" }
+    fail Failure(:write_failed, "{e}")
   }
 
   "{path}"
@@ -140,7 +168,7 @@ fn save_chart(options: Options, inputs: Inputs, name: Str, svg: Str) -> Text {
 
 fn print(text: Str) {
   io.with_stdout(add => add(text)) catch e {
-    fail Failure { code: :write_failed, message: "the report is incomplete: {e}" }
+    fail Failure(:write_failed, "the report is incomplete: {e}")
   }
 }
 
@@ -174,14 +202,15 @@ fn run(options: Options) {
 
   print(sections.join("\n"))
   if sorted.experiments.is_empty() {
-    fail Failure { code: :bad_runs, message: "no experiment has two processor counts to compare" }
+    fail Failure(:bad_runs, "no experiment has two processor counts to compare")
   }
 }
 
 fn main() -> u8 {
   options = cli.read<Options>("speedup") catch e { return cli.report(e) }
   run(options) catch e {
-    return io.report(e.code.number, "speedup: {system.unquoted_line(e.message)}")
+    for message in e.messages { Log.line("speedup: {system.unquoted_line(message)}") }
+    return e.code.number
   }
 
   0

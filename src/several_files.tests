@@ -118,3 +118,42 @@ test "a chart replaces none of the inputs" with scenarios {
     expect read_file("plots/ada-strong-1000.svg") == two_counts
   })
 }
+
+test "every refused file's first fault is reported, and nothing is saved" with scenarios {
+  files = [
+    ("ada.csv", two_counts),
+    ("bo.csv", "size,processors,seconds\n1000,1,oops\n1000,2,again\n"),
+    ("cy.csv", "size,processors,seconds\n1000,1,100\n1.000,2,52\n"),
+  ]
+
+  bo = "speedup: bo.csv: line 2: seconds must be a number from 1e-9 to 9.2e9, but is \"oops\"\n"
+  cy = "speedup: cy.csv: line 3: size must be written in full, but is \"1.000\"\n"
+  with_files(files, () => {
+    expect run_command("ada.csv bo.csv cy.csv") == CommandResult { exit_code: 1, stderr: bo + cy }
+    expect run_command("cy.csv - ada.csv", input: [0xff]) == CommandResult {
+      exit_code: 1,
+      stderr: "{cy}speedup: -: line 1: the file isn't UTF-8 text\n",
+    }
+
+    expect run_command("ada.csv cy.csv ./di.csv bo.csv") == CommandResult {
+      exit_code: 2,
+      stderr: "{cy}speedup: ./di.csv: no such file or folder\n{bo}",
+    }
+
+    expect read_file("plots/ada-strong-1000.svg") is none
+  })
+}
+
+test "a file that's given twice is refused, and a copy isn't" with scenarios {
+  runs = "student,size,processors,seconds\nAda,1000,1,100\nAda,1000,2,52\n"
+  (first, second) = each(("ada.csv", "./ada.csv"), ("ada.csv", "ada.csv"), ("-", "-"))
+  with_files([("ada.csv", runs), ("copy.csv", runs)], () => {
+    expect run_command("{first} copy.csv {second}", input: runs) == CommandResult {
+      exit_code: 2,
+      stderr: "speedup: {second}: the same file is given twice, first as {first}\n",
+    }
+
+    expect read_file("plots/ada-strong-1000.svg") is none
+    expect run_command("{first} copy.csv", input: runs).exit_code == 0
+  })
+}

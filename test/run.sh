@@ -33,6 +33,26 @@ test "$code" = 3
 grep -qF 'would replace the input' errors
 cmp runs.csv ada-co-strong-100.svg
 
+# A file is refused the second time, whether that's by a link, a redirection or a named pipe.
+expect_twice() {
+  code=0
+  "$PROGRAM" "$@" --out twice 2> errors || code=$?
+  test "$code" = 2
+  grep -qF 'given twice' errors
+  test ! -e twice
+}
+ln runs.csv hard.csv
+ln -s runs.csv soft.csv
+expect_twice runs.csv hard.csv
+expect_twice soft.csv day/../runs.csv
+expect_twice runs.csv - < runs.csv
+expect_twice - runs.csv < runs.csv
+expect_twice - - < runs.csv
+mkfifo pipe
+timeout 20 sh -c 'cat runs.csv > pipe' &
+expect_twice pipe ./pipe
+wait
+
 # A report that can't be written is a failure.
 if [ -w /dev/full ]; then
   code=0
