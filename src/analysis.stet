@@ -2,6 +2,7 @@
 import ./experiments { Experiment }
 import ./fit { Fit, Model }
 import ./measurements { HalfNanoseconds, Measurement }
+import ./runs { Series }
 import ./scaling { Target }
 import ./wording
 
@@ -55,11 +56,14 @@ pub fn Analysis.speedup_name(self) -> Str {
 
 pub fn Analysis.target_text(self) -> Text { "{@target.text().without_trailing_zeros()}%" }
 
-pub fn Analysis.title(self) -> Text {
-  setup = @experiment.baseline().setup
-  fixed = experiments.fixed_size(@experiment.kind, setup)
+pub fn Analysis.series(self) -> read Series { @experiment.baseline().setup.series }
+
+pub fn Analysis.title(self) -> Text { wording.series_prefix(@series().labels()) + @scaling_title() }
+
+pub fn Analysis.scaling_title(self) -> Text {
+  fixed = experiments.fixed_size(@experiment.kind, @experiment.baseline().setup)
   size = wording.fraction(fixed.numerator, fixed.denominator)
-  wording.series_prefix(setup.series.labels()) + match @experiment.kind {
+  match @experiment.kind {
     :strong => "Strong scaling, total size {size}"
     :weak => "Weak scaling, size {size} per processor"
   }

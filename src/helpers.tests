@@ -2,6 +2,7 @@
 import ./experiments
 import ./measurements
 import ./runs
+import ./summary
 
 // Each row is "size,processors,seconds".
 pub fn sort_rows(rows: [Str]) -> experiments.Sorted {
@@ -15,4 +16,11 @@ pub fn sort_rows(rows: [Str]) -> experiments.Sorted {
 pub fn experiment_of(rows: [Str]) -> experiments.Experiment {
   [only] = sort_rows(rows).experiments else panic("the rows should make one experiment")
   only
+}
+
+// Each row is "student,machine,size,processors,seconds". The target is 80%.
+pub fn class_tables(rows: [Str]) -> List<summary.ClassTable> {
+  text = "student,machine,size,processors,seconds\n{rows.join("\n")}"
+  sheet = runs.parse(text, ["machine"]) catch e { panic("{e.message}") }
+  summary.tables(experiments.sort(measurements.gather(sheet.runs)).experiments, 80)
 }

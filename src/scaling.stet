@@ -109,6 +109,22 @@ spec fn outpaces(a: Measurement, b: Measurement) -> Bool {
   a.setup.size * b.median() > b.setup.size * a.median()
 }
 
+// Compares the medians' speedups, each over its own baseline. It's above zero if `a`'s is greater.
+pub fn compare_speedups(of_a: Experiment, a: Measurement, of_b: Experiment, b: Measurement) -> Int {
+  (first, second) = (exact_speedup(of_a, a), exact_speedup(of_b, b))
+  first.numerator.mul(second.denominator).compare(second.numerator.mul(first.denominator))
+}
+
+data Ratio { numerator: Integer, denominator: Integer }
+
+fn exact_speedup(experiment: Experiment, measured: Measurement) -> Ratio {
+  baseline = experiment.baseline()
+  Ratio {
+    numerator: Integer.from_i128(baseline.median()).mul_int(measured.setup.size),
+    denominator: Integer.from_i128(measured.median()).mul_int(baseline.setup.size),
+  }
+}
+
 // Returns the fastest measurement that met the target. There's always one, since the baseline is
 // 100% efficient by definition.
 pub fn recommend(experiment: Experiment, target: Target) -> Measurement {
