@@ -1,7 +1,9 @@
-// Lays out an experiment's SVG: a title, the two plots, a legend and the findings.
+// Lays out an experiment's SVG, with its two plots and its findings, and a class table's, with a
+// small plot for each row.
 import markup
 import ./analysis { Analysis }
 import ./panel
+import ./summary { ClassTable }
 import ./wording
 
 const style: Html = embed "chart_style.html"
@@ -10,6 +12,14 @@ const usual_width = 1060
 const margin = 28
 const speedup_left = 84
 const efficiency_left = 602
+
+const plots_across = 4
+const usual_gap = 56  // Between small plots, which leaves room for the efficiency labels.
+const name_columns = 25
+const name_line_height = 18
+
+// A name may be all broad letters, so fewer fit on a line than of a warning's own words.
+const named_warning_columns = 109
 
 // SVG doesn't wrap text, so each style has the number of small letters that fit across the page.
 table TextStyle | columns: Int | line_height: Int {
@@ -28,24 +38,51 @@ pub fn svg(found: Analysis) -> Text {
   page.add_text(:advice, found.recommendation())
   for warning in found.crash_warnings() { page.add_text(:warning, warning) }
   page.add_plots(found)
-  page.add_legend(found)
+  page.add_legend(legend_entries([found], has_model_and_region: true))
   for finding in found.findings() { page.add_text(:finding, finding) }
 
   width = max(usual_width, efficiency_left + panel.right_edge(found).ceil().to_int_clamped())
-  height = page.bottom + 24
+  page.document(found.title(), found.recommendation(), width)
+}
+
+pub fn class_svg(table: ClassTable) -> Text {
+  overhang = table.rows.map(row => panel.overhang(row)).max() else panic("a table has rows")
+  gap = max(usual_gap, (2.0 * overhang).ceil().to_int_clamped())
+
+  var page = Page {}
+  page.add_text(:title, table.title())
+  page.add_text(:advice, table.subtitle())
+  for warning in table.crash_warnings() {
+    page.add_lines(:warning, wording.wrap_in_full(warning, named_warning_columns))
+  }
+
+  page.add_text(:finding, "Each plot shows efficiency against processors (log scale).")
+  page.add_legend(legend_entries(table.rows, has_model_and_region: false))
+  page.add_grid(table, gap)
+
+  width = max(usual_width, grid_left(plots_across, gap) - gap / 2)
+  page.document(table.title(), table.subtitle(), width)
+}
+
+fn Page.document(self, title: Str, description: Str, width: Int) -> Text {
+  height = @bottom + 24
   document: Html = """
     <svg xmlns="http://www.w3.org/2000/svg" width="{width}" height="{height}" viewBox="0 0 {width} {height}" role="img">
-    <title>{found.title()}</title>
-    <desc>{found.recommendation()}</desc>
+    <title>{title}</title>
+    <desc>{description}</desc>
     {style}<rect width="{width}" height="{height}" fill="#ffffff"/>
-    {page.parts}</svg>
+    {@parts}</svg>
 
     """
   document.xml()
 }
 
 fn Page.add_text(edit self, text_style: TextStyle, text: Str) {
-  for line in wording.wrap(text, text_style.columns) {
+  @add_lines(text_style, wording.wrap(text, text_style.columns))
+}
+
+fn Page.add_lines(edit self, text_style: TextStyle, lines: [Text]) {
+  for line in lines {
     @bottom += text_style.line_height
     @parts.push("<text class=\"{text_style}\" x=\"{margin}\" y=\"{@bottom}\">{line}</text>\n")
   }
@@ -63,10 +100,42 @@ fn Page.add_plots(edit self, found: Analysis) {
   @bottom = top + panel.height.to_int_clamped() + 44
 }
 
+fn grid_left(column: Int, gap: Int) -> Int {
+  margin / 2 + gap + column * (panel.small_width.to_int_clamped() + gap)
+}
+
+// Each line of plots is lowered to make room for the longest name above it.
+fn Page.add_grid(edit self, table: ClassTable, gap: Int) {
+  plots = panel.draw_small(table.rows)
+  names = table.rows.map(row => wording.wrap_in_full(row.series().student, name_columns))
+  for first in 0..plots.size by plots_across {
+    end = min(first + plots_across, plots.size)
+    name_lines = names[first..end].map(name => name.size).max() else never
+    top = @bottom + name_lines * name_line_height + 28
+    for at in first..end {
+      @parts.push("""
+        <g id="row-{at + 1}" transform="translate({grid_left(at - first, gap)} {top})">
+        {name_above_plot(names[at])}{plots[at]}</g>
+
+        """)
+    }
+
+    @bottom = top + panel.small_height.to_int_clamped() + 30
+  }
+}
+
+fn name_above_plot(lines: [Text]) -> Html {
+  Html.join(List.filled_by(lines.size, at => {
+    y = -26 - name_line_height * (lines.size - 1 - at)
+    line: Html = "<text class=\"heading\" y=\"{y}\">{lines[at]}</text>\n"
+    line
+  }))
+}
+
 // A symbol is 24 pixels wide, and `room` is for it and its label.
 data LegendEntry { symbol: Html, label: Text, room: Int }
 
-fn legend_entries(found: Analysis) -> List<LegendEntry> {
+fn legend_entries(plotted: [Analysis], has_model_and_region: Bool) -> List<LegendEntry> {
   var entries: List<LegendEntry> = [
     LegendEntry {
       symbol: `<path class="range" d="M6 -8h12m-6 0V8m-6 0h12"/><circle class="met" cx="12" r="3.5"/>`,
@@ -81,12 +150,12 @@ fn legend_entries(found: Analysis) -> List<LegendEntry> {
     LegendEntry { symbol: `<line class="ideal" x2="24"/>`, label: "Ideal", room: 88 },
     LegendEntry {
       symbol: `<line class="target" x2="24"/>`,
-      label: "{found.target_text()} target",
+      label: "{plotted[0].target_text()} target",
       room: 126,
     },
   ]
 
-  if found.fit is :fitted(_, _, _) {
+  if has_model_and_region and plotted.any(found => found.fit is :fitted(_, _, _)) {
     entries.push(LegendEntry {
       symbol: `<line class="model" x2="24"/>`,
       label: "Fitted model",
@@ -100,12 +169,12 @@ fn legend_entries(found: Analysis) -> List<LegendEntry> {
     room: 142,
   })
 
-  if found.stops_paying() {
+  if has_model_and_region and plotted.any(found => found.stops_paying()) {
     swatch: Html = `<rect class="unpaid" y="-8" width="24" height="16"/>`
     entries.push(LegendEntry { symbol: swatch, label: "Stops paying", room: 130 })
   }
 
-  if found.has_possible_crash() {
+  if plotted.any(found => found.has_possible_crash()) {
     entries.push(LegendEntry {
       symbol: panel.arrow(12.0, 10.0),
       label: "Over 200% efficient. Anything over 200% is drawn where 200% would be.",
@@ -116,9 +185,9 @@ fn legend_entries(found: Analysis) -> List<LegendEntry> {
   entries
 }
 
-fn Page.add_legend(edit self, found: Analysis) {
+fn Page.add_legend(edit self, entries: [LegendEntry]) {
   var left = margin
-  for entry in legend_entries(found) {
+  for entry in entries {
     if left + entry.room > usual_width - margin {
       left = margin
       @bottom += 24

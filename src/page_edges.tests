@@ -1,10 +1,12 @@
-// Checks that no words run off the edge of a chart, where they would be cut off.
+// Checks that no words run off the edge of a chart, where they would be cut off, and that none
+// overlap on a class chart.
 import ./analysis { Analysis }
 import ./chart
 import ./experiments
 import ./measurements
-import ./plot_reader { Plot, elements_of }
+import ./plot_reader { Element, Place, Plot, elements_of }
 import ./runs { Positive, Run, Series, Setup }
+import ./summary
 
 // In thousandths of the font's size, from Arial Bold. A row for many characters has their widest.
 table character_width(c: Char) -> Int {
@@ -76,7 +78,120 @@ type Length = Int where 1 <= it <= 90
 type Words = List<(Letter, Length)> where 1 <= it.size <= 8
 type Counts = List<Positive> where 2 <= it.size <= 4
 
+fn spelled(words: Words) -> Text {
+  words.map(((letter, length)) => letter.glyph.repeat(length)).join(" ")
+}
+
 test "so do any name and any counts" (words: Words, counts: Counts) {
-  name = words.map(((letter, length)) => letter.glyph.repeat(length)).join(" ")
-  expect_words_on_page(name, counts)
+  expect_words_on_page(spelled(words), counts)
+}
+
+data Area { left: F64, top: F64, right: F64, bottom: F64 }
+
+fn Area.overlaps(self, other: Area) -> Bool {
+  @left < other.right and other.left < @right and @top < other.bottom and other.top < @bottom
+}
+
+table font_size(class: Str) -> F64 {
+  "title"                  => 21.0
+  "advice" or "warning"    => 15.0
+  "heading"                => 14.0
+  "tick" or "chosen-label" => 12.0
+  else                     => 13.0
+}
+
+// What each piece of text and each plot's frame covers, on the page.
+fn areas_of(page: [Element]) -> List<Area> {
+  var areas = List<Area>(), origin = Place { x: 0.0, y: 0.0 }
+  for element in page {
+    if element.get("transform") is some(move) {
+      [x, y] = move.trim_prefix("translate(")
+          .trim_suffix(")")
+          .words()
+          .filter_map(word => word.to_float())
+        else panic("not a place")
+      origin = Place { x, y }
+    }
+
+    class = element.get("class") else ""
+    if class == "frame" {
+      (right, bottom) = (origin.x + element.number("width"), origin.y + element.number("height"))
+      areas.push(Area { left: origin.x, top: origin.y, right, bottom })
+    } else if element.tag.starts_with("text ") {
+      areas.push(text_area(element, origin, font_size(class)))
+    }
+  }
+
+  areas
+}
+
+fn text_area(element: Element, origin: Place, size: F64) -> Area {
+  [x, y, dy] = ["x", "y", "dy"].map(name => {
+    if element.get(name) is none { 0.0 } else { element.number(name) }
+  }) else never
+
+  width = text_width(element.text.replace("&amp;", "&"), size)
+  left = origin.x + x - match element.get("text-anchor") else "start" {
+    "middle" => width / 2.0
+    "end" => width
+    else => 0.0
+  }
+
+  baseline = origin.y + y + dy
+  Area { left, top: baseline - 0.9 * size, right: left + width, bottom: baseline + 0.2 * size }
+}
+
+data Student { name: Text, timings: List<(Positive, Positive)> }
+
+// Each student also has a run of 1,000 ns on `baseline` processors.
+fn expect_readable_class(students: [Student], baseline: Positive = 1) {
+  timed = students.flat_map(student => {
+    series = Series { student: student.name }
+    first: List<(Positive, Positive)> = [(baseline, 1000)]
+    (first + student.timings).map(((processors, nanoseconds)) => {
+      Run { setup: Setup { series, size: 8, processors }, nanoseconds }
+    })
+  })
+
+  for table in summary.tables(experiments.sort(measurements.gather(timed)).experiments, 80) {
+    picture = chart.class_svg(table)
+    page = elements_of(picture)
+    areas = areas_of(page)
+    for at, area in areas {
+      expect 0.0 <= area.left and area.right <= page[0].number("width")
+      expect 0.0 <= area.top and area.bottom <= page[0].number("height")
+      expect not areas[..at].any(earlier => earlier.overlaps(area))
+    }
+
+    for at, row in table.rows {
+      lines = Plot(picture, "row-{at + 1}").all("text", "heading").map(line => line.text)
+      expect lines.join("").replace(" ", "") == row.series().student.replace(" ", "")
+    }
+  }
+}
+
+test "thirty students fit on a class chart, with their whole names and nothing overlapping" {
+  folder = each("", "handed-in/2027/WORKSHOP-WEEK-1/")
+  expect_readable_class(List.filled_by(30, at => Student {
+    name: "{folder}student {at}/runs.csv",
+    timings: List.filled_by(at % 12 + 1, doublings => (2 << doublings, 600 / (doublings + 1) - at)),
+  }))
+}
+
+test "so do the labels of very large counts" {
+  // The baseline's label is at a plot's left edge, and the largest count's at its right.
+  timings: List<(Positive, Positive)> = [(9_000_000_000_000_000_001, each(1, 1000))]
+  students = List.filled_by(5, at => Student { name: "s{at}", timings })
+  expect_readable_class(students, each(1, 1_000_000_000_000_000_001))
+}
+
+type Timings = List<(Positive, Positive)> where 1 <= it.size <= 4
+type Class = List<(Words, Timings)> where 1 <= it.size <= 6
+
+test "so do any students and any timings" (class: Class) {
+  expect_readable_class(class.map(((words, timings)) => Student { name: spelled(words), timings }))
+}
+
+test "so does the warning of a student whose name is all broad letters" {
+  expect_readable_class([Student { name: "@".repeat(70), timings: [(2, 1)] }])
 }

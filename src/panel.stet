@@ -10,6 +10,11 @@ pub type Metric = speedup | efficiency
 
 pub const width = 430.0
 pub const height = 330.0
+pub const small_width = 196.0
+pub const small_height = 140.0
+
+// A small plot's margin is too narrow for an arrow, so its axis ends this far below its top.
+const small_headroom = 10.0
 
 const model_segments = 60
 const tick_character_width = 7.0
@@ -17,40 +22,64 @@ const tick_character_width = 7.0
 // A point of a line, with its processors as a multiple of the baseline's.
 data Point { ratio: F64, value: F64 }
 
-type Panel { found: read Analysis, metric: Metric, x: Axis, y: Axis }
+type Panel { found: read Analysis, metric: Metric, x: Axis, y: Axis, width: F64, height: F64 }
 
 // The plot's top left corner is at the origin, and its labels lie around it.
 pub fn draw(found: Analysis, metric: Metric) -> Html {
-  all_counts = found.experiment.measurements
-  ratios = all_counts.map(each => scaling.ideal_speedup(found.experiment, each))
+  ratios = ratios_of(found)
   widest = ratios[ratios.size - 1]
   ideal = [1.0, widest].map(ratio => metric.point(ratio, ratio))
   model = model_line(found, metric, widest)
 
-  var values = (ideal + model).map(point => point.value)
-  for measured in all_counts {
-    for time in [measured.fastest(), measured.slowest()] {
-      values.push(metric.of_run(found, measured, time).value)
-    }
-  }
-
+  values = (ideal + model).map(point => point.value) + metric.range_ends(found)
   y = match metric {
     :speedup => Axis.logarithmic(values, height, 0.0)
     :efficiency => Axis.from_zero(values, height, 0.0)
   }
 
-  panel = Panel { found, metric, x: Axis.logarithmic(ratios, 0.0, width), y }
+  panel = Panel { found, metric, x: Axis.logarithmic(ratios, 0.0, width), y, width, height }
   Html.join([
     panel.unpaid_region(),
+    panel.heading(),
     panel.frame(),
+    panel.count_caption(),
     panel.value_ticks(),
     panel.count_ticks(),
     panel.line(:ideal, ideal),
     panel.target_line(),
     panel.line(:model, model),
     panel.recommendation_mark(),
-    Html.join(all_counts.map(measured => panel.measurement(measured))),
+    panel.measurements(),
   ])
+}
+
+// An efficiency plot for each of a class table's rows, all on the same axes.
+pub fn draw_small(rows: [Analysis]) -> List<Html> {
+  ratios = rows.flat_map(found => ratios_of(found))
+  widest = ratios.max() else panic("a table has rows")
+  metric = Metric.efficiency
+  ideal = [1.0, widest].map(ratio => metric.point(ratio, ratio))
+  values = ideal.map(point => point.value) + rows.flat_map(found => metric.range_ends(found))
+  x = Axis.logarithmic(ratios, 0.0, small_width)
+  y = Axis.from_zero(values, small_height, small_headroom)
+  rows.map(found => {
+    panel = Panel { found, metric, x, y, width: small_width, height: small_height }
+    Html.join([
+      panel.frame(),
+      panel.value_ticks(),
+      panel.count_ticks(),
+      panel.line(:ideal, ideal),
+      panel.target_line(),
+      panel.recommendation_mark(),
+      panel.measurements(),
+    ])
+  })
+}
+
+// No label of a count reaches further than this past either side of a plot.
+pub fn overhang(found: Analysis) -> F64 {
+  largest = found.experiment.measurements.last() else panic("an experiment has measurements")
+  tick_character_width * F64(use_label(largest).size) / 2.0
 }
 
 // The label of a large count can reach past the plot, but no further than this.
@@ -58,6 +87,10 @@ pub fn right_edge(found: Analysis) -> F64 {
   lengths = found.experiment.measurements.map(each => wording.compact_count(each.processors()).size)
   width
     + tick_character_width * F64(lengths.max() else panic("an experiment has measurements")) / 2.0
+}
+
+fn ratios_of(found: Analysis) -> List<F64> {
+  found.experiment.measurements.map(each => scaling.ideal_speedup(found.experiment, each))
 }
 
 fn Metric.point(self, ratio: F64, speedup: F64) -> Point {
@@ -70,6 +103,12 @@ fn Metric.point(self, ratio: F64, speedup: F64) -> Point {
 fn Metric.of_run(self, found: Analysis, measured: Measurement, time: HalfNanoseconds) -> Point {
   ratio = scaling.ideal_speedup(found.experiment, measured)
   @point(ratio, capped(scaling.speedup(found.experiment, measured, time), ratio))
+}
+
+fn Metric.range_ends(self, found: Analysis) -> List<F64> {
+  found.experiment.measurements.flat_map(measured => {
+    [measured.fastest(), measured.slowest()].map(time => @of_run(found, measured, time).value)
+  })
 }
 
 // Drawn where it was measured, a run that crashed would flatten the rest of the plot.
@@ -97,17 +136,23 @@ fn Panel.y_of(self, measured: Measurement, time: HalfNanoseconds) -> F64 {
   @y.pixel(@metric.of_run(@found, measured, time).value)
 }
 
-fn Panel.frame(self) -> Html {
+fn Panel.heading(self) -> Html {
   name = match @metric {
     :speedup => @found.speedup_name()
     :efficiency => "Efficiency"
   }
 
   baseline = wording.processors(@found.experiment.baseline().processors())
+  "<text class=\"heading\" y=\"-28\">{name} relative to {baseline}</text>\n"
+}
+
+fn Panel.frame(self) -> Html {
+  "<rect class=\"frame\" width=\"{@width}\" height=\"{@height}\"/>\n"
+}
+
+fn Panel.count_caption(self) -> Html {
   """
-    <text class="heading" y="-28">{name} relative to {baseline}</text>
-    <rect class="frame" width="{width}" height="{height}"/>
-    <text x="{width / 2.0}" y="{height + 40.0}" text-anchor="middle">Processors (log scale)</text>
+    <text x="{@width / 2.0}" y="{@height + 40.0}" text-anchor="middle">Processors (log scale)</text>
 
     """
 }
@@ -117,7 +162,7 @@ fn Panel.value_ticks(self) -> Html {
   Html.join(@y.ticks().map(value => {
     y = @y.pixel(value)
     tick: Html = """
-      <line class="grid" x2="{width}" y1="{y}" y2="{y}"/>
+      <line class="grid" x2="{@width}" y1="{y}" y2="{y}"/>
       <text class="tick" x="-7" y="{y}" dy="4" text-anchor="end">{wording.compact(value)}{unit}</text>
 
       """
@@ -141,8 +186,8 @@ fn Panel.count_ticks(self) -> Html {
 
   Html.join(axis.without_overlaps(labels).map(label => {
     tick: Html = """
-      <line class="grid" x1="{label.center}" x2="{label.center}" y2="{height}"/>
-      <text class="tick" x="{label.center}" y="{height + 18.0}" text-anchor="middle">{label.text}</text>
+      <line class="grid" x1="{label.center}" x2="{label.center}" y2="{@height}"/>
+      <text class="tick" x="{label.center}" y="{@height + 18.0}" text-anchor="middle">{label.text}</text>
 
       """
     tick
@@ -160,19 +205,19 @@ fn Panel.line(self, style: LineStyle, points: [Point]) -> Html {
 fn Panel.target_line(self) -> Html {
   if @metric is :speedup { return "" }
   y = @y.pixel(F64(@found.target.units) / 10.0)
-  "<line class=\"target\" x2=\"{width}\" y1=\"{y}\" y2=\"{y}\"/>\n"
+  "<line class=\"target\" x2=\"{@width}\" y1=\"{y}\" y2=\"{y}\"/>\n"
 }
 
 fn Panel.unpaid_region(self) -> Html {
   if not @found.stops_paying() { return "" }
   x = @x_of(@found.recommended)
   region: Html =
-    "<rect class=\"unpaid\" x=\"{x}\" width=\"{(width - x).round_to(1)}\" height=\"{height}\"/>\n"
+    "<rect class=\"unpaid\" x=\"{x}\" width=\"{(@width - x).round_to(1)}\" height=\"{@height}\"/>\n"
 
   // In a narrow region there's no room for words, and the legend has them.
-  if width - x < 130.0 { return region }
+  if @width - x < 130.0 { return region }
   """
-    {region}<text class="unpaid-label" x="{width}" y="-8" text-anchor="end">stops paying</text>
+    {region}<text class="unpaid-label" x="{@width}" y="-8" text-anchor="end">stops paying</text>
 
     """
 }
@@ -180,14 +225,20 @@ fn Panel.unpaid_region(self) -> Html {
 fn Panel.recommendation_mark(self) -> Html {
   chosen = @found.recommended
   x = @x_of(chosen)
-  label = "use {chosen.processors().with_commas()}"
-  label_x = min(x, width - tick_character_width * F64(label.size) / 2.0)
+  label = use_label(chosen)
+  label_x = min(x, @width - tick_character_width * F64(label.size) / 2.0)
   """
-    <line class="chosen" x1="{x}" x2="{x}" y1="-3" y2="{height}"/>
+    <line class="chosen" x1="{x}" x2="{x}" y1="-3" y2="{@height}"/>
     <circle class="chosen" cx="{x}" cy="{@y_of(chosen, chosen.median())}" r="8.5"/>
     <text class="chosen-label" x="{label_x}" y="-8" text-anchor="middle">{label}</text>
 
     """
+}
+
+fn use_label(measured: Measurement) -> Text { "use {measured.processors().with_commas()}" }
+
+fn Panel.measurements(self) -> Html {
+  Html.join(@found.experiment.measurements.map(measured => @measurement(measured)))
 }
 
 // A dot at the median, on a bar from the slowest repeat to the fastest.

@@ -31,7 +31,7 @@ fn number_in(text: Str) -> F64 {
   text.replace(",", "").to_float() else panic("{text} isn't a number")
 }
 
-// `id` is "speedup" or "efficiency".
+// `id` is "speedup", "efficiency" or, on a class chart, "row-1" and so on.
 pub fn Plot.new(picture: Str, id: Str) -> Plot {
   after_start = picture.cut_text("<g id=\"{id}\"").1 else panic("the plot is missing")
   source = after_start.cut_text("<g id=").0.cut_text("<g transform=").0

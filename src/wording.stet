@@ -55,6 +55,22 @@ pub fn wrap(text: Str, columns: Int) -> List<Text> {
   lines
 }
 
+// Like `wrap`, but a long word goes on to the next line, since paths may differ only near the end.
+pub fn wrap_in_full(text: Str, columns: Int) -> List<Text> {
+  var pieces = List<Text>()
+  for word in printf.replace_control_chars(text).words() {
+    var piece = ""
+    for character in unicode.graphemes(word) {
+      if printed_width(piece + character) > columns { pieces.push(replace(edit piece, "")) }
+      piece.add(character)
+    }
+
+    pieces.push(piece)
+  }
+
+  wrap(pieces.join(" "), columns)
+}
+
 fn shortened(word: Str, columns: Int) -> Text {
   var short = unicode.truncate(word, columns), room = columns
   while printed_width(short) > columns {
@@ -96,3 +112,4 @@ expect [64, 10_649_600, 20_000_000].map(n => compact_count(n)) == ["64", "10,649
 
 expect wrap("to be or not extraordinary", 8) == ["to be or", "not", "extrao…"]
 expect wrap("TO BE OR", 8) == ["TO BE", "OR"]
+expect wrap_in_full("in/ada/runs.csv b\u{1b}", 7) == ["in/ada/", "runs.cs", "v b\u{fffd}"]
