@@ -9,6 +9,8 @@ import ./wording
 // A model that misses a median by more than this share of it is called a poor fit.
 const poor_fit_miss = 0.1
 
+pub const weak_scaling_reminder = "Weak scaling shows only serial work that grows with the size."
+
 pub type Analysis {
   pub readonly experiment: Experiment,
   pub readonly target: Target,
@@ -111,6 +113,18 @@ pub fn Analysis.stops_paying(self) -> Bool {
   @experiment.measurements.any(each => each.processors() > @recommended.processors())
 }
 
+pub fn Analysis.slowest_repeat_missed(self) -> Bool {
+  not @meets_target(@recommended, @recommended.slowest())
+}
+
+pub type FitDoubt = unreliable | rough
+
+pub fn Analysis.fit_doubt(self) -> FitDoubt? {
+  :fitted(_, worst_miss, _) = @fit else return none
+  if worst_miss > poor_fit_miss { return :unreliable }
+  if @experiment.measurements.size == fit.fewest_counts { :rough } else { none }
+}
+
 // The sentences that go under the recommendation and its warnings.
 pub fn Analysis.findings(self) -> List<Text> {
   count = wording.processors(@recommended.processors())
@@ -122,7 +136,7 @@ pub fn Analysis.findings(self) -> List<Text> {
     },
   ]
 
-  if not @meets_target(@recommended, @recommended.slowest()) {
+  if @slowest_repeat_missed() {
     slowest = @efficiency_text(@recommended, @recommended.slowest())
     findings.push(
       "The median on {count} met the target, but the slowest repeat didn't ({slowest})."
@@ -153,10 +167,7 @@ fn Analysis.fit_findings(self) -> List<Text> {
         "Shares from {wording.percent(shares.lowest)} to {wording.percent(shares.highest)} fit about as well.",
       ]
 
-      if @experiment.kind is :weak {
-        findings.push("Weak scaling shows only serial work that grows with the size.")
-      }
-
+      if @experiment.kind is :weak { findings.push(weak_scaling_reminder) }
       findings + [@model_parts(model)]
     }
   }
@@ -164,15 +175,11 @@ fn Analysis.fit_findings(self) -> List<Text> {
 
 fn Analysis.fit_quality(self, worst_miss: F64) -> Text {
   miss = wording.percent(worst_miss)
-  if worst_miss > poor_fit_miss {
-    return "Don't rely on it: the model misses a median by {miss}."
+  match @fit_doubt() {
+    some(:unreliable) => "Don't rely on it: the model misses a median by {miss}."
+    some(:rough) => "It's rough, since three counts leave none to check the model with."
+    none => "The model is within {miss} of every median."
   }
-
-  if @experiment.measurements.size == fit.fewest_counts {
-    return "It's rough, since three counts leave none to check the model with."
-  }
-
-  "The model is within {miss} of every median."
 }
 
 fn Analysis.model_parts(self, model: Model) -> Text {

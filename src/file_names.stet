@@ -1,4 +1,5 @@
-// Names each experiment's chart, as in ada-strong-4096.svg or grace-weak-1000over3.svg.
+// Names each chart, as in ada-strong-4096.svg, grace-weak-1000over3.svg or
+// class-strong-4096-from-1.svg.
 import unicode
 import ./experiments { Experiment }
 
@@ -24,11 +25,20 @@ pub fn without_extension(name: Str) -> Str {
 }
 
 pub fn FileNames.next(edit self, experiment: Experiment) -> Text {
+  @unused(stem_of(@owner, experiment.baseline().setup.series.labels(), experiment))
+}
+
+// Names the chart of the class table that has this experiment.
+pub fn FileNames.next_for_class(edit self, experiment: Experiment) -> Text {
+  setup = experiment.baseline().setup
+  @unused("{stem_of("class", setup.series.by, experiment)}-from-{setup.processors}")
+}
+
+fn FileNames.unused(edit self, stem: Str) -> Text {
   // The name is new, even where file names ignore case, and no name is ever forgotten.
   claim not (old @taken).has(unicode.fold_full(result))
   claim @taken.has(unicode.fold_full(result)) and @taken.has_all(old @taken)
 
-  stem = stem_of(@owner, experiment)
   edit count = @uses_of_stem.get_or_insert(unicode.fold_full(stem), 0)
   loop {
     count += 1
@@ -37,16 +47,15 @@ pub fn FileNames.next(edit self, experiment: Experiment) -> Text {
   }
 }
 
-fn stem_of(owner: Str, experiment: Experiment) -> Text {
-  setup = experiment.baseline().setup
-  fixed = experiments.fixed_size(experiment.kind, setup)
+fn stem_of(owner: Str, series_labels: [Text], experiment: Experiment) -> Text {
+  fixed = experiments.fixed_size(experiment.kind, experiment.baseline().setup)
   size = if fixed.denominator == 1 {
     "{fixed.numerator}"
   } else {
     "{fixed.numerator}over{fixed.denominator}"
   }
 
-  labels = setup.series.labels().join(" ")
+  labels = series_labels.join(" ")
   series = slug(if owner.is_empty() { labels } else { "{owner} {labels}" })
   if series.is_empty() {
     "{experiment.kind.name}-{size}"

@@ -12,14 +12,16 @@ import ./report
 import ./roster { HandIn }
 import ./runs { InvalidSheet }
 import ./scaling
+import ./summary
 
 // Charts speedup and efficiency from CSV files with the columns size, processors, seconds and,
 // optionally, student.
 data Options {
-  files: Files,                     // the timing runs, or - for standard input
+  files: Files,  // the timing runs, or - for standard input
   efficiency: scaling.Target = 80,  // the efficiency that a recommended count has to reach
-  out: cli.File?,                   // where to save the charts (plots by default)
-  by: List<Text>,                   // also keep runs apart by this column
+  out: cli.File?,  // where to save the charts (plots by default)
+  by: List<Text>,  // also keep runs apart by this column
+  summary: Bool,  // give class tables and charts in place of each experiment's own
 }
 
 type Files = List<cli.FileOrDash> where it.size > 0
@@ -28,13 +30,14 @@ Options is cli.Cli {
   files as "FILE",
   efficiency as "-e --efficiency PERCENT",
   out as "-o --out FOLDER",
-  by as "--by COLUMN"
+  by as "--by COLUMN",
+  summary as "--summary"
 }
 
 fn Options.folder(self) -> Path { @out?.path() else "plots" }
 
 // In a class, every student needs a name.
-fn Options.is_class(self) -> Bool { @files.size > 1 }
+fn Options.is_class(self) -> Bool { @files.size > 1 or @summary }
 
 // What a message about one of the files begins with.
 fn Options.prefix(self, path: Str) -> Text {
@@ -182,14 +185,26 @@ fn run(options: Options) {
 
   sorted = experiments.sort(measured)
   var sections = List<Text>(), names = chart_names(options, inputs)
-  for experiment in sorted.experiments {
-    invariant every save_chart(_, _, name, _) returned _ {
-      names.taken.has(unicode.fold_full(name))
-    }
+  if options.summary {
+    for table in summary.tables(sorted.experiments, options.efficiency) {
+      invariant every save_chart(_, _, name, _) returned _ {
+        names.taken.has(unicode.fold_full(name))
+      }
 
-    found = Analysis(experiment, options.efficiency)
-    saved_as = save_chart(options, inputs, names.next(experiment), chart.svg(found))
-    sections.push(report.experiment_section(found, saved_as))
+      chart_name = names.next_for_class(table.rows[0].experiment)
+      saved_as = save_chart(options, inputs, chart_name, chart.class_svg(table))
+      sections.push(report.class_section(table, saved_as))
+    }
+  } else {
+    for experiment in sorted.experiments {
+      invariant every save_chart(_, _, name, _) returned _ {
+        names.taken.has(unicode.fold_full(name))
+      }
+
+      found = Analysis(experiment, options.efficiency)
+      saved_as = save_chart(options, inputs, names.next(experiment), chart.svg(found))
+      sections.push(report.experiment_section(found, saved_as))
+    }
   }
 
   if not sorted.left_over.is_empty() { sections.push(report.left_over_section(sorted.left_over)) }

@@ -3,6 +3,7 @@ import printf
 import unicode
 import ./analysis { Analysis }
 import ./measurements { HalfNanoseconds, Measurement }
+import ./summary { ClassTable }
 import ./wording
 
 pub fn experiment_section(found: Analysis, chart_path: Str) -> Text {
@@ -55,6 +56,60 @@ fn range(measured: Measurement, low: Str, high: Str) -> Text {
 fn verdict(found: Analysis, measured: Measurement) -> Str {
   if measured.setup == found.recommended.setup { return "recommended" }
   if found.meets_target(measured, measured.median()) { "" } else { "below target" }
+}
+
+pub fn class_section(table: ClassTable, chart_path: Str) -> Text {
+  first = table.rows[0]
+  headings: List<Text> = [
+    "Student",
+    "Use",
+    "Seconds",
+    first.speedup_name(),
+    "Efficiency",
+    "Serial share",
+    "(range)",
+  ]
+  rows = [headings] + table.rows.map(found => student_row(found))
+  columns = unicode.format_table(rows, [:left, :right, :right, :right, :right, :right])
+
+  var sentences = List<Text>()
+  if first.experiment.kind is :weak and table.rows.any(found => found.fit is :fitted(_, _, _)) {
+    sentences.push(analysis.weak_scaling_reminder)
+  }
+
+  sentences += table.crash_warnings() + ["Chart: {chart_path}"]
+  "{table.title()}\n{table.subtitle()}\n{columns}{sentences.join("\n")}\n"
+}
+
+fn student_row(found: Analysis) -> List<Text> {
+  (chosen, median) = (found.recommended, found.recommended.median())
+  (share, share_range): (Text, Text) = match found.fit {
+    :fitted(model, _, shares) => (
+      wording.percent(model.serial_share()),
+      "({wording.percent(shares.lowest)}-{wording.percent(shares.highest)})",
+    )
+    :too_few_counts | :no_work => ("none", "")
+  }
+
+  [
+    found.series().student,
+    chosen.processors().with_commas(),
+    seconds(median),
+    found.speedup_text(chosen, median),
+    found.efficiency_text(chosen, median),
+    share,
+    share_range,
+    notes(found).join(", "),
+  ]
+}
+
+fn notes(found: Analysis) -> List<Text> {
+  var notes = List<Text>()
+  if found.has_possible_crash() { notes.push("may have crashed") }
+  if not found.stops_paying() { notes.push("more may pay") }
+  if found.slowest_repeat_missed() { notes.push("slowest repeat missed") }
+  if found.fit_doubt() is some(doubt) { notes.push("{doubt.name} fit") }
+  notes
 }
 
 pub fn left_over_section(left_over: [Measurement]) -> Text {
