@@ -1,0 +1,203 @@
+// Compares a class's report with a slow model of the ticket. The model gives each student's runs to
+// the command alone, and takes every figure from that report, which model.tests checks.
+import server/scenarios { read_file, run_command, write_file }
+import ./main
+import ./plot_reader { Plot }
+
+table Source  | path: Str     | short_name: Str | has_column: Bool {
+  ada_monday  | "monday.csv"  | "Ada"           | true
+  bo_monday   | "monday.csv"  | "bo"            | true
+  ada_tuesday | "tuesday.csv" | "Ada"           | true
+  bo_alone    | "in/bo.csv"   | "bo"            | false
+  first_runs  | "cy/runs.csv" | "runs"          | false
+  second_runs | "di/runs.csv" | "runs"          | false
+  piped       | "-"           | "-"             | false
+}
+
+// There are few values, so that students often share a table and often tie.
+type Count = Int where 1 <= it <= 4
+type Seconds = Int where 1 <= it <= 12
+type Timings = List<(Count, Seconds)> where 2 <= it.size <= 6
+data Sweep { source: Source, is_on_gpu: Bool, is_weak: Bool, timings: Timings }
+type Class = List<Sweep> where 1 <= it.size <= 8
+type Goal = Int where 1 <= it <= 100
+
+fn student_of(source: Source, class: Class) -> Text {
+  is_taken = class.any(other => {
+    other.source.path != source.path and other.source.short_name == source.short_name
+  })
+
+  if is_taken and not source.has_column { source.path } else { source.short_name }
+}
+
+fn file_of(sweeps: [Sweep], student_column: Bool, class: Class) -> Text {
+  var text: Text = "machine,size,processors,seconds{if student_column { ",student" } else { "" }}\n"
+  for sweep in sweeps {
+    for (count, seconds) in sweep.timings {
+      size = if sweep.is_weak { 4 * count } else { 12 }
+      text.add("{if sweep.is_on_gpu { "gpu" } else { "cpu" }},{size},{count},{seconds}")
+      text.add(if student_column { ",{student_of(sweep.source, class)}\n" } else { "\n" })
+    }
+  }
+
+  text
+}
+
+// An experiment's section of its student's own report.
+data Own { student: Text, section: Text }
+
+fn Own.title(self) -> Text { @section.lines()[0].trim_prefix("{@student}, ") }
+fn Own.is_weak(self) -> Bool { @title().contains("Weak") }
+fn Own.says(self, words: Str) -> Bool { @section.contains(words) }
+
+// Each count's cells, without the ranges.
+fn Own.counts(self) -> List<List<Text>> {
+  @section.lines()
+    .filter(line => line.starts_with("   "))
+    .map(line => line.words().filter(word => not word.starts_with("(")).map(word => Text(word)))
+}
+
+fn Own.chosen(self) -> List<Text> {
+  @counts().first_where(cells => cells.has("recommended")) else panic("nothing is recommended")
+}
+
+fn number(text: Str) -> F64 {
+  text.trim_suffix("%").to_float() else panic("{text} isn't a number")
+}
+
+// The numbers are small, so equal fractions give equal floats, and unequal ones don't.
+fn Own.speedup(self) -> F64 {
+  (base, chosen) = (@counts()[0], @chosen())
+  if not @is_weak() { return number(base[2]) / number(chosen[2]) }
+  number(base[2]) * number(chosen[0]) / (number(chosen[2]) * number(base[0]))
+}
+
+fn Own.table_key(self) -> (Text, Bool, F64, Text) {
+  size = (@title().cut_text("size ").1 else never).cut(' ').0
+  (@title().cut(':').0, @is_weak(), number(size), @counts()[0][0])
+}
+
+fn Own.word_after(self, start: Str, skipped: Int = 0) -> Text? {
+  try (try @section.cut_text(start).1).words().get(skipped)
+}
+
+fn Own.row(self) -> Text {
+  [count, _, seconds, speedup, efficiency, ..] = @chosen() else panic("a row is short")
+  share: Text = match @word_after("Serial share: ") {
+    some(fitted) => "{fitted} ({@word_after("Shares from ") else never}-{@word_after("Shares from ", 2) else never})"
+    none => "none"
+  }
+
+  notes = [
+    ("may mean that it crashed", "may have crashed"),
+    ("more may still pay", "more may pay"),
+    ("the slowest repeat didn't", "slowest repeat missed"),
+    ("Don't rely on it", "unreliable fit"),
+    ("It's rough", "rough fit"),
+  ]
+    .filter(note => @says(note.0))
+    .map(note => note.1)
+  "{@student} {count} {seconds} {speedup} {efficiency} {share} {notes.join(", ")}".trim()
+}
+
+fn Own.warnings(self) -> List<Text> {
+  @section.lines().filter(line => line.starts_with("Check ")).map(line => "{@student}: {line}")
+}
+
+fn Own.check_plot(self, plot: Plot, first: Plot, goal: Goal) {
+  expect plot.only("text", "heading").text == @student
+  expect plot.value_ticks() == first.value_ticks() and plot.line("ideal") == first.line("ideal")
+  expect plot.reads_as(plot.only("line", "target").number("y1"), F64(goal))
+  expect plot.only("text", "chosen-label").text == "use {@chosen()[0]}"
+  expect plot.dots().size == @counts().size
+  for at, cells in @counts() {
+    dot = plot.dots()[at]
+    expect dot.tooltip.starts_with("{cells[0]} ") and dot.tooltip.ends_with(": {cells[4]}")
+    expect plot.reads_as(dot.place.y, min(number(cells[4]), 200.0))
+    expect dot.is_met == not cells.has("below") and (dot.bar is none) == (cells[1] == "1")
+    expect (dot.arrow is not none) == @says("s run on {cells[0]} ")
+    expect (plot.only("circle", "chosen").center() == dot.place) == cells.has("recommended")
+  }
+}
+
+fn check_table(section: Str, members: [Own], goal: Goal) {
+  rows = members.sorted_by(own => (own.says("crashed"), -own.speedup(), own.student[..]))
+  (machine, is_weak, size, baseline) = rows[0].table_key()
+  heading: List<Text> = [
+    rows[0].title(),
+    "Baseline: {baseline} processor{if baseline == "1" { "" } else { "s" }}. Target: {goal}% efficiency.",
+  ]
+
+  (kind, speedup) = if is_weak { ("weak", "Scaled speedup") } else { ("strong", "Speedup") }
+  var expected = heading + ["Student Use Seconds {speedup} Efficiency Serial share (range)"]
+  expected += rows.map(own => own.row())
+  reminder = "Weak scaling shows only serial work that grows with the size."
+  if rows.any(own => own.says(reminder)) { expected.push(reminder) }
+  warnings = rows.flat_map(own => own.warnings())
+  path: Text = "plots/class-{machine.replace(" ", "-")}-{kind}-{size}-from-{baseline}.svg"
+  expect section.lines().map(line => line.words().list().join(" "))
+    == expected + warnings + ["Chart: {path}"]
+
+  chart = read_file(path) else panic("no chart was saved")
+  expect (heading + warnings).all(line => chart.contains(">{line}</text>"))
+  expect chart.count("<g id=") == rows.size
+  for at, own in rows {
+    own.check_plot(Plot(chart, "row-{at + 1}"), Plot(chart, "row-1"), goal)
+  }
+}
+
+data Report { sections: List<Text>, left_over: List<Text> }
+
+fn Report.new(printed: Str) -> Report {
+  (charted, not_charted) = printed.cut_text("Not charted")
+  Report {
+    sections: charted.split_text("\n\n")
+      .filter(part => not part.is_blank())
+      .map(part => Text(part)),
+    left_over: (not_charted else "").lines()
+      .filter(line => line.starts_with("  "))
+      .map(line => Text(line)),
+  }
+}
+
+fn without_chart(section: Str) -> Text { section.cut_text("Chart: ").0 }
+
+test "a class's report and summary match the students' own reports" (class: Class, goal: Goal)
+    with scenarios {
+  options: Text = "--by machine -e {goal}"
+  scenarios.run(main.main, autostart: false, () => {
+    var owns = List<Own>(), left_over = List<Text>()
+    for student in Set.of(class.map(sweep => student_of(sweep.source, class))).keys().sorted() {
+      sweeps = class.filter(sweep => student_of(sweep.source, class) == student)
+      alone = Report(run_command("- {options}", input: file_of(sweeps, true, class)).stdout)
+      owns += alone.sections.map(section => Own { student, section })
+      left_over += alone.left_over
+    }
+
+    var input = ""
+    files = class.group_by(sweep => Text(sweep.source.path))
+    for path, sweeps in files {
+      text = file_of(sweeps, sweeps[0].source.has_column, class)
+      if path == "-" { input = text } else { write_file(path, text) }
+    }
+
+    command: Text = "{files.keys().join(" ")} {options}"
+    if files.size > 1 {
+      together = Report(run_command(command, input: input).stdout)
+      expect together.sections.map(section => without_chart(section))
+        == owns.map(own => without_chart(own.section))
+      expect together.left_over == left_over
+    }
+
+    outcome = run_command("{command} --summary", input: input)
+    expect outcome.exit_code == if owns.is_empty() { 1 } else { 0 }
+    summary = Report(outcome.stdout)
+    expect summary.left_over == left_over
+    var keys = owns.map(own => own.table_key()).sorted_by(key => key)
+    keys.dedup()
+    expect summary.sections.size == keys.size
+    for at, key in keys {
+      check_table(summary.sections[at], owns.filter(own => own.table_key() == key), goal)
+    }
+  })
+}
