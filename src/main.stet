@@ -64,6 +64,11 @@ type Inputs { hand_ins: List<HandIn> = [], paths: Map<FileId, Text> = Map() }
 
 // Tries every file, so that all of those that are refused can be mended at once.
 fn read_inputs(options: Options) -> Inputs {
+  // It only succeeds if every file was read and accepted.
+  claim if succeeds {
+    result.hand_ins.size == options.files.size and runs.parse never failed
+  }
+
   var inputs = Inputs {}, messages = List<Text>(), code = ExitCode.bad_runs
   for file in options.files {
     inputs.read(file, options.by) catch e {
@@ -132,6 +137,9 @@ claim before save_chart(_, _, name, _) {
 
 // A bad row stops the command before any chart is saved.
 claim before save_chart(_, _, _, _) { runs.parse returned _ }
+
+// So does any other fault in any of the files.
+claim before save_chart(_, _, _, _) { read_inputs returned _ }
 
 claim never uses files except [files.read, save_chart]
 

@@ -8,22 +8,53 @@ pub data HandIn {
   sheet: Sheet,
 }
 
+// Returns each file's runs in turn.
 pub fn join(hand_ins: [HandIn]) -> List<Run> {
+  // No run is lost, added or changed, apart from saying whose it is.
+  claim result.map(run => figures(run))
+    == hand_ins.flat_map(each => each.sheet.runs.map(run => figures(run)))
+
+  // A run from a file with no student column has that file's number, and no other run does.
+  claim result.map(run => run.setup.series.file_number)
+    == range_list(0, hand_ins.size).flat_map(at => {
+      sheet = hand_ins[at].sheet
+      sheet.runs.map(_ => if sheet.has_student_column { 0 } else { at + 1 })
+    })
+
+  // A run whose student is named in a column stays that student's.
+  claim result.map(run => if run.setup.series.file_number == 0 {
+    run.setup.series.student
+  } else {
+    ""
+  })
+    == hand_ins.flat_map(each => {
+      each.sheet.runs.map(run => if each.sheet.has_student_column {
+        run.setup.series.student
+      } else {
+        ""
+      })
+    })
+
   names = student_names(hand_ins)
   var joined = List<Run>()
   for at, hand_in in hand_ins {
-    for run in hand_in.sheet.runs {
-      series = if hand_in.sheet.has_student_column {
-        run.setup.series
+    joined += hand_in.sheet.runs.map(run => {
+      (student, file_number) = if hand_in.sheet.has_student_column {
+        (run.setup.series.student, 0)
       } else {
-        Series { student: names[at], file_number: at + 1, by: run.setup.series.by }
+        (names[at], at + 1)
       }
 
-      joined.push(Run { ..run, setup: Setup { ..run.setup, series } })
-    }
+      series = Series { student, file_number, by: run.setup.series.by }
+      Run { ..run, setup: Setup { ..run.setup, series } }
+    })
   }
 
   joined
+}
+
+spec fn figures(run: Run) -> ([Text], Int, Int, Int) {
+  (run.setup.series.by, run.setup.size, run.setup.processors, run.nanoseconds)
 }
 
 // What each file's student is called, if it has no student column.

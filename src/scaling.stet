@@ -111,8 +111,24 @@ spec fn outpaces(a: Measurement, b: Measurement) -> Bool {
 
 // Compares the medians' speedups, each over its own baseline. It's above zero if `a`'s is greater.
 pub fn compare_speedups(of_a: Experiment, a: Measurement, of_b: Experiment, b: Measurement) -> Int {
+  claim (result > 0) == has_greater_speedup(of_a, a, of_b, b)
+  claim (result < 0) == has_greater_speedup(of_b, b, of_a, a)
+
   (first, second) = (exact_speedup(of_a, a), exact_speedup(of_b, b))
   first.numerator.mul(second.denominator).compare(second.numerator.mul(first.denominator))
+}
+
+// A speedup is the size that a count gets through each second, over the size that its baseline
+// does.
+spec fn has_greater_speedup(
+  of_a: Experiment,
+  a: Measurement,
+  of_b: Experiment,
+  b: Measurement,
+) -> Bool {
+  (base_a, base_b) = (of_a.baseline(), of_b.baseline())
+  (a.setup.size * base_a.median()) * (base_b.setup.size * b.median())
+    > (b.setup.size * base_b.median()) * (base_a.setup.size * a.median())
 }
 
 data Ratio { numerator: Integer, denominator: Integer }

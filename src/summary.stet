@@ -1,11 +1,27 @@
 // Sets the students' experiments side by side, in a table for each kind of experiment.
 import ./analysis { Analysis }
 import ./experiments { Experiment, Fraction, Kind }
+import ./proofs/fractions
 import ./scaling { Target }
 import ./wording
 
 // Each row is what the student's own report would be made from.
 pub type ClassTable { pub readonly rows: Rows }
+  // A row only stands beside those of the same --by values, kind, size and baseline.
+  claim every a in @rows {
+    every b in @rows { belong_together(a.experiment, b.experiment) }
+  }
+
+spec fn belong_together(a: Experiment, b: Experiment) -> Bool {
+  (first, second) = (a.measurements[0].setup, b.measurements[0].setup)
+  first.series.by == second.series.by
+    and a.kind == b.kind
+    and first.processors == second.processors
+    and match a.kind {
+      :strong => first.size == second.size
+      :weak => first.size * second.processors == second.size * first.processors
+    }
+}
 
 pub type Rows = List<Analysis> where it.size >= 1
 
@@ -30,15 +46,80 @@ fn Key.is_before(self, other: Key) -> Bool {
 }
 
 pub fn tables(all_experiments: [Experiment], target: Target) -> List<ClassTable> {
+  // Every experiment is in a table, and in only one, since no two tables belong together.
+  claim every experiment in all_experiments {
+    any table in result { table.experiments().has(experiment) }
+  }
+
+  claim every i in 0..result.size {
+    every j in i + 1..result.size {
+      not belong_together(result[i].rows[0].experiment, result[j].rows[0].experiment)
+    }
+  }
+
+  // A table has a row for each experiment that belongs in it, unchanged, and no other row.
+  claim every table in result { is_drawn_from(table, all_experiments, target) }
+
+  proof keys_decide()
   groups = all_experiments.group_by(each => key_of(each))
-  var keys = groups.keys()
-  keys.sort_with((a, b) => a.is_before(b))
-  keys.map(key => ranked(groups.get(key) else never, target))
+  var found = List<ClassTable>()
+  for key, members in groups {
+    invariant found.all_distinct(table => table.key())
+    invariant every table in found {
+      not _rest.has(table.key()) and is_drawn_from(table, all_experiments, target)
+    }
+
+    invariant every each in all_experiments {
+      _rest.has(key_of(each)) or any table in found { table.experiments().has(each) }
+    }
+
+    added = ranked(members, target)
+    prove members.has(added.rows[0].experiment)
+    prove added.key() == key
+    spec first = added.rows[0].experiment
+    prove every each in all_experiments { (key_of(each) == key) == belong_together(each, first) }
+    prove identical(members, all_experiments.filter(each => key_of(each) == key))
+    prove identical(members, all_experiments.filter(each => belong_together(each, first)))
+    prove is_drawn_from(added, all_experiments, target)
+    found.push(added)
+  }
+
+  found.sort_with((a, b) => a.key().is_before(b.key()))
+  found
+}
+
+fn ClassTable.key(self) -> Key { key_of(@rows[0].experiment) }
+
+spec fn ClassTable.experiments(self) -> [Experiment] { @rows.map(row => row.experiment) }
+
+spec fn is_drawn_from(table: ClassTable, all_experiments: [Experiment], target: Target) -> Bool {
+  members = all_experiments.filter(each => belong_together(each, table.rows[0].experiment))
+  is_permutation(table.experiments(), members) and every row in table.rows { row.target == target }
+}
+
+proof fn keys_decide() {
+  claim every a: Experiment {
+    every b: Experiment { (key_of(a) == key_of(b)) == belong_together(a, b) }
+  } by {
+    (first, second) = (a.measurements[0].setup, b.measurements[0].setup)
+    fractions.lowest_terms_decide(first.size, first.processors, second.size, second.processors)
+  }
 }
 
 fn ranked(members: [Experiment], target: Target) -> ClassTable {
+  proved require members.size >= 1
+  proved require every a in members {
+    every b in members { belong_together(a, b) }
+  }
+
+  claim is_permutation(result.experiments(), members)
+  claim every row in result.rows { row.target == target }
+
   var rows = members.map(each => Analysis(each, target))
+  spec unranked = rows
+  prove unranked.map(row => row.experiment) == members
   rows.sort_with((a, b) => ranks_above(a, b))
+  proof permutation_map(rows, unranked, row => row.experiment)
   ClassTable { rows }
 }
 
