@@ -22,23 +22,15 @@ pub fn join(hand_ins: [HandIn]) -> List<Run> {
     })
 
   // A run whose student is named in a column stays that student's.
-  claim result.map(run => if run.setup.series.file_number == 0 {
-    run.setup.series.student
-  } else {
-    ""
-  })
-    == hand_ins.flat_map(each => {
-      each.sheet.runs.map(run => if each.sheet.has_student_column {
-        run.setup.series.student
-      } else {
-        ""
-      })
-    })
+  claim result.map(run => named_student(run)) == hand_ins.flat_map(each => each.student_cells())
 
   names = student_names(hand_ins)
   var joined = List<Run>()
   for at, hand_in in hand_ins {
-    joined += hand_in.sheet.runs.map(run => {
+    invariant joined.map(run => named_student(run))
+      == hand_ins[..at].flat_map(each => each.student_cells())
+
+    added = hand_in.sheet.runs.map(run => {
       (student, file_number) = if hand_in.sheet.has_student_column {
         (run.setup.series.student, 0)
       } else {
@@ -48,6 +40,9 @@ pub fn join(hand_ins: [HandIn]) -> List<Run> {
       series = Series { student, file_number, by: run.setup.series.by }
       Run { ..run, setup: Setup { ..run.setup, series } }
     })
+
+    prove added.map(run => named_student(run)) == hand_in.student_cells()
+    joined += added
   }
 
   joined
@@ -55,6 +50,18 @@ pub fn join(hand_ins: [HandIn]) -> List<Run> {
 
 spec fn figures(run: Run) -> ([Text], Int, Int, Int) {
   (run.setup.series.by, run.setup.size, run.setup.processors, run.nanoseconds)
+}
+
+spec fn named_student(run: Run) -> Text? {
+  if run.setup.series.file_number == 0 { run.setup.series.student } else { none }
+}
+
+spec fn HandIn.student_cells(self) -> [Text?] {
+  @sheet.runs.map(run => if @sheet.has_student_column {
+    some(run.setup.series.student)
+  } else {
+    none
+  })
 }
 
 // What each file's student is called, if it has no student column.

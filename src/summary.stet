@@ -119,7 +119,6 @@ fn ranked(members: [Experiment], target: Target) -> ClassTable {
   spec unranked = rows
   prove unranked.map(row => row.experiment) == members
   rows.sort_with((a, b) => ranks_above(a, b))
-  proof permutation_map(rows, unranked, row => row.experiment)
   ClassTable { rows }
 }
 
