@@ -33,3 +33,29 @@ awk 'BEGIN {
 "$PROGRAM" crashes.csv --out crashes > report
 test "$(grep -c '^Check the 0.0001 s run' report)" -eq 49999
 test "$(grep -c '>Check the 0.0001 s run' crashes/crashes-strong-1000.svg)" -eq 49999
+
+# The million runs again, as a file for each student with no student column, in one table.
+mkdir hand-ins
+awk -F, 'NR > 1 { runs[$1] = runs[$1] $2 "," $3 "," $4 "\n" }
+  END {
+    for (student in runs) {
+      file = "hand-ins/" student ".csv"
+      printf "size,processors,seconds\n%s", runs[student] > file
+      close(file)
+    }
+  }' class.csv
+"$PROGRAM" hand-ins/*.csv --summary --out summary > report
+test "$(grep -Ec '^s[0-9]+ +4 .* 5\.0% ' report)" -eq 500
+test "$(ls summary)" = class-strong-1000-from-1.svg
+test "$(grep -c '>use 4<' summary/class-strong-1000-from-1.svg)" -eq 500
+"$PROGRAM" class.csv --summary --out summary | cmp - report
+
+# Both long sweeps share a table.
+"$PROGRAM" sweep.csv crashes.csv --summary --out sweeps > report
+test "$(grep -c '^crashes: Check the 0.0001 s run' report)" -eq 49999
+
+# Every one of 500 refused files is reported.
+code=0
+"$PROGRAM" hand-ins/*.csv --by machine 2> errors || code=$?
+test "$code" = 1
+test "$(grep -c '^speedup: hand-ins/s[0-9]*.csv: the first row has no column' errors)" -eq 500

@@ -7,8 +7,11 @@ printf '<Ada> & co\001,100,%s\n' 1,10 2,5.5 2,5.7 4,4 >> runs.csv
 "$PROGRAM" runs.csv > report
 grep -qF 'Use 2 processors' report
 
-# The chart is well-formed XML, whatever is in a name.
-python3 -c 'import sys, xml.dom.minidom; xml.dom.minidom.parse(sys.argv[1])' plots/ada-co-strong-100.svg
+# Each chart is well-formed XML, whatever is in a name.
+"$PROGRAM" runs.csv --summary > report
+for chart in plots/ada-co-strong-100.svg plots/class-strong-100-from-1.svg; do
+  python3 -c 'import sys, xml.dom.minidom; xml.dom.minidom.parse(sys.argv[1])' "$chart"
+done
 
 # Standard input gives the same chart, and a new folder is made for it.
 "$PROGRAM" - --out day/2 < runs.csv > report
