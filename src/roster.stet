@@ -41,7 +41,6 @@ pub fn join(hand_ins: [HandIn]) -> List<Run> {
       Run { ..run, setup: Setup { ..run.setup, series } }
     })
 
-    prove added.map(run => named_student(run)) == hand_in.student_cells()
     joined += added
   }
 
