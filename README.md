@@ -3,7 +3,8 @@
 `speedup` reads students' timing runs and sorts them into experiments: strong scaling, with a fixed
 total size, and weak scaling, with a fixed size per processor. For each it prints a table and saves
 an SVG of speedup and efficiency, with ranges, the ideal line, a fitted model, the recommended
-processor count and the region where adding more stops paying.
+processor count and the region where adding more stops paying. With `--summary` it sets a whole
+class's results side by side instead.
 
 ## Running it
 
@@ -13,12 +14,13 @@ processor count and the region where adding more stops paying.
 
 | Option | Meaning |
 |-|-|
-| `FILE` | The runs, or `-` for standard input. |
+| `FILE...` | One or more files of runs, or `-` for standard input. |
 | `-e`, `--efficiency PERCENT` | The target, from 1 to 100 with at most one decimal place. It's 80 by default. |
 | `-o`, `--out FOLDER` | Where the charts go, as in `ada-strong-1000000.svg`. It's `plots` by default. |
 | `--by COLUMN` | Also keeps runs apart by this column, such as `program` or `machine`. It can be repeated. |
+| `--summary` | Gives class tables and charts in place of each experiment's own. |
 
-The file is CSV with a row for each run. Repeat a row's size and count to get a range.
+A file is CSV with a row for each run. Repeat a row's size and count to get a range.
 
     student,size,processors,seconds
     Ada,1000000,1,119.5
@@ -27,7 +29,7 @@ The file is CSV with a row for each run. Repeat a row's size and count to get a 
     Ada,2000000,2,126.8
 
 `student` is optional. `size` is the total amount of work as a whole number, so for a grid, give its
-number of cells and not its side. The timings in examples/workshop.csv are made up.
+number of cells and not its side. The timings in examples/ are made up.
 
 A size that a spreadsheet may have reformatted is a bad row. That's one with fewer digits after its
 point than its exponent, as in `1.5e6`, or with just three digits after a point and no exponent, as
@@ -35,8 +37,9 @@ in `1.000`. `1e6`, `1000.0` and `1.024e3` are read.
 
 A chart's name begins with the student's. If a named file has no `student` column, it begins with the
 file's name, without its folder or last extension, so `week 1/Ada Lovelace.csv` gives
-`ada-lovelace-strong-1000.svg`. Two files' charts of the same kind and size can still collide, and
-the later one then replaces the earlier. Give each file its own `--out` if:
+`ada-lovelace-strong-1000.svg`. One command's charts never replace each other. But if you chart two
+files one at a time, their charts of the same kind and size can collide, and the later one then
+replaces the earlier. Chart them together, or give each its own `--out`, if:
 - they have the same name in different folders or with different extensions, as `ada/runs.csv` and
   `bo/runs.csv` do
 - they have the same student, or one is named as a student in the other is
@@ -45,8 +48,36 @@ the later one then replaces the earlier. Give each file its own `--out` if:
 - they have no `student` column, and come by standard input or have no letter or digit in their names.
 
 It exits with 1 if a row is bad or there's nothing to compare, with 2 for a wrong option or a file
-that can't be read, and with 3 if a chart or the report can't be written. If the report's reader
-goes away, as with `| head`, it ends quietly with 141.
+that can't be read or is given twice, and with 3 if a chart or the report can't be written. If the
+report's reader goes away, as with `| head`, it ends quietly with 141.
+
+## A whole class
+
+    $ out/speedup examples/class/*.csv --summary
+    Strong scaling, total size 1,000
+    Baseline: 1 processor. Target: 80% efficiency.
+    Student  Use  Seconds  Speedup  Efficiency  Serial share  (range)
+    Bo         8       28     7.14       89.2%          0.0%  (0.0%-2.4%)   more may pay, slowest repeat missed
+    Ada        4       29     3.52       87.9%          2.5%  (0.0%-5.8%)
+    Cy         1       60     1.00      100.0%         26.7%  (5.7%-42.6%)  rough fit
+    Chart: plots/class-strong-1000-from-1.svg
+
+**Speedup flatters a slow program, so read the seconds too.** Each speedup is over that student's own
+baseline. Bo's is twice Ada's, but Bo's program takes twice as long on one processor, and needs eight
+to do what Ada's does on four.
+
+Experiments share a table just when their `--by` values, kind, exact size and baseline count are all
+equal. A row has the recommended count and its median's figures, and ends with notes on what the
+student's own report would say. Rows go by speedup, but those with a questioned run come last. The
+chart has a small efficiency plot for each row, all on the same axes. Leave out `--summary` to get
+each student's own report and charts. A class chart's name doesn't say which class it is, so give
+each class its own `--out`.
+
+Each file has its own heading and layout, and a named student's runs join across files. A file with
+no `student` column is one student's, who's called by its name without folder or last extension, or
+`-` for standard input. If another file has a student who'd be called that too, the path is used
+instead, as in `ada/runs.csv`. If any file is refused, each such file's first fault is reported and
+nothing is saved.
 
 ## Reading the results
 
@@ -80,6 +111,9 @@ and `T(p)` the median time on `p`:
 ## What's proved, and what's tested
 
 These are proved of the runs once they've been read:
+- Joining files loses no run, and changes no run's size, count, time, `--by` values or named student.
+  A run from a file with no `student` column is marked with that file, and no other run is. Below,
+  runs with different marks count as different students', even if they have the same name.
 - Runs are pooled as repeats only if their student, `--by` columns, size and count are all equal.
   None is lost, and none is counted twice.
 - A count's median is its middle repeat, or halfway between the middle two. Its fastest and slowest
@@ -94,9 +128,13 @@ These are proved of the runs once they've been read:
   count had less. In weak scaling that's the scaled speedup, so a smaller count may take less time.
 - There's a warning for each count that has a run over 200% efficient, in exact arithmetic, and for
   no other. Its words, and that it reaches the report and the chart, are only tested.
+- Every experiment is in exactly one class table, unchanged. Two share a table just when their `--by`
+  values, kind, exact size and baseline count are all equal. Each row's recommended count follows the
+  rules above, for its own experiment and the chosen target.
+- Two rows' speedups are compared exactly. The order of the rows and of the tables is only tested.
 
 These are proved of the whole command:
-- It saves no chart until the file has been read and accepted.
+- It saves no chart until every file has been read and accepted.
 - In one run, it never saves two charts under the same name, even ignoring case. Making a path from
   the name is only tested.
 
@@ -106,11 +144,14 @@ The proofs stop at those values, and don't rule out a crash. The rest is only te
 |-|-|
 | Reading the file | Generated files in each layout are read back exactly, or refused at the bad line. Those with runs inside stray quotes, ditto marks for names, or sizes in a doubtful form have to be refused. |
 | That all the runs and the chosen target reach the proved code, that every experiment and left-over run reaches the report once, with the right figures and warnings, and that each experiment's chart is saved | The whole command is compared with a slow model, on generated files. |
-| What a chart shows | Dots, bars, arrows, the ideal and target lines, the recommendation and the region that stops paying are read back against the axes' labels, and compared with generated timings. Each processor label has to be a count that was run. Examples cover the fitted curve and the legend. Titles and processor labels are measured against the page's edges, by a table of the font's widths. No test renders the picture. |
+| What students are called, that every file's runs reach the proved code, and a summary's order, figures and notes | On generated classes, the report and the summary are compared with each student's own report, by a slow model. Examples cover the rarer clashes of names. |
+| What a class chart shows | On generated classes, each plot's name, axes, dots, arrows, target line and recommendation are read back and compared with the student's own report. Examples cover where the bars and the ideal line are. Words and frames are measured against each other and the page's edges, for thirty students and for generated ones. |
+| What an experiment's chart shows | Dots, bars, arrows, the ideal and target lines, the recommendation and the region that stops paying are read back against the axes' labels, and compared with generated timings. Each processor label has to be a count that was run. Examples cover the fitted curve and the legend. Titles and processor labels are measured against the page's edges, by a table of the font's widths. No test renders the picture. |
 | The fit and the serial share | Known models are recovered from their timings. On noisy runs, a slow search finds no closer model, and the worst miss is worked out again. Examples lie on both sides of the 10% limit. |
 | The range of shares | On generated timings it has to contain the share. By a separate calculation, both of its ends have to fit about as well, and no share that's tried outside it may. |
 | The charts' names | Generated files are charted one after another into one folder, and each report has to point to its own charts at the end. |
-| Exit codes, and a million runs | Examples, and scripts that run the built program. |
+| Exit codes, refused files, a file given twice, and a million runs | Examples, and scripts that run the built program. |
 
-That a chart doesn't replace the input is checked at run time, before each save. For standard input
-that takes a plain `< FILE`: after a pipe, `<>` or an earlier read, the command can't tell the file.
+That a chart doesn't replace an input is checked at run time, before each save. For standard input
+that takes a plain `< FILE`: after a pipe, `<>` or an earlier read, the command can't tell the file,
+and so can't tell that it's given twice either.
