@@ -25,17 +25,24 @@ pub fn without_extension(name: Str) -> Str {
 }
 
 pub fn FileNames.next(edit self, experiment: Experiment) -> Text {
+  // The name is new, even where file names ignore case, and no name is ever forgotten.
+  claim not (old @taken).has(unicode.fold_full(result))
+  claim @taken.has(unicode.fold_full(result)) and @taken.has_all(old @taken)
+
   @unused(stem_of(@owner, experiment.baseline().setup.series.labels(), experiment))
 }
 
 // Names the chart of the class table that has this experiment.
 pub fn FileNames.next_for_class(edit self, experiment: Experiment) -> Text {
+  // The name is new in the same way.
+  claim not (old @taken).has(unicode.fold_full(result))
+  claim @taken.has(unicode.fold_full(result)) and @taken.has_all(old @taken)
+
   setup = experiment.baseline().setup
   @unused("{stem_of("class", setup.series.by, experiment)}-from-{setup.processors}")
 }
 
 fn FileNames.unused(edit self, stem: Str) -> Text {
-  // The name is new, even where file names ignore case, and no name is ever forgotten.
   claim not (old @taken).has(unicode.fold_full(result))
   claim @taken.has(unicode.fold_full(result)) and @taken.has_all(old @taken)
 
