@@ -1,12 +1,13 @@
 # Notes
 
 ## Open questions about the spec
-- **What's a student called if even their file's path is another's name?** A file `ada` with no
-  student column can come with a file that has a student `ada`. Both are then called `ada`, as the
-  ticket says, and their runs stay apart. Giving the file as `./ada` tells them apart. The
-  alternative is to refuse the file.
-- **Should `--by` values that are numbers be sorted as numbers?** Class tables sort them as text, as
-  the report does, so `threads 16` comes before `threads 2`.
+- **What's the advice if every count that was run is over `--limit`?** The ticket brings a
+  recommendation down to the limit, but a count that nobody ran would break rule 3, and the baseline
+  would break rule 13. So no count is recommended, the report and the chart say so in its place, and
+  the exit code is 0. The alternative is to treat it as a failure.
+- **Is a recommendation "brought down to" a limit that wasn't run, or that missed the target?** No,
+  since rules 3 and 4 outrank that. It goes to the best count within the limit, so with runs on 4
+  and 8, `--limit 6` gives 4.
 
 ## Rules that must always hold
 1. My runs are only compared with my own runs of the same experiment: exactly the same total size,
@@ -17,8 +18,8 @@
 4. I'm never told to use more processors when fewer did as well.
 5. None of my runs is dropped silently. It's counted in an experiment, or listed as having nothing
    to be compared with, or the file is refused with its line number.
-6. Every chart shows the ideal line, the ranges and the recommendation, and none is saved over an
-   input or over another from the same command.
+6. Every chart shows the ideal line, the ranges and the recommendation, or that the limit leaves
+   none. No chart is saved over an input or over another from the same command.
 7. The range of serial shares always contains the share, and leaves out no share that fits about as
    well, beyond rounding.
 8. A run that's over 200% efficient is never used without its count being questioned, in the report
@@ -30,6 +31,9 @@
 11. My results may stand beside other students', but my figures come only from my own runs, and
     equal those of my own report.
 12. Runs from a file with no student column are never pooled with another file's.
+13. I'm never told to use more processors than the limit.
+14. The limit changes only the advice. Each count's figures, the serial share and its range are the
+    same as without it.
 
 ## Other rules
 - One run can be in both a strong and a weak experiment. An experiment needs two different counts.
@@ -37,7 +41,8 @@
   A named student's runs join across files, each of which has its own heading and layout.
 - With several files or `--summary`, a file with no `student` column gives its student its name,
   without its folder or last extension, or `-` for standard input. If another file has a student
-  who'd be called that too, even by their own path, the name is the path as given.
+  who'd be called that too, even by their own path, the name is the path as given. If even
+  that's another's name, as with a file `ada` and a student `ada`, both keep it and stay apart.
 - With several files, a message about one begins with its path, after `speedup: ` if it's an error.
   Such messages come in the files' order, with no blank line between.
 - Every refused file's first fault is reported. The exit code is 2 if any couldn't be read or was
@@ -63,16 +68,25 @@
 - Efficiency is shown rounded down, so a count that missed the target never seems to reach it.
 - A count meets the target if its median does. If the slowest repeat at the recommended count
   doesn't, the report and the experiment's own chart say so, and so does a class table.
-- Of the counts that meet the target, the one with the greatest speedup is recommended, and the
-  smallest of those on a tie.
+- Of the counts that meet the target and are within any limit, the one with the greatest speedup is
+  recommended, and the smallest of those on a tie.
 - If no larger count is both faster and on target, the baseline is recommended, and called that.
+  If it's the limit that brings the advice down to the baseline, its figures are given instead.
+- `--limit` is a whole number from 1 to 9.2e18, as a count is, but has to be written in digits.
+- A limit that doesn't bring an experiment's recommendation down leaves its own report and chart as
+  they are, even "more may still pay". One that does is named in place of the sentence on whether
+  more pays, with the count that it would have been.
+- The "stops paying" region starts at the count that would be recommended without a limit.
+- If no count is within the limit, none is marked, and nothing is said of a slowest repeat. A class
+  table's rows then have `none` under "Use" and no figures for it, and go by name in place of speedup.
 - "Over 200%" is exact, so a run that's shown as 200.0% may be questioned.
 - On a chart that questions a run, the fitted curve is held to 200%. On any other it's drawn as
   fitted, even above 200%.
 - A dot's tooltip has the measured figure, even if the dot is drawn at 200%.
 - A count that was run once has no range. Any other has a bar on both plots.
 - The processor axis is labeled only with counts that were run, never rounded. Where labels would
-  overlap some are left out, but not the recommended count's.
+  overlap some are left out, but not the recommended count's. The count that a limit ruled out
+  is the next to be kept.
 - A chart's title wraps to fit the page, and a word that's longer than a line is cut short. The
   report has it in full. The page widens for the label of a very large count.
 - The serial share is of the time at the actual baseline, and says so. It isn't comparable with a
@@ -90,11 +104,13 @@
 - When two charts' names would be alike, the later one ends in `_2`, and so on. The report gives
   each chart's path.
 - Class tables are sorted by `--by` values, kind, exact size and baseline in turn, smallest first and
-  strong before weak.
-- A table's rows go by exact speedup, greatest first, and then by name. Those with a questioned run
-  come after all the others. Its "Check" sentences are in the rows' order.
+  strong before weak. `--by` values sort as text, so `threads 16` comes before `threads 2`.
+- With a limit, every class table's second line names it, even if no row was brought down.
+- A table's rows go by the recommended count's exact speedup, greatest first, and then by name. Those
+  with a questioned run come after all the others. Its "Check" sentences are in the rows' order.
 - A row ends with whichever of these its own report would justify, in this order: `may have crashed`,
-  `more may pay`, `slowest repeat missed`, and `unreliable fit` or `rough fit`.
+  `limited from 8` or else `more may pay`, `slowest repeat missed`, and `unreliable fit` or
+  `rough fit`.
 - A class chart has a small efficiency plot for each row, in order, and all have the same axis ranges.
   Each is labeled with its own student's counts, and has no fitted curve or shading. Nothing
   overlaps or is off the page, and a long name takes more lines, so that none is cut short there.
