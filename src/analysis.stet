@@ -22,7 +22,7 @@ pub type Analysis {
   claim scaling.met_target(@experiment, @recommended, @target)
   claim scaling.half_met_target(@experiment, @recommended, @target)
   // It's the fastest such count, and fewer processors never did as well.
-  claim scaling.is_fastest_on_target(@experiment, @recommended, @target)
+  claim scaling.is_fastest_on_target(@experiment, @recommended, @target, none)
   claim scaling.beats_every_smaller_count(@experiment, @recommended)
 
 pub fn Analysis.new(take experiment: Experiment, target: Target) -> Analysis {

@@ -10,6 +10,9 @@ import ./measurements { HalfNanoseconds, Measurement }
 pub type Target = Percent where 1 <= it <= 100, "must be a percentage from 1 to 100"
 pub type Percent = Decimal(1)
 
+// The most processors that a student can book.
+pub type Limit = Int where it >= 1, "must be a whole number from 1 up"
+
 // A run that's more than this many times as fast as the ideal may have crashed.
 pub const most_plausible_efficiency = 2
 
@@ -141,9 +144,25 @@ fn exact_speedup(experiment: Experiment, measured: Measurement) -> Ratio {
   }
 }
 
-// Returns the fastest measurement that met the target. There's always one, since the baseline is
-// 100% efficient by definition.
-pub fn recommend(experiment: Experiment, target: Target) -> Measurement {
+pub fn is_within(measured: Measurement, limit: Limit?) -> Bool {
+  claim result == can_be_booked(measured, limit)
+
+  most = limit else return true
+  measured.processors() <= most
+}
+
+pub spec fn can_be_booked(measured: Measurement, limit: Limit?) -> Bool {
+  not (limit is some(most) and measured.setup.processors > most)
+}
+
+// Returns the fastest measurement within the limit that met the target. There's always one, since
+// the baseline is 100% efficient by definition.
+pub fn recommend(experiment: Experiment, target: Target, limit: Limit? = none) -> Measurement {
+  require is_within(experiment.baseline(), limit)
+
+  // Nobody is told to use more processors than they can book.
+  claim can_be_booked(result, limit)
+
   // It was measured, and it met the target.
   claim experiment.measurements.has(result)
   claim met_target(experiment, result, target)
@@ -151,8 +170,8 @@ pub fn recommend(experiment: Experiment, target: Target) -> Measurement {
   // It isn't down to one lucky run: at least half of its repeats met the target too.
   claim half_met_target(experiment, result, target)
 
-  // Nothing with a greater speedup met the target.
-  claim is_fastest_on_target(experiment, result, target)
+  // Nothing within the limit met the target with a greater speedup.
+  claim is_fastest_on_target(experiment, result, target, limit)
 
   // Nobody is told to use more processors when fewer did as well.
   claim beats_every_smaller_count(experiment, result)
@@ -165,10 +184,13 @@ pub fn recommend(experiment: Experiment, target: Target) -> Measurement {
     }
 
     invariant every seen in all_counts[..at] {
-      if met_target(experiment, seen, target) { not outpaces(seen, all_counts[best]) }
+      if can_be_booked(seen, limit) and met_target(experiment, seen, target) {
+        not outpaces(seen, all_counts[best])
+      }
     }
 
-    if is_faster(measured, all_counts[best])
+    if is_within(measured, limit)
+        and is_faster(measured, all_counts[best])
         and meets(experiment, measured, measured.median(), target) {
       best = at
     }
@@ -195,9 +217,12 @@ pub spec fn is_fastest_on_target(
   experiment: Experiment,
   chosen: Measurement,
   target: Target,
+  limit: Limit?,
 ) -> Bool {
   every other in experiment.measurements {
-    if met_target(experiment, other, target) { not outpaces(other, chosen) }
+    if can_be_booked(other, limit) and met_target(experiment, other, target) {
+      not outpaces(other, chosen)
+    }
   }
 }
 

@@ -10,8 +10,8 @@ fn efficiencies(rows: [Str]) -> List<Text> {
   experiment.measurements.map(each => efficiency(experiment, each, each.median()).decimal())
 }
 
-fn recommended(rows: [Str], target: Target) -> Int {
-  recommend(experiment_of(rows), target).processors()
+fn recommended(rows: [Str], target: Target, limit: Limit? = none) -> Int {
+  recommend(experiment_of(rows), target, limit).processors()
 }
 
 test "strong scaling" {
@@ -48,4 +48,14 @@ test "the largest numbers don't overflow" {
   rows = ["9e18,1,9e9", "9e18,4e18,1e-9", "9e18,9e18,9e9"]
   expect efficiencies(rows) == ["1000", "2250", "0"]
   expect recommended(rows, 100) == 4_000_000_000_000_000_000
+}
+
+test "a limit allows a count that equals it, and one that wasn't run isn't recommended" {
+  (limit, count): (Limit, Int) = each((1, 1), (2, 2), (3, 2), (4, 4), (7, 4), (8, 8), (9, 8))
+  expect recommended(["8,1,80", "8,2,40", "8,4,20", "8,8,10"], 80, limit) == count
+}
+
+test "nor is the limit recommended if it missed the target, or fewer did as well" {
+  expect recommended(["8,1,80", "8,2,40", "8,4,30", "8,8,10"], 80, 4) == 2
+  expect recommended(["8,1,80", "8,2,40", "8,4,{each(40, 45)}", "8,8,10"], 10, 4) == 2
 }
