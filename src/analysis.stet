@@ -3,7 +3,7 @@ import ./experiments { Experiment }
 import ./fit { Fit, Model }
 import ./measurements { HalfNanoseconds, Measurement }
 import ./runs { Series }
-import ./scaling { Target }
+import ./scaling { Limit, Target }
 import ./wording
 
 // A model that misses a median by more than this share of it is called a poor fit.
@@ -11,26 +11,64 @@ const poor_fit_miss = 0.1
 
 pub const weak_scaling_reminder = "Weak scaling shows only serial work that grows with the size."
 
+pub const nothing_within_limit =
+  "No count that was run is within the limit, so there's none to recommend."
+
 pub type Analysis {
   pub readonly experiment: Experiment,
   pub readonly target: Target,
-  pub readonly recommended: Measurement,
+  pub readonly limit: Limit?,
+  pub readonly unlimited: Measurement,  // What would be recommended if there were no limit.
+  pub readonly recommended: Measurement?,
   pub readonly fit: Fit,
 }
-  // The report and the chart can only be given a count that was measured and met the target.
-  claim @experiment.measurements.has(@recommended)
-  claim scaling.met_target(@experiment, @recommended, @target)
-  claim scaling.half_met_target(@experiment, @recommended, @target)
-  // It's the fastest such count, and fewer processors never did as well.
-  claim scaling.is_fastest_on_target(@experiment, @recommended, @target, none)
-  claim scaling.beats_every_smaller_count(@experiment, @recommended)
+  claim is_best_count(@experiment, @unlimited, @target, none)
+  claim if @recommended is some(chosen) { is_best_count(@experiment, chosen, @target, @limit) }
+  // Nobody is told to use more processors than the limit.
+  claim if @recommended is some(chosen) and @limit is some(most) { chosen.setup.processors <= most }
+  // There's no advice only if every count that was run is over the limit.
+  claim if @recommended is none {
+    every measured in @experiment.measurements { not scaling.can_be_booked(measured, @limit) }
+  }
+  // A recommendation that's within the limit stays as it is.
+  claim if scaling.can_be_booked(@unlimited, @limit) { @recommended == @unlimited }
 
-pub fn Analysis.new(take experiment: Experiment, target: Target) -> Analysis {
-  claim result.experiment == old experiment and result.target == target
-
-  recommended = scaling.recommend(experiment, target)
-  Analysis { fit: fit.to_medians(experiment), experiment, target, recommended }
+// The report and the chart can only be given a count that was measured and met the target. It's the
+// fastest such count within the limit, and fewer processors never did as well.
+spec fn is_best_count(
+  experiment: Experiment,
+  chosen: Measurement,
+  target: Target,
+  limit: Limit?,
+) -> Bool {
+  experiment.measurements.has(chosen)
+    and scaling.met_target(experiment, chosen, target)
+    and scaling.half_met_target(experiment, chosen, target)
+    and scaling.is_fastest_on_target(experiment, chosen, target, limit)
+    and scaling.beats_every_smaller_count(experiment, chosen)
 }
+
+pub fn Analysis.new(take experiment: Experiment, target: Target, limit: Limit? = none) -> Analysis {
+  claim result.experiment == old experiment and result.target == target and result.limit == limit
+
+  unlimited = scaling.recommend(experiment, target)
+  recommended: Measurement? = if scaling.is_within(unlimited, limit) {
+    unlimited
+  } else if scaling.is_within(experiment.baseline(), limit) {
+    scaling.recommend(experiment, target, limit)
+  } else {
+    none
+  }
+
+  Analysis { fit: fit.to_medians(experiment), experiment, target, limit, unlimited, recommended }
+}
+
+pub fn Analysis.recommends(self, measured: Measurement) -> Bool {
+  @recommended is some(chosen) and chosen.setup == measured.setup
+}
+
+// Whether the limit ruled out the count that would have been recommended.
+pub fn Analysis.is_limited(self) -> Bool { not scaling.is_within(@unlimited, @limit) }
 
 pub fn Analysis.meets_target(self, measured: Measurement, time: HalfNanoseconds) -> Bool {
   // A count is marked as below the target by the same rule that the recommendation follows.
@@ -72,13 +110,14 @@ pub fn Analysis.scaling_title(self) -> Text {
 }
 
 pub fn Analysis.recommendation(self) -> Text {
-  count = wording.processors(@recommended.processors())
-  if @recommended.setup == @experiment.baseline().setup {
+  chosen = @recommended else return nothing_within_limit
+  count = wording.processors(chosen.processors())
+  if @recommends(@experiment.baseline()) and not @is_limited() {
     return "Use {count}, the baseline: no larger count was both faster and {@target_text()} efficient."
   }
 
-  efficiency = @efficiency_text(@recommended, @recommended.median())
-  speedup = @speedup_text(@recommended, @recommended.median())
+  efficiency = @efficiency_text(chosen, chosen.median())
+  speedup = @speedup_text(chosen, chosen.median())
   "Use {count}: {@speedup_name().lower_ascii()} {speedup} at {efficiency} efficiency, for a target of {@target_text()}."
 }
 
@@ -108,13 +147,14 @@ fn crash_warning(measured: Measurement) -> Text {
   "Check the {time} s run on {wording.processors(measured.processors())}: over 200% efficiency may mean that it crashed."
 }
 
-// Whether a larger count than the recommended one was tried, and so was seen not to pay.
+// Whether a larger count than the best one was tried, and so was seen not to pay. A limit has no
+// say.
 pub fn Analysis.stops_paying(self) -> Bool {
-  @experiment.measurements.any(each => each.processors() > @recommended.processors())
+  @experiment.measurements.any(each => each.processors() > @unlimited.processors())
 }
 
 pub fn Analysis.slowest_repeat_missed(self) -> Bool {
-  not @meets_target(@recommended, @recommended.slowest())
+  @recommended is some(chosen) and not @meets_target(chosen, chosen.slowest())
 }
 
 pub type FitDoubt = unreliable | rough
@@ -127,17 +167,19 @@ pub fn Analysis.fit_doubt(self) -> FitDoubt? {
 
 // The sentences that go under the recommendation and its warnings.
 pub fn Analysis.findings(self) -> List<Text> {
-  count = wording.processors(@recommended.processors())
   var findings: List<Text> = [
-    if @stops_paying() {
+    if @limit is some(most) and @is_limited() {
+      "The limit is {most.with_commas()}. Without it, the count would be {@unlimited.processors().with_commas()}."
+    } else if @stops_paying() {
       "Adding more stops paying: every larger count that was run missed the target or was no faster."
     } else {
       "That's the largest count that was run, so more may still pay."
     },
   ]
 
-  if @slowest_repeat_missed() {
-    slowest = @efficiency_text(@recommended, @recommended.slowest())
+  if @recommended is some(chosen) and @slowest_repeat_missed() {
+    count = wording.processors(chosen.processors())
+    slowest = @efficiency_text(chosen, chosen.slowest())
     findings.push(
       "The median on {count} met the target, but the slowest repeat didn't ({slowest})."
     )

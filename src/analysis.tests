@@ -72,3 +72,26 @@ test "a model that's all communication gives no serial share" {
   expect fit_text(["8,1,9000", "8,2,1", "8,4,3", "8,8,9"])
     == "No serial share is fitted, since these times don't follow the model."
 }
+
+test "a count that a limit brought down has its figures, even if it's the baseline" {
+  found = Analysis(experiment_of(["8,1000,10", "8,2000,5"]), 80, 1500)
+  expect found.recommendation()
+    == "Use 1,000 processors: speedup 1.00 at 100.0% efficiency, for a target of 80%."
+  expect found.findings()[0] == "The limit is 1,500. Without it, the count would be 2,000."
+}
+
+test "a baseline that's the best count anyway is still called the baseline" {
+  expect Analysis(experiment_of(["8,1,10", "8,2,9"]), 80, 1).recommendation()
+    == "Use 1 processor, the baseline: no larger count was both faster and 80% efficient."
+}
+
+test "if every count is over the limit, none is recommended, and no repeat is singled out" {
+  // The slowest repeat missed the target on both counts.
+  (time, unlimited) = each(("5", 8), ("10", 4))
+  experiment = experiment_of(["8,4,10", "8,4,10", "8,4,20", "8,8,{time}", "8,8,{time}", "8,8,20"])
+  found = Analysis(experiment, 80, 3)
+  expect found.recommendation()
+    == "No count that was run is within the limit, so there's none to recommend."
+  expect found.findings()[0] == "The limit is 3. Without it, the count would be {unlimited}."
+  expect found.findings()[1].starts_with("Baseline: 4 processors")
+}

@@ -163,11 +163,13 @@ fn legend_entries(plotted: [Analysis], has_model_and_region: Bool) -> List<Legen
     })
   }
 
-  entries.push(LegendEntry {
-    symbol: `<circle class="chosen" cx="14" r="8.5"/>`,
-    label: "Recommended",
-    room: 142,
-  })
+  if plotted.any(found => found.recommended is not none) {
+    entries.push(LegendEntry {
+      symbol: `<circle class="chosen" cx="14" r="8.5"/>`,
+      label: "Recommended",
+      room: 142,
+    })
+  }
 
   if has_model_and_region and plotted.any(found => found.stops_paying()) {
     swatch: Html = `<rect class="unpaid" y="-8" width="24" height="16"/>`

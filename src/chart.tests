@@ -187,3 +187,24 @@ test "the model's curve is only held to 200% on a chart that questions a run" {
   plot = Plot(svg(Analysis(experiment, 80)), "efficiency")
   expect plot.reads_at_most(plot.line("model")[0].y, 200.0) == is_held
 }
+
+test "a limit moves the mark, and leaves the shading where it was" {
+  experiment = experiment_of(["8,1,16", "8,2,9", "8,4,5", "8,8,4"])
+  plot = Plot(svg(Analysis(experiment, 80, 3)), each("speedup", "efficiency"))
+  expect plot.only("circle", "chosen").center() == plot.dots()[1].place
+  expect plot.only("text", "chosen-label").text == "use 2"
+  expect plot.only("rect", "unpaid").number("x") == plot.dots()[2].place.x
+}
+
+test "nothing is shaded just for being over the limit" {
+  picture = svg(Analysis(experiment_of(["8,1,16", "8,2,8", "8,4,4"]), 80, 2))
+  expect not picture.contains("class=\"unpaid") and not picture.contains("Stops paying")
+}
+
+test "if every count is over the limit, the chart says so and marks none" {
+  picture = svg(Analysis(experiment_of(["8,2,16", "8,4,8", "8,8,8"]), 80, 1))
+  expect picture.contains(">No count that was run is within the limit")
+  expect not picture.contains("class=\"chosen") and not picture.contains("Recommended")
+  plot = Plot(picture, each("speedup", "efficiency"))
+  expect plot.only("rect", "unpaid").number("x") == plot.dots()[1].place.x
+}

@@ -170,13 +170,17 @@ fn Panel.value_ticks(self) -> Html {
   }))
 }
 
-// Only counts that were run are labeled. Where they crowd, the recommended one comes first, and
-// then the baseline and its doublings.
+// Only counts that were run are labeled. Where they crowd, the recommended one comes first, then
+// the one that a limit ruled out, and then the baseline and its doublings.
 fn Panel.count_ticks(self) -> Html {
   experiment = @found.experiment
   by_priority = experiment.measurements.sorted_by(measured => {
     doublings = scaling.ideal_speedup(experiment, measured).log2()
-    (measured.setup != @found.recommended.setup, doublings != doublings.round())
+    (
+      not @found.recommends(measured),
+      measured.setup != @found.unlimited.setup,
+      doublings != doublings.round(),
+    )
   })
 
   labels = by_priority.map(measured => {
@@ -210,7 +214,7 @@ fn Panel.target_line(self) -> Html {
 
 fn Panel.unpaid_region(self) -> Html {
   if not @found.stops_paying() { return "" }
-  x = @x_of(@found.recommended)
+  x = @x_of(@found.unlimited)
   region: Html =
     "<rect class=\"unpaid\" x=\"{x}\" width=\"{(@width - x).round_to(1)}\" height=\"{@height}\"/>\n"
 
@@ -223,7 +227,7 @@ fn Panel.unpaid_region(self) -> Html {
 }
 
 fn Panel.recommendation_mark(self) -> Html {
-  chosen = @found.recommended
+  chosen = @found.recommended else return ""
   x = @x_of(chosen)
   label = use_label(chosen)
   label_x = min(x, @width - tick_character_width * F64(label.size) / 2.0)

@@ -8,7 +8,7 @@ import ./measurements
 import ./panel
 import ./plot_reader { Place, Plot }
 import ./runs { Positive, Run, Series, Setup }
-import ./scaling { Target }
+import ./scaling { Limit, Target }
 
 data Timing { processors: Positive, nanoseconds: Positive }
 
@@ -58,7 +58,7 @@ fn expect_true_readings(timings: [Timing], is_weak: Bool, target: Target) {
     }
 
     if not questioned.is_empty() { expect_axis_to_stop_at_200_percent(plot, counts) }
-    expect_recommendation(plot, counts, found.recommended.setup.processors)
+    expect_recommendation(plot, counts, found.recommended?.processors() else panic("no advice"))
   }
 
   efficiency = Plot(picture, "efficiency")
@@ -70,7 +70,7 @@ fn expect_true_readings(timings: [Timing], is_weak: Bool, target: Target) {
   }
 }
 
-fn analysis_of(timings: [Timing], is_weak: Bool, target: Target) -> Analysis {
+fn analysis_of(timings: [Timing], is_weak: Bool, target: Target, limit: Limit? = none) -> Analysis {
   timed = timings.map(timing => {
     size = if is_weak { timing.processors } else { 8 }
     Run {
@@ -81,7 +81,7 @@ fn analysis_of(timings: [Timing], is_weak: Bool, target: Target) -> Analysis {
 
   [experiment] =
     experiments.sort(measurements.gather(timed)).experiments else panic("not one experiment")
-  Analysis(experiment, target)
+  Analysis(experiment, target, limit)
 }
 
 fn slowest_median_fastest(timings: [Timing], count: Int) -> List<F64> {
@@ -261,6 +261,14 @@ test "the recommended count keeps its label among crowded ones" {
   plot = Plot(chart.svg(analysis_of(timings, false, 80)), each("speedup", "efficiency"))
   labels = plot.count_ticks().map(tick => tick.text)
   expect ["1", "2", "4", "8", "16", "37"].all(count => labels.has(count)) and not labels.has("38")
+}
+
+test "so do a count that a limit brought down, and the one that it ruled out" {
+  timings =
+    timings_of(List.filled_by(64, at => (at + 1, 1_000_000_000 / if at < 37 { at + 1 } else { 1 })))
+  plot = Plot(chart.svg(analysis_of(timings, false, 80, 13)), each("speedup", "efficiency"))
+  labels = plot.count_ticks().map(tick => tick.text)
+  expect labels.has("13") and labels.has("37")
 }
 
 test "a run is questioned if it's a nanosecond over 200% efficient, and not if it's on it" {

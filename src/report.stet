@@ -54,7 +54,7 @@ fn range(measured: Measurement, low: Str, high: Str) -> Text {
 }
 
 fn verdict(found: Analysis, measured: Measurement) -> Str {
-  if measured.setup == found.recommended.setup { return "recommended" }
+  if found.recommends(measured) { return "recommended" }
   if found.meets_target(measured, measured.median()) { "" } else { "below target" }
 }
 
@@ -82,7 +82,7 @@ pub fn class_section(table: ClassTable, chart_path: Str) -> Text {
 }
 
 fn student_row(found: Analysis) -> List<Text> {
-  (chosen, median) = (found.recommended, found.recommended.median())
+  (chosen, median) = (found.unlimited, found.unlimited.median())
   (share, share_range): (Text, Text) = match found.fit {
     :fitted(model, _, shares) => (
       wording.percent(model.serial_share()),

@@ -125,7 +125,7 @@ fn ranked(members: [Experiment], target: Target) -> ClassTable {
 // A crashed run can give any speedup, so it mustn't put its student at the top.
 fn ranks_above(a: Analysis, b: Analysis) -> Bool {
   if a.has_possible_crash() != b.has_possible_crash() { return b.has_possible_crash() }
-  order = scaling.compare_speedups(a.experiment, a.recommended, b.experiment, b.recommended)
+  order = scaling.compare_speedups(a.experiment, a.unlimited, b.experiment, b.unlimited)
   if order != 0 { order > 0 } else { a.series() < b.series() }
 }
 
