@@ -52,6 +52,7 @@ pub fn class_svg(table: ClassTable) -> Text {
   var page = Page {}
   page.add_text(:title, table.title())
   page.add_text(:advice, table.subtitle())
+  if not table.has_advice() { page.add_text(:advice, analysis.nothing_within_limit) }
   for warning in table.crash_warnings() {
     page.add_lines(:warning, wording.wrap_in_full(warning, named_warning_columns))
   }

@@ -2,6 +2,7 @@
 import ./chart
 import ./helpers { class_tables }
 import ./plot_reader { Plot, elements_of }
+import ./scaling { Limit }
 
 // Bo has the most processors, and Ada has a crashed repeat, which puts her last.
 const runs: List<Text> = [
@@ -16,8 +17,8 @@ const runs: List<Text> = [
   "Cy,x,8,4,10",
 ]
 
-fn picture_of(rows: [Text]) -> Text {
-  [table] = class_tables(rows.map(row => row[..])) else panic("they should share a table")
+fn picture_of(rows: [Text], limit: Limit? = none) -> Text {
+  [table] = class_tables(rows.map(row => row[..]), limit) else panic("they should share a table")
   chart.class_svg(table)
 }
 
@@ -70,4 +71,18 @@ test "the legend has just the marks that are drawn" {
     expect picture.contains("80% target") and picture.contains("Recommended")
     expect not picture.contains("Fitted model") and not picture.contains("Stops paying")
   }
+}
+
+test "a limit is named, and moves the marks that were over it" {
+  picture = picture_of(runs, 7)
+  expect texts(picture, "advice")
+    == ["Baseline: 2 processors. Target: 80% efficiency. Limit: 7 processors."]
+  expect texts(picture, "chosen-label") == ["use 2", "use 2", "use 4"]
+}
+
+test "if the baseline is over the limit, the chart says so and marks no count" {
+  picture = picture_of(runs, 1)
+  expect texts(picture, "advice")[1].starts_with("No count that was run is within the limit")
+  expect not picture.contains("class=\"chosen") and not picture.contains("Recommended")
+  expect plots_of(picture).map(plot => plot.dots().size) == [3, 2, 2]
 }

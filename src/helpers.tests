@@ -2,6 +2,7 @@
 import ./experiments
 import ./measurements
 import ./runs
+import ./scaling { Limit }
 import ./summary
 
 // Each row is "size,processors,seconds".
@@ -19,8 +20,8 @@ pub fn experiment_of(rows: [Str]) -> experiments.Experiment {
 }
 
 // Each row is "student,machine,size,processors,seconds". The target is 80%.
-pub fn class_tables(rows: [Str]) -> List<summary.ClassTable> {
+pub fn class_tables(rows: [Str], limit: Limit? = none) -> List<summary.ClassTable> {
   text = "student,machine,size,processors,seconds\n{rows.join("\n")}"
   sheet = runs.parse(text, ["machine"]) catch e { panic("{e.message}") }
-  summary.tables(experiments.sort(measurements.gather(sheet.runs)).experiments, 80)
+  summary.tables(experiments.sort(measurements.gather(sheet.runs)).experiments, 80, limit)
 }

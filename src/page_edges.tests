@@ -6,6 +6,7 @@ import ./experiments
 import ./measurements
 import ./plot_reader { Element, Place, Plot, elements_of }
 import ./runs { Positive, Run, Series, Setup }
+import ./scaling { Limit }
 import ./summary
 
 // In thousandths of the font's size, from Arial Bold. A row for many characters has their widest.
@@ -144,7 +145,7 @@ fn text_area(element: Element, origin: Place, size: F64) -> Area {
 data Student { name: Text, timings: List<(Positive, Positive)> }
 
 // Each student also has a run of 1,000 ns on `baseline` processors.
-fn expect_readable_class(students: [Student], baseline: Positive = 1) {
+fn expect_readable_class(students: [Student], baseline: Positive = 1, limit: Limit? = none) {
   timed = students.flat_map(student => {
     series = Series { student: student.name }
     first: List<(Positive, Positive)> = [(baseline, 1000)]
@@ -153,7 +154,7 @@ fn expect_readable_class(students: [Student], baseline: Positive = 1) {
     })
   })
 
-  for table in summary.tables(experiments.sort(measurements.gather(timed)).experiments, 80) {
+  for table in summary.tables(experiments.sort(measurements.gather(timed)).experiments, 80, limit) {
     picture = chart.class_svg(table)
     page = elements_of(picture)
     areas = areas_of(page)
@@ -185,11 +186,19 @@ test "so do the labels of very large counts" {
   expect_readable_class(students, each(1, 1_000_000_000_000_000_001))
 }
 
+test "so does a heading with a very large limit, whether or not it leaves a count" {
+  students = [Student { name: "Ada", timings: [(9_000_000_000_000_000_001, 1)] }]
+  limit: Limit = each(1_000_000_000_000_000_001, 8_000_000_000_000_000_001)
+  expect_readable_class(students, 2_000_000_000_000_000_001, limit)
+}
+
 type Timings = List<(Positive, Positive)> where 1 <= it.size <= 4
 type Class = List<(Words, Timings)> where 1 <= it.size <= 6
 
-test "so do any students and any timings" (class: Class) {
-  expect_readable_class(class.map(((words, timings)) => Student { name: spelled(words), timings }))
+test "so do any students and any timings, with any limit" (class: Class, limit: Limit?) {
+  students = class.map(((words, timings)) => Student { name: spelled(words), timings })
+  expect_readable_class(students)
+  if limit is not none { expect_readable_class(students, limit: limit) }
 }
 
 test "so does the warning of a student whose name is all broad letters" {

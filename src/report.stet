@@ -73,6 +73,7 @@ pub fn class_section(table: ClassTable, chart_path: Str) -> Text {
   columns = unicode.format_table(rows, [:left, :right, :right, :right, :right, :right])
 
   var sentences = List<Text>()
+  if not table.has_advice() { sentences.push(analysis.nothing_within_limit) }
   if first.experiment.kind is :weak and table.rows.any(found => found.fit is :fitted(_, _, _)) {
     sentences.push(analysis.weak_scaling_reminder)
   }
@@ -82,7 +83,6 @@ pub fn class_section(table: ClassTable, chart_path: Str) -> Text {
 }
 
 fn student_row(found: Analysis) -> List<Text> {
-  (chosen, median) = (found.unlimited, found.unlimited.median())
   (share, share_range): (Text, Text) = match found.fit {
     :fitted(model, _, shares) => (
       wording.percent(model.serial_share()),
@@ -91,22 +91,29 @@ fn student_row(found: Analysis) -> List<Text> {
     :too_few_counts | :no_work => ("none", "")
   }
 
+  [found.series().student] + advice_cells(found) + [share, share_range, notes(found).join(", ")]
+}
+
+fn advice_cells(found: Analysis) -> List<Text> {
+  chosen = found.recommended else return ["none", "", "", ""]
+  median = chosen.median()
   [
-    found.series().student,
     chosen.processors().with_commas(),
     seconds(median),
     found.speedup_text(chosen, median),
     found.efficiency_text(chosen, median),
-    share,
-    share_range,
-    notes(found).join(", "),
   ]
 }
 
 fn notes(found: Analysis) -> List<Text> {
   var notes = List<Text>()
   if found.has_possible_crash() { notes.push("may have crashed") }
-  if not found.stops_paying() { notes.push("more may pay") }
+  if found.is_limited() {
+    notes.push("limited from {found.unlimited.processors().with_commas()}")
+  } else if not found.stops_paying() {
+    notes.push("more may pay")
+  }
+
   if found.slowest_repeat_missed() { notes.push("slowest repeat missed") }
   if found.fit_doubt() is some(doubt) { notes.push("{doubt.name} fit") }
   notes

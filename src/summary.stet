@@ -2,7 +2,7 @@
 import ./analysis { Analysis }
 import ./experiments { Experiment, Fraction, Kind }
 import ./proofs/fractions
-import ./scaling { Target }
+import ./scaling { Limit, Target }
 import ./wording
 
 // Each row is what the student's own report would be made from.
@@ -45,7 +45,11 @@ fn Key.is_before(self, other: Key) -> Bool {
   @baseline < other.baseline
 }
 
-pub fn tables(all_experiments: [Experiment], target: Target) -> List<ClassTable> {
+pub fn tables(
+  all_experiments: [Experiment],
+  target: Target,
+  limit: Limit? = none,
+) -> List<ClassTable> {
   // Every experiment is in a table, and in only one, since no two tables belong together.
   claim every experiment in all_experiments {
     any table in result { table.experiments().has(experiment) }
@@ -58,7 +62,7 @@ pub fn tables(all_experiments: [Experiment], target: Target) -> List<ClassTable>
   }
 
   // A table has a row for each experiment that belongs in it, unchanged, and no other row.
-  claim every table in result { is_drawn_from(table, all_experiments, target) }
+  claim every table in result { is_drawn_from(table, all_experiments, target, limit) }
 
   proof keys_decide()
   groups = all_experiments.group_by(each => key_of(each))
@@ -66,21 +70,21 @@ pub fn tables(all_experiments: [Experiment], target: Target) -> List<ClassTable>
   for key, members in groups {
     invariant found.all_distinct(table => table.key())
     invariant every table in found {
-      not _rest.has(table.key()) and is_drawn_from(table, all_experiments, target)
+      not _rest.has(table.key()) and is_drawn_from(table, all_experiments, target, limit)
     }
 
     invariant every each in all_experiments {
       _rest.has(key_of(each)) or any table in found { table.experiments().has(each) }
     }
 
-    added = ranked(members, target)
+    added = ranked(members, target, limit)
     prove members.has(added.rows[0].experiment)
     prove added.key() == key
     spec first = added.rows[0].experiment
     prove every each in all_experiments { (key_of(each) == key) == belong_together(each, first) }
     prove identical(members, all_experiments.filter(each => key_of(each) == key))
     prove identical(members, all_experiments.filter(each => belong_together(each, first)))
-    prove is_drawn_from(added, all_experiments, target)
+    prove is_drawn_from(added, all_experiments, target, limit)
     found.push(added)
   }
 
@@ -92,9 +96,15 @@ fn ClassTable.key(self) -> Key { key_of(@rows[0].experiment) }
 
 spec fn ClassTable.experiments(self) -> [Experiment] { @rows.map(row => row.experiment) }
 
-spec fn is_drawn_from(table: ClassTable, all_experiments: [Experiment], target: Target) -> Bool {
+spec fn is_drawn_from(
+  table: ClassTable,
+  all_experiments: [Experiment],
+  target: Target,
+  limit: Limit?,
+) -> Bool {
   members = all_experiments.filter(each => belong_together(each, table.rows[0].experiment))
-  is_permutation(table.experiments(), members) and every row in table.rows { row.target == target }
+  is_permutation(table.experiments(), members)
+    and every row in table.rows { row.target == target and row.limit == limit }
 }
 
 proof fn keys_decide() {
@@ -106,16 +116,16 @@ proof fn keys_decide() {
   }
 }
 
-fn ranked(members: [Experiment], target: Target) -> ClassTable {
+fn ranked(members: [Experiment], target: Target, limit: Limit?) -> ClassTable {
   proved require members.size >= 1
   proved require every a in members {
     every b in members { belong_together(a, b) }
   }
 
   claim is_permutation(result.experiments(), members)
-  claim every row in result.rows { row.target == target }
+  claim every row in result.rows { row.target == target and row.limit == limit }
 
-  var rows = members.map(each => Analysis(each, target))
+  var rows = members.map(each => Analysis(each, target, limit))
   spec unranked = rows
   prove unranked.map(row => row.experiment) == members
   rows.sort_with((a, b) => ranks_above(a, b))
@@ -125,8 +135,12 @@ fn ranked(members: [Experiment], target: Target) -> ClassTable {
 // A crashed run can give any speedup, so it mustn't put its student at the top.
 fn ranks_above(a: Analysis, b: Analysis) -> Bool {
   if a.has_possible_crash() != b.has_possible_crash() { return b.has_possible_crash() }
-  order = scaling.compare_speedups(a.experiment, a.unlimited, b.experiment, b.unlimited)
-  if order != 0 { order > 0 } else { a.series() < b.series() }
+  if a.recommended is some(for_a) and b.recommended is some(for_b) {
+    order = scaling.compare_speedups(a.experiment, for_a, b.experiment, for_b)
+    if order != 0 { return order > 0 }
+  }
+
+  a.series() < b.series()
 }
 
 pub fn ClassTable.title(self) -> Text {
@@ -135,7 +149,16 @@ pub fn ClassTable.title(self) -> Text {
 
 pub fn ClassTable.subtitle(self) -> Text {
   baseline = wording.processors(@rows[0].experiment.baseline().processors())
-  "Baseline: {baseline}. Target: {@rows[0].target_text()} efficiency."
+  subtitle: Text = "Baseline: {baseline}. Target: {@rows[0].target_text()} efficiency."
+  most = @rows[0].limit else return subtitle
+  "{subtitle} Limit: {wording.processors(most)}."
+}
+
+// The rows share a baseline, so a limit leaves a count for all of them or for none.
+pub fn ClassTable.has_advice(self) -> Bool {
+  claim every row in @rows { (row.recommended is not none) == result }
+
+  @rows[0].recommended is not none
 }
 
 pub fn ClassTable.crash_warnings(self) -> List<Text> {

@@ -83,3 +83,25 @@ test "rows with a questioned run come last, and their warnings are in that order
     "Cy: Check the 0.1 s run on 1 processor",
   ]
 }
+
+test "rows go by the speedup that the limit leaves, and by name if it leaves none" {
+  runs = [
+    "Ada,x,8,2,100",
+    "Ada,x,8,4,60",
+    "Bo,x,8,2,100",
+    "Bo,x,8,4,50",
+    "Cy,x,8,2,100",
+    "Cy,x,8,4,55",
+    "Cy,x,8,8,25",
+  ]
+
+  expect students(class_tables(runs, 8)[0]) == ["Cy", "Bo", "Ada"]
+  expect students(class_tables(runs, 7)[0]) == ["Bo", "Cy", "Ada"]
+  expect students(class_tables(runs, 1)[0]) == ["Ada", "Bo", "Cy"]
+}
+
+test "the second line names the limit, even if no row was brought down" {
+  (limit, words): (Limit, Str) = each((1, "1 processor"), (1024, "1,024 processors"))
+  expect class_tables(["Ada,x,8,1,10", "Ada,x,8,2,10"], limit)[0].subtitle()
+    == "Baseline: 1 processor. Target: 80% efficiency. Limit: {words}."
+}
