@@ -19,6 +19,7 @@ import ./summary
 data Options {
   files: Files,  // the timing runs, or - for standard input
   efficiency: scaling.Target = 80,  // the efficiency that a recommended count has to reach
+  limit: scaling.Limit?,  // recommend no more processors than this
   out: cli.File?,  // where to save the charts (plots by default)
   by: List<Text>,  // also keep runs apart by this column
   summary: Bool,  // give class tables and charts in place of each experiment's own
@@ -29,6 +30,7 @@ type Files = List<cli.FileOrDash> where it.size > 0
 Options is cli.Cli {
   files as "FILE",
   efficiency as "-e --efficiency PERCENT",
+  limit as "--limit COUNT",
   out as "-o --out FOLDER",
   by as "--by COLUMN",
   summary as "--summary"
@@ -194,7 +196,7 @@ fn run(options: Options) {
   sorted = experiments.sort(measured)
   var sections = List<Text>(), names = chart_names(options, inputs)
   if options.summary {
-    for table in summary.tables(sorted.experiments, options.efficiency) {
+    for table in summary.tables(sorted.experiments, options.efficiency, options.limit) {
       invariant every save_chart(_, _, name, _) returned _ {
         names.taken.has(unicode.fold_full(name))
       }
@@ -209,7 +211,7 @@ fn run(options: Options) {
         names.taken.has(unicode.fold_full(name))
       }
 
-      found = Analysis(experiment, options.efficiency)
+      found = Analysis(experiment, options.efficiency, options.limit)
       saved_as = save_chart(options, inputs, names.next(experiment), chart.svg(found))
       sections.push(report.experiment_section(found, saved_as))
     }
