@@ -57,7 +57,8 @@ fn Own.counts(self) -> List<List<Text>> {
     .map(line => line.words().filter(word => not word.starts_with("(")).map(word => Text(word)))
 }
 
-fn Own.chosen(self) -> List<Text> {
+fn Own.chosen(self) -> List<Text>? {
+  if @says("No count that was run is within the limit") { return none }
   @counts().first_where(cells => cells.has("recommended")) else panic("nothing is recommended")
 }
 
@@ -67,7 +68,8 @@ fn number(text: Str) -> F64 {
 
 // The numbers are small, so equal fractions give equal floats, and unequal ones don't.
 fn Own.speedup(self) -> F64 {
-  (base, chosen) = (@counts()[0], @chosen())
+  base = @counts()[0]
+  chosen = @chosen() else return 0.0
   if not @is_weak() { return number(base[2]) / number(chosen[2]) }
   number(base[2]) * number(chosen[0]) / (number(chosen[2]) * number(base[0]))
 }
@@ -82,7 +84,13 @@ fn Own.word_after(self, start: Str, skipped: Int = 0) -> Text? {
 }
 
 fn Own.row(self) -> Text {
-  [count, _, seconds, speedup, efficiency, ..] = @chosen() else panic("a row is short")
+  advice: Text = if @chosen() is some(cells) {
+    "{cells[0]} {cells[2..5].join(" ")}"
+  } else {
+    "none"
+  }
+
+  limited: Text = "limited from {(@word_after("the count would be ") else "").trim_suffix(".")}"
   share: Text = match @word_after("Serial share: ") {
     some(fitted) => "{fitted} ({@word_after("Shares from ") else never}-{@word_after("Shares from ", 2) else never})"
     none => "none"
@@ -90,6 +98,7 @@ fn Own.row(self) -> Text {
 
   notes = [
     ("may mean that it crashed", "may have crashed"),
+    ("The limit is ", limited[..]),
     ("more may still pay", "more may pay"),
     ("the slowest repeat didn't", "slowest repeat missed"),
     ("Don't rely on it", "unreliable fit"),
@@ -97,7 +106,7 @@ fn Own.row(self) -> Text {
   ]
     .filter(note => @says(note.0))
     .map(note => note.1)
-  "{@student} {count} {seconds} {speedup} {efficiency} {share} {notes.join(", ")}".trim()
+  "{@student} {advice} {share} {notes.join(", ")}".trim()
 }
 
 fn Own.warnings(self) -> List<Text> {
@@ -108,7 +117,10 @@ fn Own.check_plot(self, plot: Plot, first: Plot, goal: Goal) {
   expect plot.only("text", "heading").text == @student
   expect plot.value_ticks() == first.value_ticks() and plot.line("ideal") == first.line("ideal")
   expect plot.reads_as(plot.only("line", "target").number("y1"), F64(goal))
-  expect plot.only("text", "chosen-label").text == "use {@chosen()[0]}"
+  labels: List<Text> = if @chosen() is some(cells) { ["use {cells[0]}"] } else { [] }
+  expect plot.all("text", "chosen-label").map(label => label.text) == labels
+  rings = plot.all("circle", "chosen").map(ring => ring.center())
+  expect rings.size == labels.size
   expect plot.dots().size == @counts().size
   for at, cells in @counts() {
     dot = plot.dots()[at]
@@ -116,21 +128,29 @@ fn Own.check_plot(self, plot: Plot, first: Plot, goal: Goal) {
     expect plot.reads_as(dot.place.y, min(number(cells[4]), 200.0))
     expect dot.is_met == not cells.has("below") and (dot.bar is none) == (cells[1] == "1")
     expect (dot.arrow is not none) == @says("s run on {cells[0]} ")
-    expect (plot.only("circle", "chosen").center() == dot.place) == cells.has("recommended")
+    expect rings.has(dot.place) == cells.has("recommended")
   }
 }
 
-fn check_table(section: Str, members: [Own], goal: Goal) {
+fn check_table(section: Str, members: [Own], goal: Goal, limit: Count?) {
   rows = members.sorted_by(own => (own.says("crashed"), -own.speedup(), own.student[..]))
   (machine, is_weak, size, baseline) = rows[0].table_key()
+  ending: Text = if limit is some(most) {
+    " Limit: {most.with_noun("processor", "processors")}."
+  } else {
+    ""
+  }
+
   heading: List<Text> = [
     rows[0].title(),
-    "Baseline: {baseline} processor{if baseline == "1" { "" } else { "s" }}. Target: {goal}% efficiency.",
+    "Baseline: {baseline} processor{if baseline == "1" { "" } else { "s" }}. Target: {goal}% efficiency.{ending}",
   ]
 
   (kind, speedup) = if is_weak { ("weak", "Scaled speedup") } else { ("strong", "Speedup") }
   var expected = heading + ["Student Use Seconds {speedup} Efficiency Serial share (range)"]
   expected += rows.map(own => own.row())
+  no_count = "No count that was run is within the limit, so there's none to recommend."
+  if rows.any(own => own.says(no_count)) { expected.push(no_count) }
   reminder = "Weak scaling shows only serial work that grows with the size."
   if rows.any(own => own.says(reminder)) { expected.push(reminder) }
   warnings = rows.flat_map(own => own.warnings())
@@ -162,9 +182,9 @@ fn Report.new(printed: Str) -> Report {
 
 fn without_chart(section: Str) -> Text { section.cut_text("Chart: ").0 }
 
-test "a class's report and summary match the students' own reports" (class: Class, goal: Goal)
-    with scenarios {
-  options: Text = "--by machine -e {goal}"
+fn expect_own_reports(class: Class, goal: Goal, limit: Count?) {
+  var options: Text = "--by machine -e {goal}"
+  if limit is some(most) { options.add(" --limit {most}") }
   scenarios.run(main.main, autostart: false, () => {
     var owns = List<Own>(), left_over = List<Text>()
     for student in Set.of(class.map(sweep => student_of(sweep.source, class))).keys().sorted() {
@@ -197,7 +217,16 @@ test "a class's report and summary match the students' own reports" (class: Clas
     keys.dedup()
     expect summary.sections.size == keys.size
     for at, key in keys {
-      check_table(summary.sections[at], owns.filter(own => own.table_key() == key), goal)
+      check_table(summary.sections[at], owns.filter(own => own.table_key() == key), goal, limit)
     }
   })
+}
+
+test "a class's report and summary match the students' own reports" (class: Class, goal: Goal)
+    with scenarios {
+  expect_own_reports(class, goal, none)
+}
+
+test "so do they with a limit" (class: Class, goal: Goal, limit: Count) with scenarios {
+  expect_own_reports(class, goal, limit)
 }

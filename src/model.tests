@@ -1,7 +1,7 @@
 // Compares the whole command with a slow model of the spec, which uses none of the program's code.
 import server/scenarios { read_file, run_command }
 import ./main
-import ./plot_reader { Plot }
+import ./plot_reader { Element, Plot }
 
 // There are few values, so that runs often repeat and experiments often overlap. Two of the series
 // differ only in case, and two only in the machine.
@@ -29,7 +29,7 @@ fn is_same_experiment(is_weak: Bool, a: Row, b: Row) -> Bool {
 }
 
 // An experiment. Its times are doubled, so that every median is whole.
-data Expected { is_weak: Bool, rows: List<Row>, goal: Goal }
+data Expected { is_weak: Bool, rows: List<Row>, goal: Goal, limit: Count? }
 data Ratio { top: Int, bottom: Int }
 
 fn Expected.counts(self) -> List<Int> {
@@ -77,15 +77,22 @@ fn Expected.crash_warnings(self) -> List<Text> {
     })
 }
 
-fn Expected.best(self) -> Int {
-  var best = @counts()[0]
-  for count in @counts() {
+fn Expected.best_of(self, counts: [Int]) -> Int? {
+  var best = try counts.first()
+  for count in counts {
     (this, record) = (@speedup(count, @median(count)), @speedup(best, @median(best)))
     is_faster = this.top * record.bottom > record.top * this.bottom
     if @meets_goal(count, @median(count)) and is_faster { best = count }
   }
 
   best
+}
+
+fn Expected.best(self) -> Int { @best_of(@counts()) else panic("an experiment has counts") }
+
+fn Expected.advised(self) -> Int? {
+  limit = @limit else return @best()
+  @best_of(@counts().filter(count => count <= limit))
 }
 
 fn Expected.title(self) -> Text {
@@ -127,7 +134,7 @@ fn Expected.check_row(self, count: Int, line: Str) {
     expect cells[efficiencies_at + at] == "{tenths / 10}.{tenths % 10}%"
   }
 
-  verdict = if count == @best() {
+  verdict = if count == @advised() {
     "recommended"
   } else if @meets_goal(count, median) {
     ""
@@ -139,16 +146,30 @@ fn Expected.check_row(self, count: Int, line: Str) {
 }
 
 fn Expected.check_sentences(self, sentences: [Text]) {
-  (counts, best) = (@counts(), @best())
-  expect sentences[0].starts_with("Use {best.with_noun("processor", "processors")}")
-  expect sentences[0].contains("the baseline") == (best == counts[0])
+  (counts, best, advised) = (@counts(), @best(), @advised())
+  expect sentences[0].starts_with(match advised {
+    some(count) => "Use {count.with_noun("processor", "processors")}"
+    none => "No count that was run is within the limit"
+  })
+
+  expect sentences[0].contains("the baseline") == (advised == best and best == counts[0])
   warnings = @crash_warnings()
   expect sentences[1..1 + warnings.size] == warnings
   expect sentences.count(sentence => sentence.contains("crashed")) == warnings.size
-  expect sentences[1 + warnings.size].starts_with("Adding more stops paying")
-    == counts.any(count => count > best)
+  expect sentences[1 + warnings.size].starts_with(
+    if @limit is some(limit) and best > limit {
+      "The limit is {limit}. Without it, the count would be {best}."
+    } else if counts.any(count => count > best) {
+      "Adding more stops paying"
+    } else {
+      "That's the largest count that was run"
+    }
+  )
+
+  expect sentences.count(sentence => sentence.contains(" pay"))
+    == if advised == best { 1 } else { 0 }
   expect sentences.any(sentence => sentence.contains("the slowest repeat didn't"))
-    == @times(best).any(time => not @meets_goal(best, time))
+    == (advised is some(count) and @times(count).any(time => not @meets_goal(count, time)))
 
   baseline = "Baseline: {counts[0].with_noun("processor", "processors")}, median {seconds_text(@median(counts[0]))} s."
   expect sentences.any(sentence => sentence.starts_with(baseline))
@@ -176,12 +197,14 @@ fn Expected.check_chart(self, chart: Str, sentences: [Text]) {
 
   plot = Plot(chart, "speedup")
   expect plot.count_ticks().map(tick => tick.text) == @counts().map(count => "{count}")
+  rings = plot.all("circle", "chosen").map(ring => ring.center())
+  expect rings.size == if @advised() is none { 0 } else { 1 }
   for at, count in @counts() {
     (dot, speedup) = (plot.dots()[at], @speedup(count, @median(count)))
     at_200_percent = 2.0 * F64(count) / F64(@counts()[0])
     expect plot.reads_as(dot.place.y, min(F64(speedup.top) / F64(speedup.bottom), at_200_percent))
     expect dot.is_met == @meets_goal(count, @median(count))
-    expect (plot.only("circle", "chosen").center() == dot.place) == (count == @best())
+    expect rings.has(dot.place) == (count == @advised())
   }
 }
 
@@ -200,7 +223,14 @@ fn left_over_line(row: Row, rows: [Row]) -> Text {
   "  {row.owner()}: size {row.size} on {row.processors.with_noun("processor", "processors")}, {repeats.with_noun("run", "runs")}"
 }
 
-test "the report and the charts match the model" (rows: List<Row>, goal: Goal) with scenarios {
+fn file_of(rows: [Row]) -> Text {
+  lines = rows.map(
+    row => "{row.series.student},{row.series.machine},{row.size},{row.processors},{row.seconds}\n"
+  )
+  "student,machine,size,processors,seconds\n{lines.join("")}"
+}
+
+fn expect_model(rows: [Row], goal: Goal, limit: Count?) {
   var expected = List<Expected>(), left_over = List<Text>()
   for at, row in rows {
     var is_compared = false
@@ -209,18 +239,17 @@ test "the report and the charts match the model" (rows: List<Row>, goal: Goal) w
       if members.all(other => other.processors == row.processors) { continue }
       is_compared = true
       is_first = not rows[..at].any(other => is_same_experiment(is_weak, row, other))
-      if is_first { expected.push(Expected { is_weak, rows: members, goal }) }
+      if is_first {
+        expected.push(Expected { is_weak, rows: members, goal, limit })
+      }
     }
 
     if not is_compared { left_over.push_unique(left_over_line(row, rows)) }
   }
 
-  lines = rows.map(
-    row => "{row.series.student},{row.series.machine},{row.size},{row.processors},{row.seconds}\n"
-  )
-  input = "student,machine,size,processors,seconds\n{lines.join("")}"
+  option: Text = if limit is some(most) { " --limit {most}" } else { "" }
   scenarios.run(main.main, autostart: false, () => {
-    outcome = run_command("- -e {goal} --by machine", input: input)
+    outcome = run_command("- -e {goal} --by machine{option}", input: file_of(rows))
     expect outcome.exit_code == if expected.is_empty() { 1 } else { 0 }
     (charted, not_charted) = outcome.stdout.cut_text("Not charted")
     sections = charted.split_text("\n\n").filter(section => not section.is_blank())
@@ -232,5 +261,53 @@ test "the report and the charts match the model" (rows: List<Row>, goal: Goal) w
 
     listed = (not_charted else "").lines().filter(line => line.starts_with("  "))
     expect listed.map(line => Text(line)).sorted() == left_over.sorted()
+  })
+}
+
+test "the report and the charts match the model" (rows: List<Row>, goal: Goal) with scenarios {
+  expect_model(rows, goal, none)
+}
+
+test "so do they with a limit" (rows: List<Row>, goal: Goal, limit: Count) with scenarios {
+  expect_model(rows, goal, limit)
+}
+
+fn without_advice(section: Str) -> List<Text> {
+  advice = ["Use ", "No count ", "The limit ", "Adding more ", "That's the ", "The median on "]
+  section.lines()
+    .filter(line => not advice.any(start => line.starts_with(start)))
+    .map(line => Text(line.trim_suffix("recommended").trim_end()))
+}
+
+// The processor labels may differ, since the recommended count's is placed first.
+fn unadvised_parts(chart: Str, id: Str) -> List<Element> {
+  Plot(chart, id).elements.filter(element => {
+    not element.tag.starts_with("/")
+      and not (element.get("class") else "").starts_with("chosen")
+      and element.get("x1") is none
+      and not (element.get("class") == "tick" and element.get("text-anchor") == "middle")
+  })
+}
+
+test "a limit changes only the advice, and nothing if that's within it" (
+  rows: List<Row>,
+  goal: Goal,
+  limit: Count,
+) with scenarios {
+  scenarios.run(main.main, autostart: false, files: [("runs.csv", file_of(rows))], () => {
+    plain = run_command("runs.csv -e {goal}").stdout.split_text("\n\n").map(part => Text(part))
+    paths = plain.map(section => section.cut_text("Chart: ").1.map(path => Text(path.trim())))
+    plain_charts = paths.map(path => read_file(try path))
+    limited = run_command("runs.csv -e {goal} --limit {limit}").stdout
+    expect without_advice(limited) == without_advice(plain.join("\n\n"))
+    for at, section in limited.split_text("\n\n").list() {
+      plain_chart = plain_charts[at] else continue
+      chart = read_file(paths[at] else never) else panic("no chart was saved")
+      best = (plain[at].cut_text("\nUse ").1 else never).cut(' ').0.to_int() else never
+      if best <= limit { expect section == plain[at] and chart == plain_chart }
+      for id in ["speedup", "efficiency"] {
+        expect unadvised_parts(chart, id) == unadvised_parts(plain_chart, id)
+      }
+    }
   })
 }
