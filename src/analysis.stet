@@ -51,6 +51,9 @@ spec fn is_best_count(
 pub fn Analysis.new(take experiment: Experiment, target: Target, limit: Limit? = none) -> Analysis {
   claim result.experiment == old experiment and result.target == target and result.limit == limit
 
+  // The limit has no say in the serial share or its range.
+  claim identical(result.fit, fit.to_medians(old experiment))
+
   unlimited = scaling.recommend(experiment, target)
   recommended: Measurement? = if scaling.is_within(unlimited, limit) {
     unlimited

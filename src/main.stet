@@ -186,6 +186,12 @@ fn print(text: Str) {
 }
 
 fn run(options: Options) {
+  // All advice that's printed or drawn was worked out for the limit that was given.
+  claim before report.experiment_section(found, _) { found.limit == options.limit }
+  claim before chart.svg(found) { found.limit == options.limit }
+  claim before report.class_section(table, _) { table.is_for(options.limit) }
+  claim before chart.class_svg(table) { table.is_for(options.limit) }
+
   inputs = read_inputs(options)
   measured = if options.is_class() {
     measurements.gather(roster.join(inputs.hand_ins))

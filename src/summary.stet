@@ -11,6 +11,8 @@ pub type ClassTable { pub readonly rows: Rows }
   claim every a in @rows {
     every b in @rows { belong_together(a.experiment, b.experiment) }
   }
+  // The limit that the heading names is every row's.
+  claim every row in @rows { row.limit == @rows[0].limit }
 
 spec fn belong_together(a: Experiment, b: Experiment) -> Bool {
   (first, second) = (a.measurements[0].setup, b.measurements[0].setup)
@@ -95,6 +97,10 @@ pub fn tables(
 fn ClassTable.key(self) -> Key { key_of(@rows[0].experiment) }
 
 spec fn ClassTable.experiments(self) -> [Experiment] { @rows.map(row => row.experiment) }
+
+pub spec fn ClassTable.is_for(self, limit: Limit?) -> Bool {
+  every row in @rows { row.limit == limit }
+}
 
 spec fn is_drawn_from(
   table: ClassTable,
