@@ -54,6 +54,17 @@ test "$(grep -c '>use 4<' summary/class-strong-1000-from-1.svg)" -eq 500
 "$PROGRAM" sweep.csv crashes.csv --summary --out sweeps > report
 test "$(grep -c '^crashes: Check the 0.0001 s run' report)" -eq 49999
 
+# A limit brings all 500 students down from four processors, and each long sweep to its own best.
+"$PROGRAM" class.csv --limit 3 --out limited > report
+test "$(grep -c '^Use 2 processors' report)" -eq 500
+test "$(grep -c '^The limit is 3. Without it, the count would be 4.$' report)" -eq 500
+"$PROGRAM" hand-ins/*.csv --summary --limit 3 --out limited > report
+test "$(grep -Ec '^s[0-9]+ +2 .* 5\.0% .* limited from 4$' report)" -eq 500
+test "$(grep -c '>use 2<' limited/class-strong-1000-from-1.svg)" -eq 500
+"$PROGRAM" sweep.csv crashes.csv --summary --limit 5 --out limited > report
+grep -Eq '^sweep +5 .* limited from 6$' report
+grep -Eq '^crashes +2 .* may have crashed, unreliable fit$' report
+
 # Every one of 500 refused files is reported.
 code=0
 "$PROGRAM" hand-ins/*.csv --by machine 2> errors || code=$?
