@@ -16,6 +16,7 @@ class's results side by side instead.
 |-|-|
 | `FILE...` | One or more files of runs, or `-` for standard input. |
 | `-e`, `--efficiency PERCENT` | The target, from 1 to 100 with at most one decimal place. It's 80 by default. |
+| `--limit COUNT` | The most processors to recommend, as a whole number from 1 up. There's no limit by default. |
 | `-o`, `--out FOLDER` | Where the charts go, as in `ada-strong-1000000.svg`. It's `plots` by default. |
 | `--by COLUMN` | Also keeps runs apart by this column, such as `program` or `machine`. It can be repeated. |
 | `--summary` | Gives class tables and charts in place of each experiment's own. |
@@ -79,6 +80,27 @@ no `student` column is one student's, who's called by its name without folder or
 instead, as in `ada/runs.csv`. If any file is refused, each such file's first fault is reported and
 nothing is saved.
 
+## When only so many processors can be booked
+
+    $ out/speedup examples/class/*.csv --summary --limit 4
+    Strong scaling, total size 1,000
+    Baseline: 1 processor. Target: 80% efficiency. Limit: 4 processors.
+    Student  Use  Seconds  Speedup  Efficiency  Serial share  (range)
+    Bo         4       52     3.85       96.1%          0.0%  (0.0%-2.4%)   limited from 8
+    Ada        4       29     3.52       87.9%          2.5%  (0.0%-5.8%)
+    Cy         1       60     1.00      100.0%         26.7%  (5.7%-42.6%)  rough fit
+    Chart: plots/class-strong-1000-from-1.svg
+
+A recommendation that's over `--limit` comes down to the best count within it. That's still one that
+was run and met the target, so `--limit 6` gives Bo 4 too. His own report and chart then say "The limit
+is 6. Without it, the count would be 8." in place of whether more pays. Ada's and Cy's don't change.
+
+If every count that was run is over the limit, the report and the chart say that there's none to
+recommend, and a class table has `none` under "Use". That isn't a failure.
+
+The limit changes only the advice. Counts over it stay in the tables, the plots, the fit and the
+"Check" sentences, and the region that stops paying stays where it was.
+
 ## Reading the results
 
 The **baseline** is the smallest count that was run in the experiment. With `b` processors there,
@@ -90,8 +112,8 @@ and `T(p)` the median time on `p`:
 | Weak | `p/b · T(b) / T(p)` | speedup ÷ `p/b` | `serial · p/b + divisible + communication` |
 
 - A **range** runs from the slowest repeat to the fastest, each against the baseline's median.
-- The **recommended count** has the greatest speedup of the measured counts that met the target.
-  The model has no say in it.
+- The **recommended count** has the greatest speedup of the measured counts that met the target and
+  are within any limit. The model has no say in it.
 - A count is **questioned**, straight after the recommendation, if its fastest run is over 200%
   efficient, since that run may have crashed. It still counts in every figure, so remove its row if
   it did. The plots draw it where 200% would be, with an arrow. A crashed baseline that was run only
@@ -124,16 +146,23 @@ These are proved of the runs once they've been read:
   listed just when it's in none.
 - The baseline was measured, and nothing in its experiment used fewer processors.
 - The recommended count was measured. Its median met the target, in exact arithmetic, and so did at
-  least half of its repeats. No count that met the target had a greater speedup, and every smaller
-  count had less. In weak scaling that's the scaled speedup, so a smaller count may take less time.
+  least half of its repeats. No count within the limit that met the target had a greater speedup, and
+  every smaller count had less. In weak scaling that's the scaled speedup, so a smaller count may take
+  less time.
+- The recommended count is never over the limit, and there's none just when every count that was run
+  is. If the count that's best without a limit is within it, that's the one recommended.
+- The limit changes neither an experiment's runs nor its fit, which has the serial share and its range.
+  That the printed figures stay the same is only tested.
 - There's a warning for each count that has a run over 200% efficient, in exact arithmetic, and for
   no other. Its words, and that it reaches the report and the chart, are only tested.
 - Every experiment is in exactly one class table, unchanged. Two share a table just when their `--by`
   values, kind, exact size and baseline count are all equal. Each row's recommended count follows the
-  rules above, for its own experiment and the chosen target.
+  rules above, for its own experiment and the chosen target and limit.
 - Two rows' speedups are compared exactly. The order of the rows and of the tables is only tested.
 
 These are proved of the whole command:
+- Every experiment's report and chart, and every class table and its chart, is made from advice that
+  was worked out for the given `--limit`. That their words and marks show that count is only tested.
 - It saves no chart until every file has been read and accepted.
 - In one run, it never saves two charts under the same name, even ignoring case. Making a path from
   the name is only tested.
@@ -143,8 +172,9 @@ The proofs stop at those values, and don't rule out a crash. The rest is only te
 | Only tested | How |
 |-|-|
 | Reading the file | Generated files in each layout are read back exactly, or refused at the bad line. Those with runs inside stray quotes, ditto marks for names, or sizes in a doubtful form have to be refused. |
-| That all the runs and the chosen target reach the proved code, that every experiment and left-over run reaches the report once, with the right figures and warnings, and that each experiment's chart is saved | The whole command is compared with a slow model, on generated files. |
-| What students are called, that every file's runs reach the proved code, and a summary's order, figures and notes | On generated classes, the report and the summary are compared with each student's own report, by a slow model. Examples cover the rarer clashes of names. |
+| That all the runs and the chosen target reach the proved code, that every experiment and left-over run reaches the report once, with the right figures and warnings, and that each experiment's chart is saved | The whole command is compared with a slow model, on generated files, with and without a limit. |
+| That a limit changes only the advice | On generated files, reports and plots are compared with those that have no limit. Where the recommendation is within it, they have to be the same byte for byte. |
+| What students are called, that every file's runs reach the proved code, and a summary's order, figures and notes | On generated classes, the report and the summary are compared with each student's own report, by a slow model, with and without a limit. Examples cover the rarer clashes of names. |
 | What a class chart shows | On generated classes, each plot's name, axes, dots, arrows, target line and recommendation are read back and compared with the student's own report. Examples cover where the bars and the ideal line are. Words and frames are measured against each other and the page's edges, for thirty students and for generated ones. |
 | What an experiment's chart shows | Dots, bars, arrows, the ideal and target lines, the recommendation and the region that stops paying are read back against the axes' labels, and compared with generated timings. Each processor label has to be a count that was run. Examples cover the fitted curve and the legend. Titles and processor labels are measured against the page's edges, by a table of the font's widths. No test renders the picture. |
 | The fit and the serial share | Known models are recovered from their timings. On noisy runs, a slow search finds no closer model, and the worst miss is worked out again. Examples lie on both sides of the 10% limit. |
