@@ -92,7 +92,7 @@ nothing is saved.
     Chart: plots/class-strong-1000-from-1.svg
 
 A recommendation that's over `--limit` comes down to the best count within it. That's still one that
-was run and met the target, so `--limit 6` gives Bo 4 too. His own report and chart then say "The limit
+was run and met the target, so `--limit 6` gives Bo 4 too. Bo's own report and chart then say "The limit
 is 6. Without it, the count would be 8." in place of whether more pays. Ada's and Cy's don't change.
 
 If every count that was run is over the limit, the report and the chart say that there's none to
