@@ -132,42 +132,45 @@ and `T(p)` the median time on `p`:
 
 ## What's proved, and what's tested
 
-These are proved of the runs once they've been read:
+Each step from the runs to the advice is proved on its own. Reading the files, passing the runs and
+the target from step to step, and printing or drawing the answers are only tested. The proofs also
+take every row as a real run, so a row that's given twice, as in a copy of a file, is two runs.
+
+**Sorting the runs**
 - Joining files loses no run, and changes no run's size, count, time, `--by` values or named student.
-  A run from a file with no `student` column is marked with that file, and no other run is. Below,
-  runs with different marks count as different students', even if they have the same name.
-- Runs are pooled as repeats only if their student, `--by` columns, size and count are all equal.
-  None is lost, and none is counted twice.
+- A file with no `student` column counts as a student of its own, even if another has the same name.
+- Runs are pooled as repeats only if their student, `--by` values, size and count are all equal.
+  Each run is in exactly one pool.
+- An experiment has the runs of one student and one set of `--by` values, with exactly the same total
+  size or exactly the same size per processor, on at least two counts. It has all of those runs, and
+  no made-up ones.
+- Every such experiment is found. A run is set aside as "Not charted" just when it's in none.
+- Every experiment is in exactly one class table, unchanged. Two share a table just when their `--by`
+  values, kind, exact size and baseline count are all equal.
+
+**The figures**
 - A count's median is its middle repeat, or halfway between the middle two. Its fastest and slowest
   times are real repeats, and no repeat lies outside them.
-- An experiment has runs of only one student and one set of `--by` values, with exactly the same
-  total size or exactly the same size per processor, on at least two different counts. It has all of
-  those runs, and no made-up ones. Every such experiment is found, and a run is set aside to be
-  listed just when it's in none.
 - The baseline was measured, and nothing in its experiment used fewer processors.
-- The recommended count was measured. Its median met the target, in exact arithmetic, and so did at
-  least half of its repeats. No count within the limit that met the target had a greater speedup, and
-  every smaller count had less. In weak scaling that's the scaled speedup, so a smaller count may take
-  less time.
-- The recommended count is never over the limit, and there's none just when every count that was run
-  is. If the count that's best without a limit is within it, that's the one recommended.
-- The limit changes neither an experiment's runs nor its fit, which has the serial share and its range.
-  That the printed figures stay the same is only tested.
-- There's a warning for each count that has a run over 200% efficient, in exact arithmetic, and for
-  no other. Its words, and that it reaches the report and the chart, are only tested.
-- Every experiment is in exactly one class table, unchanged. Two share a table just when their `--by`
-  values, kind, exact size and baseline count are all equal. Each row's recommended count follows the
-  rules above, for its own experiment and the chosen target and limit.
-- Two rows' speedups are compared exactly. The order of the rows and of the tables is only tested.
+- There's a warning for each count that has a run over 200% efficient, and for no other.
 
-These are proved of the whole command:
-- Every experiment's report and chart, and every class table and its chart, is made from advice that
-  was worked out for the given `--limit`. That their words and marks show that count is only tested.
-- It saves no chart until every file has been read and accepted.
-- In one run, it never saves two charts under the same name, even ignoring case. Making a path from
-  the name is only tested.
+**The recommended count,** in an experiment's own report or a class table
+- It was measured. Its median met the target, with no rounding, and so did at least half of its
+  repeats.
+- No count within the limit that met the target had a greater speedup, and every smaller count had
+  less. In weak scaling that's the scaled speedup, so a smaller count may take less time.
+- It's never over the limit. There's no recommendation just when every count that was run is over it.
+- If the count that's best without a limit is within the limit, it's the one recommended.
+- Choosing it leaves the experiment's runs alone, and gives the same serial share and range whatever
+  the limit. That the limit changes no figure anywhere else in the command is only tested.
 
-The proofs stop at those values, and don't rule out a crash. The rest is only tested:
+**The whole command**
+- The advice behind every report, class table and chart was worked out for the given `--limit`.
+- No chart is saved until every file has been read and accepted.
+- One command never saves two charts under the same name, even ignoring case. Making a path from the
+  name is only tested.
+
+The proofs don't rule out the command itself crashing. The rest is only tested:
 
 | Only tested | How |
 |-|-|
