@@ -46,3 +46,56 @@ first. Rows are `size,processors,seconds`, with ` / ` between them.
    Without the quotes those rows would be refused.
 7. **A piped input can be replaced by its own chart,** though only if it's named as one:
    `cat strong-1000.svg | speedup - --out .` loses the runs in that file.
+
+## 2027-01-07, at c9e57be (a second look at the same code)
+
+**No bug found.**
+
+What I tried, on the built program, where the review above didn't look:
+- 4,000 generated classes at the ends of the ranges (counts up to 9.2e18, counts that are equal as
+  floats, times from 1e-9 to 9.2e9), with control characters and characters that XML forbids in the
+  names. Nothing panicked, every chart was well-formed, and every dot and line stayed in its frame.
+  Without `--limit`, reports and charts were byte for byte those of e87ca97, before it was added.
+- 40,000 files with random typos and stray quotes, in each separator and any order of columns. Each
+  of the 4,093 that gave a report was read as Python's CSV reader reads it, but 8 of those had lost
+  a run inside stray quotes (8, below).
+- 3,000 fits, where the "Model" sentence had to give the stated worst miss, and the curve on both
+  plots to within a pixel.
+- Odd and repeated options (the last `--limit` wins), a link or a pipe in a chart's place, a linked
+  folder, a save that runs out of room, closed standard streams, 300 files with 32 descriptors, and
+  a kill while saving. No other file was changed, and no chart was left half written.
+- 40,000 charts from one grid of sizes and counts, 30,000 names that are spelled alike, a million
+  runs with nothing to compare, and a note of a million lines. The slowest took 7.5 s.
+
+### For the owner to decide
+These go on from the seven above, which still stand, and are written the same way. Each follows
+README.md or NOTES.md, apart from the last sentence of 8. Worst first.
+
+8. **Stray quotes and one typo can give a count another's time.** This is 6 with a worse result.
+   Under the headings `size,processors,note,seconds`, the rows `1000,1,,100 / 1000,2,",70 /
+   1000 4,",40` exit with 0 and give "Use 2" at 40 s and 125.0%. The run on 2 took 70 s, and the
+   right advice is "Use 1". Either slip alone is refused, but the last line is a cell short, so it
+   doesn't read as a run. Rules 3 and 5 suggest refusing it. Should a short line count too? Also,
+   NOTES.md says that a note is refused if its lines read as runs, but one such line is accepted
+   where the note splits its own row's figures, as in `1000,"was / 1000,,2,52 / then reran",1,100`
+   under `size,note,processors,seconds`.
+9. **A heading such as `student name` pools the whole class as one person.** With that as the first
+   column, `Ada,1000,1,100 / Ada,1000,2,70 / Bo,1000,1,60 / Bo,1000,4,24` gives "Use 4" at 83.3%,
+   though each student alone gets "Use 1". The report's last line names the ignored column, but the
+   chart doesn't. Writing `same` or `-` for "as above" in a `student` column pools people's runs
+   too, under that name. Should a chart name the ignored columns?
+10. **One slow baseline repeat of two flatters every count.** `1000,1,100 / 1000,2,70 / 1000,4,55`
+    gives "Use 1". Adding a disturbed repeat, `1000,1,280`, gives "Use 4" at 86.3%, and only the fit
+    is doubted. With `1000,1,100 / 1000,1,900 / 1000,2,90 / 1000,4,85`, the "Check" sentences name
+    the good runs of 100 s and 90 s, and not the one that hung. Should a baseline whose repeats are
+    far apart be pointed out?
+11. **A decimal comma can pass as a separator.** If rows leave out a fourth column `note`,
+    `1000,1,2,9 / 1000,2,1,9` is read as 2 s and 1 s, and gives "Use 2" at 100.0%. For 2.9 s and
+    1.9 s the advice is "Use 1". Between semicolons, a time of `1.204` that means 1,204 s is also
+    believed, though a size in that form is refused.
+12. **A size that was rounded to one digit is believed.** If 1,400,000 and 1,000,000 are both saved
+    as `1E+06`, then `1E+06,1,140 / 1E+06,4,35` gives "Use 4" at 100.0% from runs of different sizes.
+    README.md allows `1e6`. Should the spreadsheet's spelling, with `E+`, be refused?
+13. **Different names in Devanagari can share a chart's name,** since vowel signs are dropped.
+    `दीप.csv` and `दीपा.csv` both save `plots/द-प-strong-1000.svg`, so charted one at a time, the
+    second replaces the first, as in 4.
