@@ -1,13 +1,7 @@
 # Notes
 
 ## Open questions about the spec
-- **What's the advice if every count that was run is over `--limit`?** The ticket brings a
-  recommendation down to the limit, but a count that nobody ran would break rule 3, and the baseline
-  would break rule 13. So no count is recommended, the report and the chart say so in its place, and
-  the exit code is 0. The alternative is to treat it as a failure.
-- **Is a recommendation "brought down to" a limit that wasn't run, or that missed the target?** No,
-  since rules 3 and 4 outrank that. It goes to the best count within the limit, so with runs on 4
-  and 8, `--limit 6` gives 4.
+None.
 
 ## Rules that must always hold
 1. My runs are only compared with my own runs of the same experiment: exactly the same total size,
@@ -77,8 +71,9 @@
   they are, even "more may still pay". One that does is named in place of the sentence on whether
   more pays, with the count that it would have been.
 - The "stops paying" region starts at the count that would be recommended without a limit.
-- If no count is within the limit, none is marked, and nothing is said of a slowest repeat. A class
-  table's rows then have `none` under "Use" and no figures for it, and go by name in place of speedup.
+- If no count is within the limit, none is recommended or marked, nothing is said of a slowest
+  repeat, and the exit code is 0. A class table's rows then have `none` under "Use" and no figures
+  for it, and go by name in place of speedup.
 - "Over 200%" is exact, so a run that's shown as 200.0% may be questioned.
 - On a chart that questions a run, the fitted curve is held to 200%. On any other it's drawn as
   fitted, even above 200%.
