@@ -159,6 +159,19 @@ test "a size that a spreadsheet may have reformatted is a bad row" with scenario
   })
 }
 
+test "a class whose names are under another heading is refused, and not pooled" with scenarios {
+  rows = "Ada,1000,1,100\nAda,1000,2,70\nBo,1000,1,60\nBo,1000,4,24\n"
+  with_tool(() => {
+    expect run_command("-", input: "Student Name,size,processors,seconds\n{rows}")
+      == CommandResult {
+        exit_code: 1,
+        stderr: "speedup: line 4: the column \"student name\" has a second value, \"Bo\". If it says whose runs these are, rename the column \"student\"\n",
+      }
+
+    expect read_file("plots/strong-1000.svg") is none
+  })
+}
+
 test "a reader that goes away ends the tool with 141" with scenarios {
   with_tool(() => {
     process = start_command("runs.csv")
