@@ -54,6 +54,8 @@ None.
   run if it has at least as many cells as the header, and two of them are numbers.
 - A student or `--by` cell is refused if it's blank or a ditto mark: a quote of any kind, with no
   letter or digit. Anything else is a name, even `-` or `same`.
+- A likely student column's values are compared as names are, so `Ada` and `ada` are two, and a ditto
+  mark is another. Messages give headings in lower case.
 - Any column that isn't used is named in the report, by its position if it has no heading. An empty
   column with no heading isn't. `--by ''` uses the first column that has no heading.
 - Sizes and counts are whole numbers from 1 to 9.2e18, and may be written as `1e6`. Times are from

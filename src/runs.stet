@@ -64,8 +64,10 @@ fn read_rows(text: Str, by: [Text]) -> Sheet {
   }
 
   var runs = List<Run>(), is_filled = List.filled(reader.names.size, false)
+  var likely_columns = unused_student_columns(reader.names, by_columns)
   while reader.next() {
     refuse_swallowed_runs(reader, own_runs: 1)
+    for edit column in likely_columns { column.refuse_second_value(reader) }
     series = Series {
       student: if has_student_column { filled_cell(reader, student_column) } else { "" },
       by: by_columns.map(column => "{column} {filled_cell(reader, column)}"),
@@ -102,6 +104,33 @@ fn unused_columns(names: [Text], used: [Text], is_filled: [Bool]) -> List<Text> 
   }
 
   unused
+}
+
+// A column that's likely to say whose the runs are, and the first value in it.
+type LikelyColumn { at: Int, first_value: Text? = none }
+
+// There are none if some column already keeps the students apart.
+fn unused_student_columns(names: [Text], by: [Text]) -> List<LikelyColumn> {
+  var likely = List<LikelyColumn>()
+  if names.has(student_column) or by.any(name => is_likely_student_column(name)) { return likely }
+  for at, name in names {
+    if is_likely_student_column(name) { likely.push(LikelyColumn { at }) }
+  }
+
+  likely
+}
+
+fn is_likely_student_column(name: Str) -> Bool { name == "name" or name.contains(student_column) }
+
+// A file with no student column is one person's, so a second name would be pooled with the first.
+fn LikelyColumn.refuse_second_value(edit self, reader: Rows) {
+  value = unicode.trim(reader.cells()[@at])
+  if value.is_blank() { return }
+  if @first_value is none { @first_value = value }
+  if @first_value == value { return }
+  fail InvalidSheet {
+    message: "line {reader.line()}: the column \"{reader.names[@at]}\" has a second value, \"{value}\". If it says whose runs these are, rename the column \"{student_column}\"",
+  }
 }
 
 // Two stray quotes, such as ditto marks, are valid CSV for one cell that holds every line between
