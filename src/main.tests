@@ -159,6 +159,20 @@ test "a size that a spreadsheet may have reformatted is a bad row" with scenario
   })
 }
 
+test "so is such a count" with scenarios {
+  (input, count) = each(
+    ("size,processors,seconds\n4096000,5.12E+02,100\n4096000,1.02E+03,52\n", "1.02E+03"),
+    ("size;processors;seconds\n8000000;500;190\n8000000;1.000;100\n8000000;2.000;52\n", "1.000"),
+  )
+
+  with_tool(() => {
+    expect run_command("-", input: input) == CommandResult {
+      exit_code: 1,
+      stderr: "speedup: line 3: processors must be written in full, but is \"{count}\"\n",
+    }
+  })
+}
+
 test "a class whose names are under another heading is refused, and not pooled" with scenarios {
   rows = "Ada,1000,1,100\nAda,1000,2,70\nBo,1000,1,60\nBo,1000,4,24\n"
   with_tool(() => {
