@@ -426,25 +426,34 @@ test "a file is refused just when it may be several students' and nothing keeps 
   }
 }
 
-fn file_with_size(size: Str) -> Text { "size;processors;seconds\n8;1;10\n{size};2;6\n" }
+// The columns whose numbers have to be exact.
+type Whole = size | processors
 
-fn expect_refused_as_reformatted(size: Str) {
-  expect problem(file_with_size(size)) == "line 3: size must be written in full, but is \"{size}\""
+fn file_with(column: Whole, number: Str) -> Text {
+  cells: Text = if column is :size { "{number};2" } else { "8;{number}" }
+  "size;processors;seconds\n8;1;10\n{cells};6\n"
 }
 
-fn expect_read_as(written: Str, size: Int) {
-  expect parse(file_with_size(written), []).runs[1].setup.size == size
+fn expect_refused_as_reformatted(column: Whole, written: Str) {
+  expect problem(file_with(column, written))
+    == "line 3: {column.name} must be written in full, but is \"{written}\""
+}
+
+fn expect_read_as(column: Whole, written: Str, number: Int) {
+  setup = parse(file_with(column, written), []).runs[1].setup
+  expect number == if column is :size { setup.size } else { setup.processors }
 }
 
 type Places = Int where 0 <= it <= 20
 type Notation = short | signed | spreadsheet
 
-test "a size in scientific notation is read exactly, or refused if a digit may be lost" (
-  size: Positive,
+test "a size or count in scientific notation is read exactly, or refused if a digit may be lost" (
+  number: Positive,
   places: Places,
   notation: Notation,
 ) {
-  digits = "{size}"
+  column = each(Whole.all)
+  digits = "{number}"
   exponent = digits.size - 1
   kept = "{digits[..1]}.{digits[1..].pad_end(places, '0')[..places]}"
   written: Text = match notation {
@@ -454,38 +463,42 @@ test "a size in scientific notation is read exactly, or refused if a digit may b
   }
 
   if 1 + places < digits.size {
-    expect_refused_as_reformatted(written)
+    expect_refused_as_reformatted(column, written)
   } else {
-    expect_read_as(written, size)
+    expect_read_as(column, written, number)
   }
 }
 
 type Thousands = Int where it >= 1000
 
-test "a size with points between its thousands is never taken for a smaller one" (size: Thousands) {
-  expect_refused_as_reformatted(size.with_commas().replace(",", "."))
-  expect_refused_as_reformatted((size - size % 1000).with_commas().replace(",", "."))
+test "one with points between its thousands is never taken for a smaller one" (number: Thousands) {
+  column = each(Whole.all)
+  expect_refused_as_reformatted(column, number.with_commas().replace(",", "."))
+  expect_refused_as_reformatted(column, (number - number % 1000).with_commas().replace(",", "."))
 }
 
-test "zeros after a size's point are read, unless they could be its thousands" (
-  size: Positive,
+test "zeros after its point are read, unless they could be its thousands" (
+  number: Positive,
   places: Places,
 ) {
-  written = "{size}.{"0".repeat(places)}"
-  if places == 3 { expect_refused_as_reformatted(written) } else { expect_read_as(written, size) }
+  column = each(Whole.all)
+  written = "{number}.{"0".repeat(places)}"
+  if places == 3 {
+    expect_refused_as_reformatted(column, written)
+  } else {
+    expect_read_as(column, written, number)
+  }
 }
 
-test "a doubtful size is refused as that even if it isn't whole, and no other bad size is" {
-  expect_refused_as_reformatted(each("1.5e6", "1.024", "1.5e30"))
-  expect problem(file_with_size(each("2.5", "1.2345e3", "1.5e-6", "1.5e", "in.txt")))
-    .starts_with("line 3: size must be a whole number")
+test "a doubtful one is refused as that even if it isn't whole, and no other bad one is" {
+  column = each(Whole.all)
+  expect_refused_as_reformatted(column, each("1.5e6", "1.024", "1.5e30"))
+  expect problem(file_with(column, each("2.5", "1.2345e3", "1.5e-6", "1.5e", "in.txt")))
+    .starts_with("line 3: {column.name} must be a whole number")
 }
 
-test "a size with no point is read, and a count or a time can be in either doubtful form" {
-  expect_read_as(each("1e6", "1E+06", "10000000.0e-1"), 1_000_000)
-  run = parse(
-    "size,processors,seconds\n8,{each("100.000", "1.0e2")},{each("150.000", "1.5e2")}\n",
-    [],
-  ).runs[0]
-  expect run.setup.processors == 100 and run.nanoseconds == 150_000_000_000
+test "one with no point is read, and a time can be in either doubtful form" {
+  expect_read_as(each(Whole.all), each("1e6", "1E+06", "10000000.0e-1"), 1_000_000)
+  run = parse("size,processors,seconds\n8,100,{each("150.000", "1.5e2")}\n", []).runs[0]
+  expect run.nanoseconds == 150_000_000_000
 }
