@@ -18,8 +18,7 @@ None.
    well, beyond rounding.
 8. A run that's over 200% efficient is never used without its count being questioned, in the report
    and on the chart.
-9. A size written in either doubtful form, as `1.5e6` and `1.000` are, is never compared with
-   anything.
+9. A size or count in either doubtful form, as `1.5e6` and `1.000` are, is never used.
 10. In a summary, every experiment is in exactly one table, beside only those of the same `--by`
     values, kind, size and baseline.
 11. My results may stand beside other students', but my figures come only from my own runs, and

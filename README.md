@@ -38,9 +38,10 @@ a second value, blanks aside. Rename the column `student`, or pass any likely co
 can't catch names under another heading, such as `who` or `full name`, or a student whose name is
 left blank. Nor can it tell whether the column that `--by` names keeps every student apart.
 
-A size that a spreadsheet may have reformatted is a bad row. That's one with fewer digits after its
-point than its exponent, as in `1.5e6`, or with just three digits after a point and no exponent, as
-in `1.000`. `1e6`, `1000.0` and `1.024e3` are read.
+A size or count that a spreadsheet may have reformatted is a bad row. That's one with fewer digits
+after its point than its exponent, as in `1.5e6`, or with just three digits after a point and no
+exponent, as in `1.000`. `1e6`, `1000.0` and `1.024e3` are read. This can't catch a number that was
+rounded to one digit, as in `1E+03`, and a time of `1.204` is always a little over a second.
 
 A chart's name begins with the student's. If a named file has no `student` column, it begins with the
 file's name, without its folder or last extension, so `week 1/Ada Lovelace.csv` gives
@@ -180,7 +181,7 @@ The proofs don't rule out the command itself crashing. The rest is only tested:
 
 | Only tested | How |
 |-|-|
-| Reading the file | Generated files in each layout are read back exactly, or refused at the bad line. Those with runs inside stray quotes, ditto marks for names, or sizes in a doubtful form have to be refused. So do those with a second value in a likely student column, unless something keeps the students apart. |
+| Reading the file | Generated files in each layout are read back exactly, or refused at the bad line. Those with runs inside stray quotes, ditto marks for names, or sizes or counts in a doubtful form have to be refused. So do those with a second value in a likely student column, unless something keeps the students apart. |
 | That all the runs and the chosen target reach the proved code, that every experiment and left-over run reaches the report once, with the right figures and warnings, and that each experiment's chart is saved | The whole command is compared with a slow model, on generated files, with and without a limit. |
 | That a limit changes only the advice | On generated files, reports and plots are compared with those that have no limit. Where the recommendation is within it, they have to be the same byte for byte. |
 | What students are called, that every file's runs reach the proved code, and a summary's order, figures and notes | On generated classes, the report and the summary are compared with each student's own report, by a slow model, with and without a limit. Examples cover the rarer clashes of names. |

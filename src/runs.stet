@@ -75,7 +75,7 @@ fn read_rows(text: Str, by: [Text]) -> Sheet {
 
     setup = Setup {
       series,
-      size: problem_size(reader),
+      size: whole_number(reader, "size"),
       processors: whole_number(reader, "processors"),
     }
 
@@ -175,17 +175,9 @@ fn means_as_above(label: Str) -> Bool {
   label.is_blank() or label.chars.any(c => ditto_marks.chars.has(c))
 }
 
-fn problem_size(reader: Rows) -> Positive {
-  if may_be_reformatted(cell(reader, "size")) {
-    fail invalid_cell(reader, "size", "written in full")
-  }
-
-  whole_number(reader, "size")
-}
-
-// A spreadsheet may have rounded 1.5e6 from any size near it, and 1.000 may mean a thousand.
-fn may_be_reformatted(size: Str) -> Bool {
-  after_point = (size.cut_last('.').1 else return false).lower_ascii()
+// A spreadsheet may have rounded 1.5e6 from any number near it, and 1.000 may mean a thousand.
+fn may_be_reformatted(number: Str) -> Bool {
+  after_point = (number.cut_last('.').1 else return false).lower_ascii()
   (places, exponent) = after_point.cut('e')
   if not places.bytes.all(byte => byte.is_digit()) { return false }
   match exponent {
@@ -195,7 +187,9 @@ fn may_be_reformatted(size: Str) -> Bool {
 }
 
 fn whole_number(reader: Rows, column: Str) -> Positive {
-  parse_whole_number(cell(reader, column))
+  written = cell(reader, column)
+  if may_be_reformatted(written) { fail invalid_cell(reader, column, "written in full") }
+  parse_whole_number(written)
     else fail invalid_cell(reader, column, "a whole number from 1 to 9.2e18")
 }
 
