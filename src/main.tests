@@ -186,6 +186,19 @@ test "a class whose names are under another heading is refused, and not pooled" 
   })
 }
 
+test "stray quotes can't hide rows that are short of a cell" with scenarios {
+  (input, line) = each(
+    ("size,processors,seconds,note\n10,1,20,\"slow\n10,2,10\n10,4,5\"\n10,8,3,\n", 2),
+    ("size,processors,note,seconds\n1000,1,,100\n1000,2,\",70\n1000 4,\",40\n", 3),
+  )
+
+  with_tool(() => {
+    outcome = run_command("-", input: input)
+    expect outcome.exit_code == 1 and outcome.stdout == ""
+    expect outcome.stderr.starts_with("speedup: line {line}: a quote takes in the runs")
+  })
+}
+
 test "a reader that goes away ends the tool with 141" with scenarios {
   with_tool(() => {
     process = start_command("runs.csv")
