@@ -187,9 +187,9 @@ fn Layout.line(self, cells: [Text], padding: Padding) -> Text {
   @joined(written)
 }
 
-fn Layout.joined(self, cells: [Text]) -> Text {
-  (cells[@rotation..] + cells[..@rotation]).join(character(@separator))
-}
+fn Layout.rotated(self, cells: [Text]) -> List<Text> { cells[@rotation..] + cells[..@rotation] }
+
+fn Layout.joined(self, cells: [Text]) -> Text { @rotated(cells).join(character(@separator)) }
 
 // It can have more of each other separator than the header has of its own.
 fn Layout.notes_heading(self) -> Text {
@@ -290,6 +290,89 @@ test "a file is never accepted with a run inside another row's quotes" (
   sheet[last][column] = if closing.is_ditto { "\"" } else { "{sheet[last][column]}\"" }
   lines = sheet.map(cells => layout.joined(cells)) + [layout.line(rows[0].0.cells(), :bare)]
   expect problem(layout.file(lines)) != "accepted"
+}
+
+type Shortfall = last_cell_left_out | separator_left_out
+
+fn Shortfall.apply(self, cells: [Text], at: Int) -> List<Text> {
+  if self is :last_cell_left_out { return cells[..cells.size - 1] }
+  cells[..at] + ["{cells[at]} {cells[at + 1]}"] + cells[at + 2..]
+}
+
+// The quotes open in one row and close in the next. One of the two is short of a cell.
+test "nor with one that's short of a cell" (
+  rows: [Row; 2],
+  is_ditto: Bool,
+  shortfall: Shortfall,
+  layout: Layout,
+) {
+  var typed = rows.map(row => layout.rotated(row.typed(:nothing, layout.separator)))
+  short = each(0, 1)
+  typed[short] = shortfall.apply(typed[short], each(0..headings.size - 1))
+
+  // The cells on either side of the quotes still add up to a whole row.
+  opening = each(0..typed[0].size)
+  closing = opening + typed[1].size - headings.size
+  if closing < 0 { return }
+  typed[0][opening] = if is_ditto { "\"" } else { "\"{typed[0][opening]}" }
+  typed[1][closing] = if is_ditto { "\"" } else { "{typed[1][closing]}\"" }
+  lines = layout.lines([])
+  file = layout.file(lines + typed.map(cells => cells.join(character(layout.separator))))
+  expect problem(file).starts_with("line {lines.size + 1}: ")
+}
+
+table Piece | written: Str    | is_figure: Bool {
+  word      | "slow"          | false
+  empty     | ""              | false
+  sentence  | "reran at 5 pm" | false
+  with_unit | "70s"           | false
+  flag      | "-2"            | false
+  zero      | "0"             | false
+  count     | "4"             | true
+  time      | " 0.25\u{a0}"   | true
+  huge_size | "20000000000"   | true
+  rounded   | "1.02E+03"      | true
+}
+
+type Gap = separator | lf | crlf | cr
+data Note { first: Piece, rest: List<(Gap, Piece)> } where rest.size <= 4
+
+fn Note.text(self, separator: Separator) -> Text {
+  var text: Text = @first.written
+  for (gap, piece) in @rest {
+    text.add(match gap {
+      :separator => character(separator)
+      :lf => "\n"
+      :crlf => "\r\n"
+      :cr => "\r"
+    })
+
+    text.add(piece.written)
+  }
+
+  text
+}
+
+fn Note.may_hide_run(self) -> Bool {
+  @rest.any(((gap, _)) => gap is not :separator)
+    and (@first.is_figure or @rest.any(((_, piece)) => piece.is_figure))
+}
+
+test "a note or heading of several lines is refused just when a figure may be inside it" (
+  before: SomeRows,
+  noted: Row,
+  note: Note,
+  layout: Layout,
+) {
+  is_heading = each(false, true)
+  above = if is_heading { layout.empty_lines(layout.above_header) } else { layout.lines(before) }
+  cells = (if is_heading { headings } else { noted.cells() })[..5] + [note.text(layout.separator)]
+  file = layout.file(above + [layout.line(cells, :quoted)] + layout.row_lines([noted]))
+  if note.may_hide_run() {
+    expect problem(file).starts_with("line {above.size + 1}: a quote takes in the runs")
+  } else {
+    expect parse(file, []).runs.size == if is_heading { 1 } else { before.size + 2 }
+  }
 }
 
 // The ways to write "as above", as a keyboard or a spreadsheet's autocorrect leaves them.
