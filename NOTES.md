@@ -48,9 +48,9 @@ None.
   Decimals need a point.
 - A row with nothing but spaces and separators is skipped, even above the header. Any other with too
   few or too many cells is refused.
-- A quoted cell or heading can have several lines, but is refused if they read as runs, which is
-  what two stray quotes or ditto marks (`"`) would make of the rows between them. A line reads as a
-  run if it has at least as many cells as the header, and two of them are numbers.
+- In a quoted cell or heading, a lone CR is a line break too, and only the file's own separator cuts
+  it into pieces. A piece could be a size, count or time if it's a number in either range below, even
+  in a doubtful form, so `0` and `70s` couldn't.
 - A student or `--by` cell is refused if it's blank or a ditto mark: a quote of any kind, with no
   letter or digit. Anything else is a name, even `-` or `same`.
 - A likely student column's values are compared as names are, so `Ada` and `ada` are two, and a ditto

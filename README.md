@@ -43,6 +43,12 @@ after its point than its exponent, as in `1.5e6`, or with just three digits afte
 exponent, as in `1.000`. `1e6`, `1000.0` and `1.024e3` are read. This can't catch a number that was
 rounded to one digit, as in `1E+03`, and a time of `1.204` is always a little over a second.
 
+Two stray quotes or ditto marks (`"`) make one cell of all the rows between them. So a quoted cell or
+heading of several lines is refused, at the line where its row starts, if any piece of it between the
+file's separators or line breaks could be a size, count or time. Other notes of several lines are
+read. This can't catch stray quotes if every number between them is mistyped too, as in `70s`. It
+also refuses a real note with a number on its own, so add a word to that, or keep it to one line.
+
 A chart's name begins with the student's. If a named file has no `student` column, it begins with the
 file's name, without its folder or last extension, so `week 1/Ada Lovelace.csv` gives
 `ada-lovelace-strong-1000.svg`. One command's charts never replace each other. But if you chart two
@@ -181,7 +187,7 @@ The proofs don't rule out the command itself crashing. The rest is only tested:
 
 | Only tested | How |
 |-|-|
-| Reading the file | Generated files in each layout are read back exactly, or refused at the bad line. Those with runs inside stray quotes, ditto marks for names, or sizes or counts in a doubtful form have to be refused. So do those with a second value in a likely student column, unless something keeps the students apart. |
+| Reading the file | Generated files in each layout are read back exactly, or refused at the bad line. Those with runs inside stray quotes, ditto marks for names, or sizes or counts in a doubtful form have to be refused. So do those with a second value in a likely student column, unless something keeps the students apart. Generated notes of several lines have to be refused just when a piece could be a figure. |
 | That all the runs and the chosen target reach the proved code, that every experiment and left-over run reaches the report once, with the right figures and warnings, and that each experiment's chart is saved | The whole command is compared with a slow model, on generated files, with and without a limit. |
 | That a limit changes only the advice | On generated files, reports and plots are compared with those that have no limit. Where the recommendation is within it, they have to be the same byte for byte. |
 | What students are called, that every file's runs reach the proved code, and a summary's order, figures and notes | On generated classes, the report and the summary are compared with each student's own report, by a slow model, with and without a limit. Examples cover the rarer clashes of names. |

@@ -38,6 +38,7 @@ type Seconds = Decimal(9)
 
 const required_columns: List<Text> = ["size", "processors", "seconds"]
 const student_column = "student"
+const line_breaks = ascii_set("\r\n")
 const ditto_marks = "\"'“”„‘’«»\u{2033}\u{3003}\u{ff02}"
 
 // Reads every row, or fails at the first bad one. `by` names more columns that keep runs apart.
@@ -50,7 +51,7 @@ pub fn parse(text: Str, by: [Text]) -> Sheet {
 fn read_rows(text: Str, by: [Text]) -> Sheet {
   var reader = Rows(text, required_columns)
   if reader.names.is_empty() { fail InvalidSheet { message: "there are no runs" } }
-  refuse_swallowed_runs(reader, own_runs: 0)
+  refuse_swallowed_runs(reader)
   for column in required_columns + by {
     if not reader.names.has(column) {
       fail InvalidSheet { message: "the first row has no column named \"{column}\"" }
@@ -66,7 +67,7 @@ fn read_rows(text: Str, by: [Text]) -> Sheet {
   var runs = List<Run>(), is_filled = List.filled(reader.names.size, false)
   var likely_columns = unused_student_columns(reader.names, by_columns)
   while reader.next() {
-    refuse_swallowed_runs(reader, own_runs: 1)
+    refuse_swallowed_runs(reader)
     for edit column in likely_columns { column.refuse_second_value(reader) }
     series = Series {
       student: if has_student_column { filled_cell(reader, student_column) } else { "" },
@@ -134,20 +135,21 @@ fn LikelyColumn.refuse_second_value(edit self, reader: Rows) {
 }
 
 // Two stray quotes, such as ditto marks, are valid CSV for one cell that holds every line between
-// them. This tells that from a note of several lines by reading the row again without its quotes.
-fn refuse_swallowed_runs(reader: Rows, own_runs: Int) {
-  cells = reader.cells()
-  if not cells.any(text => text.has('\n')) { return }
-  between = "{Char(reader.separator)}"
-  lines = cells.join(between).lines()
-  if lines.count(text => looks_like_run(text.split_text(between).list(), cells.size)) > own_runs {
-    fail InvalidSheet { message: "line {reader.line()}: a quote takes in the runs on later lines" }
+// them. Those lines may be mistyped in any other way too, so one figure is enough to refuse it.
+fn refuse_swallowed_runs(reader: Rows) {
+  if reader.cells().any(text => may_hide_run(text, reader.separator)) {
+    fail InvalidSheet {
+      message: "line {reader.line()}: a quote takes in the runs on later lines, or a note of several lines has a number on its own",
+    }
   }
 }
 
-// A run has three figures, but one may be mistyped, and a separator in a note may have moved them.
-fn looks_like_run(cells: [Str], columns: Int) -> Bool {
-  cells.size >= columns and cells.count(text => is_figure(unicode.trim(text))) >= 2
+fn may_hide_run(text: Str, separator: csv.Separator) -> Bool {
+  if text.find_in(line_breaks) is none { return false }
+  between = "{Char(separator)}"
+  text.split_in(line_breaks).any(line => {
+    line.split_text(between).any(piece => is_figure(unicode.trim(piece)))
+  })
 }
 
 fn is_figure(text: Str) -> Bool {

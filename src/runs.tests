@@ -77,6 +77,9 @@ test "a bad file is refused, with the line that's wrong" {
   expect problem(each("", " \n,,\n", "size,processors,seconds\n")) == "there are no runs"
 }
 
+const swallowed =
+  "a quote takes in the runs on later lines, or a note of several lines has a number on its own"
+
 test "ditto marks can't hide the runs between them in one cell" {
   header = "student,size,processors,seconds,notes\nAda,8,1,10,cold\n"
   rows: Str = each(
@@ -86,8 +89,7 @@ test "ditto marks can't hide the runs between them in one cell" {
     "\",8,2,6,warm\n\",8,4,3,warm\n",
   )
 
-  expect problem("{header}{rows}".replace(",", each(",", "\t", ";", "|")))
-    == "line 3: a quote takes in the runs on later lines"
+  expect problem("{header}{rows}".replace(",", each(",", "\t", ";", "|"))) == "line 3: {swallowed}"
 }
 
 test "a stray quote can't hide a run that has a bad time, or follows a note with a comma" {
@@ -98,12 +100,12 @@ test "a stray quote can't hide a run that has a bad time, or follows a note with
       "size,processors,seconds,notes\n8,1,10,cold\n8,2,6,\"\n8,4,3\u{a0},\"\n",
       "size,processors,seconds,notes\n8,1,10,cold\n8,2,6,\"cold, slow\n8,4,3,warm\"\n",
     )
-  ) == "line 3: a quote takes in the runs on later lines"
+  ) == "line 3: {swallowed}"
 }
 
 test "a stray quote in the header can't hide the first run" {
   expect problem("size,processors,seconds,\"notes\n8,1,10,laptop 13\"\n8,2,6,\n8,4,3,\n")
-    == "line 1: a quote takes in the runs on later lines"
+    == "line 1: {swallowed}"
 }
 
 test "ditto marks that a spreadsheet saved don't make one student of two" {
@@ -118,9 +120,19 @@ test "a heading can have several lines" {
 }
 
 test "a note can have several lines, and commas" {
-  note = each("cold\nfirst run", "flags:\n-O2,-g,-Wall,-pipe,-flto", "sizes\n1,2,3\n")
+  note = each("cold\nfirst run", "flags:\n-O2,-g,-Wall,-pipe,-flto", "sizes\n1 2 3\n")
   sheet = parse("size,processors,seconds,notes\n8,1,10,\"{note}\"\n8,2,6,\n", [])
   expect sheet.runs.map(run => run.setup.processors) == [1, 2]
+}
+
+test "but not a number on its own, which a note of one line can" {
+  header = "size,processors,seconds,notes\n"
+  expect problem("{header}8,1,10,\"sizes\n1,2,3\n\"\n") == "line 2: {swallowed}"
+  expect problem("{header}8,1,10,\"sizes,1,2,3\"\n") == "accepted"
+}
+
+test "only the file's own separator cuts a note into pieces" {
+  expect problem("size;processors;seconds;notes\n8;1;10;\"sizes\n1,2,3\"\n") == "accepted"
 }
 
 type Name = plain | lower_case | with_separators | with_quotes | accented
@@ -369,7 +381,7 @@ test "a note or heading of several lines is refused just when a figure may be in
   cells = (if is_heading { headings } else { noted.cells() })[..5] + [note.text(layout.separator)]
   file = layout.file(above + [layout.line(cells, :quoted)] + layout.row_lines([noted]))
   if note.may_hide_run() {
-    expect problem(file).starts_with("line {above.size + 1}: a quote takes in the runs")
+    expect problem(file) == "line {above.size + 1}: {swallowed}"
   } else {
     expect parse(file, []).runs.size == if is_heading { 1 } else { before.size + 2 }
   }
