@@ -157,3 +157,48 @@ test "a file that's given twice is refused, and a copy isn't" with scenarios {
     expect run_command("{first} copy.csv", input: runs).exit_code == 0
   })
 }
+
+test "runs that are handed in again are counted again, and that's said" with scenarios {
+  files = [
+    (
+      "old.csv",
+      "student,size,processors,seconds,note\nAda,1000,1,100,\"busy node,\nreran at 5 pm\"\nAda,1000,2,52,\nAda,1000,4,40,\n",
+    ),
+    (
+      "new.csv",
+      "student,size,processors,seconds\nAda,1000,1,100\nAda,1000,2,52.0\nAda,1000,4,40\nAda,1000,4,27\nAda,1000,4,28\n",
+    ),
+    (
+      "all.csv",
+      "student,size,processors,seconds\nAda,1000,4,27\nBo,1000,1,100\nBo,1000,2,52\nAda,1000,2,52\n",
+    ),
+    ("Cy.csv", "name,size,processors,seconds\nCy,1000,1,100\n,1000,2,52\n"),
+  ]
+
+  summary = """
+    Strong scaling, total size 1,000
+    Baseline: 1 processor. Target: 80% efficiency.
+    Student  Use  Seconds  Speedup  Efficiency  Serial share  (range)
+    Ada        4       28     3.57       89.2%          4.0%  (0.0%-5.7%)  more may pay, slowest repeat missed, rough fit
+    Bo         2       52     1.92       96.1%          none               more may pay
+    Cy         2       52     1.92       96.1%          none               more may pay
+    Chart: plots/class-strong-1000-from-1.svg
+
+    old.csv: Ignored columns: note. To keep runs apart by one, pass --by COLUMN.
+    Cy.csv: Ignored columns: name. To keep runs apart by one, pass --by COLUMN.
+
+    Check new.csv: runs that are also in old.csv are counted again (3 of 5).
+    Check all.csv: runs that are also in old.csv are counted again (1 of 4).
+    Check all.csv: runs that are also in new.csv are counted again (1 of 4).
+
+    """
+  with_files(files, () => {
+    expect run_command("old.csv new.csv all.csv Cy.csv --summary")
+      == CommandResult { stdout: summary }
+    report = run_command("old.csv new.csv").stdout
+    expect report.contains("\nUse 2 processors")
+    expect report.ends_with(
+      "COLUMN.\n\nCheck new.csv: runs that are also in old.csv are counted again (3 of 5).\n"
+    )
+  })
+}
