@@ -168,11 +168,12 @@ fn check_table(section: Str, members: [Own], goal: Goal, limit: Count?) {
 
 data Report { sections: List<Text>, left_over: List<Text> }
 
+// It leaves out the paragraph on runs that are counted again, which several_files.tests checks.
 fn Report.new(printed: Str) -> Report {
   (charted, not_charted) = printed.cut_text("Not charted")
   Report {
     sections: charted.split_text("\n\n")
-      .filter(part => not part.is_blank())
+      .filter(part => not part.is_blank() and not part.starts_with("Check "))
       .map(part => Text(part)),
     left_over: (not_charted else "").lines()
       .filter(line => line.starts_with("  "))

@@ -1,5 +1,5 @@
 // Runs the command on several files at once.
-import server/scenarios { CommandResult, read_file, run_command }
+import server/scenarios { CommandResult, read_file, run_command, write_file }
 import ./main
 
 const two_counts = "size,processors,seconds\n1000,1,100\n1000,2,52\n"
@@ -200,5 +200,67 @@ test "runs that are handed in again are counted again, and that's said" with sce
     expect report.ends_with(
       "COLUMN.\n\nCheck new.csv: runs that are also in old.csv are counted again (3 of 5).\n"
     )
+  })
+}
+
+// A row differs from the usual one in at most one way, so that files often share runs, or nearly
+// do.
+table Row       | student: Str | other_cells: Str     | same_as: Str {
+  usual         | "Ada"        | "x,1000,2,52,"       | "usual"
+  respelled     | " Ada"       | "x ,1e3,2.0,52.00,"  | "usual"
+  noted         | "Ada"        | "x,1000,2,52,again"  | "usual"
+  other_student | "ada"        | "x,1000,2,52,"       | "other student"
+  other_machine | "Ada"        | "y,1000,2,52,"       | "other machine"
+  other_size    | "Ada"        | "x,1001,2,52,"       | "other size"
+  other_count   | "Ada"        | "x,1000,1,52,"       | "other count"
+  other_time    | "Ada"        | "x,1000,2,52.00001," | "other time"
+}
+
+data File { has_student_column: Bool, rows: List<Row> } where 1 <= rows.size <= 5
+type Files = List<File> where 1 <= it.size <= 5
+
+fn File.text(self) -> Text {
+  heading = if @has_student_column { "student" } else { "who" }
+  rows = @rows.map(row => "{row.student},{row.other_cells}\n")
+  "{heading},machine,size,processors,seconds,note\n{rows.join("")}"
+}
+
+fn File.has_run(self, row: Row, is_by_machine: Bool) -> Bool {
+  as_usual = ["usual", "other machine"]
+  @has_student_column and @rows.any(own => {
+    own.same_as == row.same_as
+      or (not is_by_machine and as_usual.has(own.same_as) and as_usual.has(row.same_as))
+  })
+}
+
+// They aren't in alphabetical order, and one would be called Ada.
+const paths: List<Text> = ["z.csv", "in/Ada.csv", "m.csv", "b.csv", "a.csv"]
+
+test "every named student's run that an earlier file has is owned up to, and no other is" (
+  files: Files,
+  is_by_machine: Bool,
+  is_summary: Bool,
+) with scenarios {
+  var expected = ""
+  for later, file in files {
+    if not file.has_student_column { continue }
+    first_files = file.rows.map(row => files.find_where(each => each.has_run(row, is_by_machine)))
+    for earlier in 0..later {
+      again = first_files.count(first => first == earlier)
+      if again == 0 { continue }
+      expected.add(
+        "Check {paths[later]}: runs that are also in {paths[earlier]} are counted again ({again} of {file.rows.size}).\n"
+      )
+    }
+  }
+
+  var command = paths[..files.size].join(" ")
+  if is_by_machine { command.add(" --by machine") }
+  if is_summary { command.add(" --summary") }
+  with_files([], () => {
+    for at, file in files { write_file(paths[at], file.text()) }
+    report = run_command(command).stdout
+    expect report.count("counted again") == expected.count("\n")
+    if not expected.is_empty() { expect report.ends_with("\n\n{expected}") }
   })
 }
