@@ -27,6 +27,7 @@ None.
 13. I'm never told to use more processors than the limit.
 14. The limit changes only the advice. Each count's figures, the serial share and its range are the
     same as without it.
+15. A named student's run is never counted again from another file without my being told.
 
 ## Other rules
 - One run can be in both a strong and a weak experiment. An experiment needs two different counts.
@@ -40,6 +41,9 @@ None.
   Such messages come in the files' order, with no blank line between.
 - Every refused file's first fault is reported. The exit code is 2 if any couldn't be read or was
   given twice, by whatever paths, and otherwise 1. A copy of a file is another file.
+- Runs that are counted again are matched by value, so `52` and `52.0` are one time, and ignored
+  columns have no say. Their paragraph comes after the ignored columns, gives paths as they were
+  given, and is printed even if there's nothing to compare. No chart has it.
 - A size per processor needn't be whole: 1,000 on 3 and 2,000 on 6 are one experiment.
 - Headings ignore case, and spaces around a cell's text are dropped. Otherwise names match exactly,
   so "Ada" and "ada" are two students. A space outside a cell's quotes is refused.

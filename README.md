@@ -93,6 +93,17 @@ no `student` column is one student's, who's called by its name without folder or
 instead, as in `ada/runs.csv`. If any file is refused, each such file's first fault is reported and
 nothing is saved.
 
+**Every row counts, even if it's handed in twice,** but the report or summary then ends with lines
+such as:
+
+    Check new.csv: runs that are also in old.csv are counted again (3 of 5).
+
+That's three of the five rows in `new.csv`. A row is among them if an earlier file has the same named
+student, `--by` values, size, count and time, and it's put down to the first such file. There's a
+line for each such pair of files, in the order of the later file and then the earlier. This can't
+catch a row that's repeated within one file, or whose time was rounded or name respelled in between,
+and files with no `student` column take no part. Two real runs with the same time are named too.
+
 ## When only so many processors can be booked
 
     $ out/speedup examples/class/*.csv --summary --limit 4
@@ -191,6 +202,7 @@ The proofs don't rule out the command itself crashing. The rest is only tested:
 | That all the runs and the chosen target reach the proved code, that every experiment and left-over run reaches the report once, with the right figures and warnings, and that each experiment's chart is saved | The whole command is compared with a slow model, on generated files, with and without a limit. |
 | That a limit changes only the advice | On generated files, reports and plots are compared with those that have no limit. Where the recommendation is within it, they have to be the same byte for byte. |
 | What students are called, that every file's runs reach the proved code, and a summary's order, figures and notes | On generated classes, the report and the summary are compared with each student's own report, by a slow model, with and without a limit. Examples cover the rarer clashes of names. |
+| The lines on runs that are counted again | On generated files that share runs, or nearly do, the paragraph is compared with a slow model. |
 | What a class chart shows | On generated classes, each plot's name, axes, dots, arrows, target line and recommendation are read back and compared with the student's own report. Examples cover where the bars and the ideal line are. Words and frames are measured against each other and the page's edges, for thirty students and for generated ones. |
 | What an experiment's chart shows | Dots, bars, arrows, the ideal and target lines, the recommendation and the region that stops paying are read back against the axes' labels, and compared with generated timings. Each processor label has to be a count that was run. Examples cover the fitted curve and the legend. Titles and processor labels are measured against the page's edges, by a table of the font's widths. No test renders the picture. |
 | The fit and the serial share | Known models are recovered from their timings. On noisy runs, a slow search finds no closer model, and the worst miss is worked out again. Examples lie on both sides of the 10% limit. |

@@ -230,6 +230,9 @@ fn run(options: Options) {
   })
 
   if not ignored.is_empty() { sections.push(ignored.join("")) }
+  overlaps =
+    roster.overlaps(inputs.hand_ins).map(each => report.overlap_line(each, inputs.hand_ins))
+  if not overlaps.is_empty() { sections.push(overlaps.join("")) }
 
   print(sections.join("\n"))
   if sorted.experiments.is_empty() {

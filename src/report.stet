@@ -3,6 +3,7 @@ import printf
 import unicode
 import ./analysis { Analysis }
 import ./measurements { HalfNanoseconds, Measurement }
+import ./roster { HandIn, Overlap }
 import ./summary { ClassTable }
 import ./wording
 
@@ -137,4 +138,12 @@ pub fn left_over_section(left_over: [Measurement]) -> Text {
 pub fn ignored_columns_line(file_prefix: Str, names: [Text]) -> Text {
   listed = printf.replace_control_chars("{file_prefix}Ignored columns: {names.join(", ")}")
   "{listed}. To keep runs apart by one, pass --by COLUMN.\n"
+}
+
+// They still count, since two real runs can take the same time.
+pub fn overlap_line(overlap: Overlap, hand_ins: [HandIn]) -> Text {
+  (later, earlier) = (hand_ins[overlap.later], hand_ins[overlap.earlier])
+  share = "{overlap.rows.with_commas()} of {later.sheet.runs.size.with_commas()}"
+  line = "Check {later.path}: runs that are also in {earlier.path} are counted again ({share})."
+  "{printf.replace_control_chars(line)}\n"
 }

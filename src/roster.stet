@@ -1,4 +1,5 @@
-// Joins several files into one set of runs, and names the students whose files don't.
+// Joins several files into one set of runs, names the students whose files don't, and finds the
+// runs that are in more than one file.
 import ./file_names { without_extension }
 import ./runs { Run, Series, Setup, Sheet }
 
@@ -87,4 +88,25 @@ fn student_names(hand_ins: [HandIn]) -> List<Text> {
     if clashing.is_empty() { return names }
     for at in clashing { names[at] = hand_ins[at].path }
   }
+}
+
+// How many of a later file's rows are put down to an earlier one. Files go by their positions.
+pub data Overlap { later: Int, earlier: Int, rows: Int }
+
+// Finds the named students' runs that an earlier file has too, in order of later and earlier file.
+pub fn overlaps(hand_ins: [HandIn]) -> List<Overlap> {
+  var first_files = Map<Run, Int>(), found = List<Overlap>()
+  if hand_ins.count(each => each.sheet.has_student_column) < 2 { return found }
+  for later, hand_in in hand_ins {
+    if not hand_in.sheet.has_student_column { continue }
+    var rows_from = Map<Int, Int>()
+    for run in hand_in.sheet.runs { rows_from.increment(first_files.get_or_insert(run, later)) }
+    for earlier in rows_from.keys().sorted() {
+      if earlier < later {
+        found.push(Overlap { later, earlier, rows: rows_from[earlier] })
+      }
+    }
+  }
+
+  found
 }

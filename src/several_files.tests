@@ -264,3 +264,15 @@ test "every named student's run that an earlier file has is owned up to, and no 
     if not expected.is_empty() { expect report.ends_with("\n\n{expected}") }
   })
 }
+
+test "the paths in that paragraph can't control the terminal" with scenarios {
+  runs = "student,size,processors,seconds\nAda,1000,1,100\nAda,1000,2,52\n"
+  with_files([("a\u{1b}.csv", runs), ("b\n.csv", runs)], () => {
+    expect run_command("'a\u{1b}.csv' 'b\n.csv' -", input: runs).stdout.ends_with("""
+
+      Check b\u{fffd}.csv: runs that are also in a\u{fffd}.csv are counted again (2 of 2).
+      Check -: runs that are also in a\u{fffd}.csv are counted again (2 of 2).
+
+      """)
+  })
+}

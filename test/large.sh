@@ -50,6 +50,12 @@ test "$(ls summary)" = class-strong-1000-from-1.svg
 test "$(grep -c '>use 4<' summary/class-strong-1000-from-1.svg)" -eq 500
 "$PROGRAM" class.csv --summary --out summary | cmp - report
 
+# All million are handed in a second time.
+cp class.csv again.csv
+"$PROGRAM" class.csv again.csv --summary --out summary > report
+test "$(tail -n 1 report)" = \
+  'Check again.csv: runs that are also in class.csv are counted again (1,000,000 of 1,000,000).'
+
 # Both long sweeps share a table.
 "$PROGRAM" sweep.csv crashes.csv --summary --out sweeps > report
 test "$(grep -c '^crashes: Check the 0.0001 s run' report)" -eq 49999
