@@ -144,6 +144,7 @@ test "the baseline can be questioned, and exactly 200% isn't" with scenarios {
     Check the 0.5 s run on 1 processor: over 200% efficiency may mean that it crashed.
     Check the 24.9 s run on 2 processors: over 200% efficiency may mean that it crashed.
     That's the largest count that was run, so more may still pay.
+    Against the baseline's fastest repeat (0.5 s), 2 processors would miss the target (1.0%).
     Baseline: 1 processor, median 100 s.
     No serial share is fitted, since that takes 3 processor counts.
     Chart: plots/bo-strong-1000.svg
@@ -202,4 +203,32 @@ test "a file with no student column gives its name to its charts" with scenarios
 
     """
   expect_report("week 1/Ada Lovelace.csv", runs, report)
+}
+
+test "advice that rests on a slow baseline repeat is doubted" with scenarios {
+  runs = """
+    size,processors,seconds
+    1000,1,280
+    1000,1,100
+    1000,2,70
+    1000,4,55
+
+    """
+  report = """
+    Strong scaling, total size 1,000
+    Processors  Runs  Seconds  (range)    Speedup  (range)      Efficiency  (range)
+             1     2      190  (100-280)     1.00  (0.68-1.90)      100.0%  (67.8%-190.0%)
+             2     1       70                2.71                   135.7%
+             4     1       55                3.45                    86.3%                  recommended
+    Use 4 processors: speedup 3.45 at 86.3% efficiency, for a target of 80%.
+    That's the largest count that was run, so more may still pay.
+    Against the baseline's fastest repeat (100 s), 4 processors would miss the target (45.4%).
+    Baseline: 1 processor, median 190 s.
+    Serial share: 0.0% of the time on 1 processor. Don't rely on it: the model misses a median by 18.9%.
+    Shares from 0.0% to 26.4% fit about as well.
+    Model: 0 s serial and 154 s divisible at the baseline, and 4.693 s of communication for each added processor.
+    Chart: plots/di-strong-1000.svg
+
+    """
+  expect_report("di.csv", runs, report)
 }

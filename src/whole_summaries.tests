@@ -190,3 +190,47 @@ test "no name in a summary can control the terminal" with scenarios {
     expect report.count("a\u{fffd}") == 2 and not report.has('\u{1b}')
   })
 }
+
+test "a row says if its count misses against the baseline's fastest repeat" with scenarios {
+  runs = """
+    student,size,processors,seconds
+    Di,1000,1,280
+    Di,1000,1,100
+    Di,1000,2,70
+    Di,1000,4,50
+    Di,1000,4,55
+    Di,1000,4,64
+    Di,1000,8,29
+    Eve,1000,1,96
+    Eve,1000,1,104
+    Eve,1000,4,30
+    Flo,1000,1,60
+    Flo,1000,1,100
+    Flo,1000,2,70
+    Gus,1000,8,20
+    Gus,1000,8,40
+    Gus,1000,16,16
+
+    """
+  report = """
+    Strong scaling, total size 1,000
+    Baseline: 1 processor. Target: 80% efficiency. Limit: 6 processors.
+    Student  Use  Seconds  Speedup  Efficiency  Serial share  (range)
+    Di         4       55     3.45       86.3%          0.0%  (0.0%-17.2%)  limited from 8, slowest repeat missed, baseline varies, unreliable fit
+    Eve        4       30     3.33       83.3%          none                more may pay
+    Flo        1       80     1.00      100.0%          none
+    Chart: plots/class-strong-1000-from-1.svg
+
+    Strong scaling, total size 1,000
+    Baseline: 8 processors. Target: 80% efficiency. Limit: 6 processors.
+    Student   Use  Seconds  Speedup  Efficiency  Serial share  (range)
+    Gus      none                                        none           limited from 16
+    No count that was run is within the limit, so there's none to recommend.
+    Chart: plots/class-strong-1000-from-8.svg
+
+    """
+  with_tool(() => {
+    write_file("class.csv", runs)
+    expect_summary("class.csv --summary --limit 6", report)
+  })
+}
