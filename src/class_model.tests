@@ -101,6 +101,7 @@ fn Own.row(self) -> Text {
     ("The limit is ", limited[..]),
     ("more may still pay", "more may pay"),
     ("the slowest repeat didn't", "slowest repeat missed"),
+    ("the baseline's fastest repeat", "baseline varies"),
     ("Don't rely on it", "unreliable fit"),
     ("It's rough", "rough fit"),
   ]

@@ -95,6 +95,17 @@ fn Expected.advised(self) -> Int? {
   @best_of(@counts().filter(count => count <= limit))
 }
 
+// It's as if the baseline had only ever run at its fastest.
+fn Expected.baseline_doubt(self) -> Text? {
+  (base, count) = (@counts()[0], try @advised())
+  fastest = @times(base)[0]
+  rows = @rows.filter(row => row.processors != base or 2 * row.seconds == fastest)
+  at_its_best = Expected { ..self, rows }
+  if count == base or at_its_best.meets_goal(count, @median(count)) { return none }
+  tenths = at_its_best.efficiency_in_tenths(count, @median(count))
+  "Against the baseline's fastest repeat ({seconds_text(fastest)} s), {count} processors would miss the target ({tenths / 10}.{tenths % 10}%)."
+}
+
 fn Expected.title(self) -> Text {
   row = @rows[0]
   if not @is_weak {
@@ -172,7 +183,12 @@ fn Expected.check_sentences(self, sentences: [Text]) {
     == (advised is some(count) and @times(count).any(time => not @meets_goal(count, time)))
 
   baseline = "Baseline: {counts[0].with_noun("processor", "processors")}, median {seconds_text(@median(counts[0]))} s."
-  expect sentences.any(sentence => sentence.starts_with(baseline))
+  baseline_at = sentences.find_where(sentence => sentence.starts_with(baseline))
+    else panic("the baseline isn't named")
+  doubt = @baseline_doubt()
+  expect sentences.count(sentence => sentence.contains("fastest repeat"))
+    == if doubt is none { 0 } else { 1 }
+  if doubt is some(expected) { expect sentences[baseline_at - 1] == expected }
   expect sentences.any(sentence => sentence.contains("no single-processor run")) == (counts[0] > 1)
 
   share_at = sentences.find_where(sentence => sentence.starts_with("Serial share: "))
@@ -273,7 +289,10 @@ test "so do they with a limit" (rows: List<Row>, goal: Goal, limit: Count) with 
 }
 
 fn without_advice(section: Str) -> List<Text> {
-  advice = ["Use ", "No count ", "The limit ", "Adding more ", "That's the ", "The median on "]
+  advice = [
+    "Use ", "No count ", "The limit ", "Adding more ", "That's the ", "The median on ",
+    "Against the ",
+  ]
   section.lines()
     .filter(line => not advice.any(start => line.starts_with(start)))
     .map(line => Text(line.trim_suffix("recommended").trim_end()))
