@@ -28,6 +28,8 @@ None.
 14. The limit changes only the advice. Each count's figures, the serial share and its range are the
     same as without it.
 15. A named student's run is never counted again from another file without my being told.
+16. I'm told whenever my recommended count, above the baseline, misses the target against the
+    baseline's fastest repeat.
 
 ## Other rules
 - One run can be in both a strong and a weak experiment. An experiment needs two different counts.
@@ -109,8 +111,8 @@ None.
 - A table's rows go by the recommended count's exact speedup, greatest first, and then by name. Those
   with a questioned run come after all the others. Its "Check" sentences are in the rows' order.
 - A row ends with whichever of these its own report would justify, in this order: `may have crashed`,
-  `limited from 8` or else `more may pay`, `slowest repeat missed`, and `unreliable fit` or
-  `rough fit`.
+  `limited from 8` or else `more may pay`, `slowest repeat missed`, `baseline varies`, and
+  `unreliable fit` or `rough fit`.
 - A class chart has a small efficiency plot for each row, in order, and all have the same axis ranges.
   Each is labeled with its own student's counts, and has no fitted curve or shading. Nothing
   overlaps or is off the page, and a long name takes more lines, so that none is cut short there.

@@ -143,6 +143,11 @@ and `T(p)` the median time on `p`:
   it did. The plots draw it where 200% would be, with an arrow. A crashed baseline that was run only
   once goes unnoticed, since it's 100% efficient by definition, and so does one whose median is a
   crashed run's.
+- One slow repeat of the baseline can flatter every count. So if the recommended count isn't the
+  baseline, and its median would miss the target against the **baseline's fastest repeat**, the report
+  and its chart say so, just before the "Baseline" line, and a class row says `baseline varies`. The
+  figures and the advice stay as they are. This can't catch a baseline that was slow every time, or
+  was run only once, and can't tell whether the slow repeat or the fast one is the odd one out.
 - The **serial share** is `serial / (serial + divisible)`. The model is fitted to the medians by
   least squares on relative errors, with no negative part, and needs three counts. Communication
   grows from the baseline with `log2(p/b)` or, for strong scaling if that fits better, with `p - b`.

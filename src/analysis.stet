@@ -160,6 +160,13 @@ pub fn Analysis.slowest_repeat_missed(self) -> Bool {
   @recommended is some(chosen) and not @meets_target(chosen, chosen.slowest())
 }
 
+// One slow repeat of the baseline can raise its median, and so flatter every other count.
+pub fn Analysis.baseline_varies(self) -> Bool {
+  @recommended is some(chosen)
+    and not @recommends(@experiment.baseline())
+    and scaling.misses_against_fastest_baseline(@experiment, chosen, @target)
+}
+
 pub type FitDoubt = unreliable | rough
 
 pub fn Analysis.fit_doubt(self) -> FitDoubt? {
@@ -188,7 +195,16 @@ pub fn Analysis.findings(self) -> List<Text> {
     )
   }
 
+  if @recommended is some(chosen) and @baseline_varies() { findings.push(@baseline_doubt(chosen)) }
   findings + [@baseline_finding()] + @fit_findings()
+}
+
+fn Analysis.baseline_doubt(self, chosen: Measurement) -> Text {
+  fastest = @experiment.baseline().fastest()
+  time = wording.significant(measurements.seconds(fastest))
+  count = wording.processors(chosen.processors())
+  tenths = scaling.efficiency_against(@experiment, fastest, chosen, chosen.median())
+  "Against the baseline's fastest repeat ({time} s), {count} would miss the target ({wording.tenths_as_percent(tenths)})."
 }
 
 fn Analysis.baseline_finding(self) -> Text {

@@ -30,6 +30,18 @@ test "a recommendation that one repeat missed comes with a warning" {
   expect not Analysis(experiment, 62.5).findings().has(warning)
 }
 
+fn baseline_doubts(rows: [Str]) -> List<Text> {
+  Analysis(experiment_of(rows), 80).findings().filter(finding => finding.starts_with("Against"))
+}
+
+test "a count exactly on the target against the baseline's fastest repeat isn't doubted" {
+  (size, time) = each((8, "0.1"), (24, "0.3"))
+  expect baseline_doubts(["8,1,0.24", "8,1,0.3", "{size},3,{time}"]).is_empty()
+  expect baseline_doubts(["8,1,0.24", "8,1,0.3", "{size},3,{time}00000001"]) == [
+    "Against the baseline's fastest repeat (0.24 s), 3 processors would miss the target (79.9%).",
+  ]
+}
+
 fn fit_text(rows: [Str]) -> Text { Analysis(experiment_of(rows), 80).fit_findings().join("\n") }
 
 test "the serial share names its baseline, and communication is for each added processor" {

@@ -116,6 +116,7 @@ fn notes(found: Analysis) -> List<Text> {
   }
 
   if found.slowest_repeat_missed() { notes.push("slowest repeat missed") }
+  if found.baseline_varies() { notes.push("baseline varies") }
   if found.fit_doubt() is some(doubt) { notes.push("{doubt.name} fit") }
   notes
 }

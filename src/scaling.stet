@@ -35,8 +35,17 @@ pub fn efficiency(experiment: Experiment, measured: Measurement, time: HalfNanos
       == reaches(experiment.kind, experiment.baseline(), measured, time, tenths)
   }
 
-  baseline = experiment.baseline()
-  ideal = cost(experiment.kind, baseline, baseline.median()).mul_int(1000)
+  efficiency_against(experiment, experiment.baseline().median(), measured, time)
+}
+
+// The same, as if the baseline had taken `baseline_time`.
+pub fn efficiency_against(
+  experiment: Experiment,
+  baseline_time: HalfNanoseconds,
+  measured: Measurement,
+  time: HalfNanoseconds,
+) -> Integer {
+  ideal = cost(experiment.kind, experiment.baseline(), baseline_time).mul_int(1000)
   actual = cost(experiment.kind, measured, time)
   division = ideal.div_rem_floor(actual) else panic("every run costs something")
   proof floor_is_at_least(ideal.value(), actual.value(), division.quotient.value())
@@ -76,6 +85,16 @@ pub fn meets(
   claim result == reaches(experiment.kind, experiment.baseline(), measured, time, target.units)
 
   efficiency(experiment, measured, time).compare(Integer.from_int(target.units)) >= 0
+}
+
+pub fn misses_against_fastest_baseline(
+  experiment: Experiment,
+  measured: Measurement,
+  target: Target,
+) -> Bool {
+  fastest = experiment.baseline().fastest()
+  tenths = efficiency_against(experiment, fastest, measured, measured.median())
+  tenths.compare(Integer.from_int(target.units)) < 0
 }
 
 pub fn may_have_crashed(experiment: Experiment, measured: Measurement) -> Bool {

@@ -17,6 +17,7 @@ Processors  Runs  Seconds  (range)   Scaled speedup  (range)      Efficiency  (r
          2     1     12.5                      1.60                    80.0%                  recommended
 Use 2 processors: scaled speedup 1.60 at 80.0% efficiency, for a target of 80%.
 That's the largest count that was run, so more may still pay.
+Against the baseline's fastest repeat (9.5 s), 2 processors would miss the target (76.0%).
 Baseline: 1 processor, median 10 s.
 No serial share is fitted, since that takes 3 processor counts.
 Chart: plots/ada-weak-100.svg
