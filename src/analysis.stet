@@ -162,9 +162,16 @@ pub fn Analysis.slowest_repeat_missed(self) -> Bool {
 
 // One slow repeat of the baseline can raise its median, and so flatter every other count.
 pub fn Analysis.baseline_varies(self) -> Bool {
+  claim result == (@recommended is some(chosen) and @rests_on_slow_baseline(chosen))
+
   @recommended is some(chosen)
     and not @recommends(@experiment.baseline())
     and scaling.misses_against_fastest_baseline(@experiment, chosen, @target)
+}
+
+spec fn Analysis.rests_on_slow_baseline(self, chosen: Measurement) -> Bool {
+  chosen.setup.processors > @experiment.baseline().setup.processors
+    and not scaling.meets_against_every_baseline(@experiment, chosen, @target)
 }
 
 pub type FitDoubt = unreliable | rough
@@ -177,6 +184,11 @@ pub fn Analysis.fit_doubt(self) -> FitDoubt? {
 
 // The sentences that go under the recommendation and its warnings.
 pub fn Analysis.findings(self) -> List<Text> {
+  // Advice that only holds against the baseline's slower repeats is never given without a word.
+  claim if @recommended is some(chosen) and @rests_on_slow_baseline(chosen) {
+    result.has(@baseline_doubt(chosen))
+  }
+
   var findings: List<Text> = [
     if @limit is some(most) and @is_limited() {
       "The limit is {most.with_commas()}. Without it, the count would be {@unlimited.processors().with_commas()}."

@@ -45,6 +45,17 @@ pub fn efficiency_against(
   measured: Measurement,
   time: HalfNanoseconds,
 ) -> Integer {
+  claim every tenths: Int {
+    (result.value() >= tenths) == reaches_against(
+      experiment.kind,
+      experiment.baseline(),
+      baseline_time,
+      measured,
+      time,
+      tenths,
+    )
+  }
+
   ideal = cost(experiment.kind, experiment.baseline(), baseline_time).mul_int(1000)
   actual = cost(experiment.kind, measured, time)
   division = ideal.div_rem_floor(actual) else panic("every run costs something")
@@ -69,10 +80,21 @@ spec fn reaches(
   time: Int,
   tenths: Int,
 ) -> Bool {
+  reaches_against(kind, baseline, baseline.median(), measured, time, tenths)
+}
+
+spec fn reaches_against(
+  kind: Kind,
+  baseline: Measurement,
+  baseline_time: Int,
+  measured: Measurement,
+  time: Int,
+  tenths: Int,
+) -> Bool {
   match kind {
-    :strong => 1000 * (baseline.median() * baseline.setup.processors)
+    :strong => 1000 * (baseline_time * baseline.setup.processors)
       >= tenths * (time * measured.setup.processors)
-    :weak => 1000 * baseline.median() >= tenths * time
+    :weak => 1000 * baseline_time >= tenths * time
   }
 }
 
@@ -92,9 +114,23 @@ pub fn misses_against_fastest_baseline(
   measured: Measurement,
   target: Target,
 ) -> Bool {
+  claim result == not meets_against_every_baseline(experiment, measured, target)
+
   fastest = experiment.baseline().fastest()
   tenths = efficiency_against(experiment, fastest, measured, measured.median())
   tenths.compare(Integer.from_int(target.units)) < 0
+}
+
+// The median meets the target, whichever of the baseline's repeats it's measured against.
+pub spec fn meets_against_every_baseline(
+  experiment: Experiment,
+  measured: Measurement,
+  target: Target,
+) -> Bool {
+  baseline = experiment.baseline()
+  every time in baseline.times {
+    reaches_against(experiment.kind, baseline, 2 * time, measured, measured.median(), target.units)
+  }
 }
 
 pub fn may_have_crashed(experiment: Experiment, measured: Measurement) -> Bool {
