@@ -95,18 +95,106 @@ pub data Overlap { later: Int, earlier: Int, rows: Int }
 
 // Finds the named students' runs that an earlier file has too, in order of later and earlier file.
 pub fn overlaps(hand_ins: [HandIn]) -> List<Overlap> {
+  // Whenever a named student's run is in an earlier file too, the first such file is pointed out.
+  claim every later in 0..hand_ins.size { is_owned_up_to(hand_ins, later, result) }
+
+  // Nothing else is, and the rows are counted exactly.
+  claim every overlap in result { is_real(hand_ins, overlap) }
+
   var first_files = Map<Run, Int>(), found = List<Overlap>()
   if hand_ins.count(each => each.sheet.has_student_column) < 2 { return found }
   for later, hand_in in hand_ins {
-    if not hand_in.sheet.has_student_column { continue }
-    var rows_from = Map<Int, Int>()
-    for run in hand_in.sheet.runs { rows_from.increment(first_files.get_or_insert(run, later)) }
-    for earlier in rows_from.keys().sorted() {
-      if earlier < later {
-        found.push(Overlap { later, earlier, rows: rows_from[earlier] })
-      }
+    invariant every run: Run {
+      first_files.get(run) == first_file_with(hand_ins[..later], run)
     }
+
+    invariant every done in 0..later { is_owned_up_to(hand_ins, done, found) }
+    invariant every overlap in found { is_real(hand_ins, overlap) }
+
+    if not hand_in.sheet.has_student_column { continue }
+    spec before = first_files
+    prove every run in hand_in.sheet.runs {
+      before.get(run) == first_file_with(hand_ins[..later], run)
+    }
+
+    rows_from = add_runs(edit first_files, hand_in.sheet.runs, later)
+    added =
+      rows_from.keys().sorted().map(earlier => Overlap { later, earlier, rows: rows_from[earlier] })
+    prove every earlier, rows in rows_from {
+      rows == hand_in.sheet.runs.count(run => before.get(run) == earlier) and rows >= 1
+    }
+
+    prove every earlier, rows in rows_from {
+      rows == hand_in.sheet.runs.count(run => first_file_with(hand_ins[..later], run) == earlier)
+    }
+
+    prove every earlier, _ in rows_from { 0 <= earlier < later }
+    prove every overlap in added { is_real(hand_ins, overlap) }
+    prove every run in hand_in.sheet.runs {
+      if before.get(run) is some(earlier) { rows_from.has(earlier) }
+    }
+
+    prove every earlier, _ in rows_from {
+      any overlap in added { overlap.later == later and overlap.earlier == earlier }
+    }
+
+    prove is_owned_up_to(hand_ins, later, added)
+    found += added
   }
 
   found
+}
+
+// Puts each new run down to `file`. Returns how many of the others go to each earlier file.
+fn add_runs(edit first_files: Map<Run, Int>, runs: [Run], file: Int) -> Map<Int, Int> {
+  proved require every _, first in first_files { first < file }
+  claim is_extended(old first_files, first_files, runs, file)
+  claim is_tally(result, old first_files, runs)
+
+  var rows_from = Map<Int, Int>()
+  for at, run in runs {
+    invariant is_extended(old first_files, first_files, runs[..at], file)
+    invariant is_tally(rows_from, old first_files, runs[..at])
+
+    first = first_files.get_or_insert(run, file)
+    if first != file { rows_from.increment(first) }
+  }
+
+  rows_from
+}
+
+spec fn is_extended(before: Map<Run, Int>, after: Map<Run, Int>, runs: [Run], file: Int) -> Bool {
+  every run: Run {
+    after.get(run)
+      == if before.has(run) or not runs.has(run) { before.get(run) } else { some(file) }
+  }
+}
+
+spec fn is_tally(rows_from: Map<Int, Int>, first_files: Map<Run, Int>, runs: [Run]) -> Bool {
+  every file: Int {
+    rows = runs.count(run => first_files.get(run) == file)
+    rows_from.get(file) == if rows == 0 { none } else { some(rows) }
+  }
+}
+
+spec fn first_file_with(hand_ins: [HandIn], run: Run) -> Int? {
+  hand_ins.find_where(each => each.sheet.has_student_column and each.sheet.runs.has(run))
+}
+
+spec fn is_owned_up_to(hand_ins: [HandIn], later: Int, found: [Overlap]) -> Bool {
+  every run in hand_ins[later].sheet.runs {
+    if hand_ins[later].sheet.has_student_column
+        and first_file_with(hand_ins[..later], run) is some(earlier) {
+      any overlap in found { overlap.later == later and overlap.earlier == earlier }
+    }
+  }
+}
+
+spec fn is_real(hand_ins: [HandIn], overlap: Overlap) -> Bool {
+  0 <= overlap.earlier < overlap.later < hand_ins.size
+    and hand_ins[overlap.later].sheet.has_student_column
+    and overlap.rows >= 1
+    and overlap.rows == hand_ins[overlap.later].sheet.runs.count(
+      run => first_file_with(hand_ins[..overlap.later], run) == overlap.earlier
+    )
 }
