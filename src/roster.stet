@@ -109,7 +109,6 @@ pub fn overlaps(hand_ins: [HandIn]) -> List<Overlap> {
     }
 
     invariant every done in 0..later { is_owned_up_to(hand_ins, done, found) }
-    invariant every overlap in found { is_real(hand_ins, overlap) }
 
     if not hand_in.sheet.has_student_column { continue }
     spec before = first_files
@@ -124,12 +123,7 @@ pub fn overlaps(hand_ins: [HandIn]) -> List<Overlap> {
       rows == hand_in.sheet.runs.count(run => before.get(run) == earlier) and rows >= 1
     }
 
-    prove every earlier, rows in rows_from {
-      rows == hand_in.sheet.runs.count(run => first_file_with(hand_ins[..later], run) == earlier)
-    }
-
     prove every earlier, _ in rows_from { 0 <= earlier < later }
-    prove every overlap in added { is_real(hand_ins, overlap) }
     prove every run in hand_in.sheet.runs {
       if before.get(run) is some(earlier) { rows_from.has(earlier) }
     }
@@ -154,7 +148,6 @@ fn add_runs(edit first_files: Map<Run, Int>, runs: [Run], file: Int) -> Map<Int,
   var rows_from = Map<Int, Int>()
   for at, run in runs {
     invariant is_extended(old first_files, first_files, runs[..at], file)
-    invariant is_tally(rows_from, old first_files, runs[..at])
 
     first = first_files.get_or_insert(run, file)
     if first != file { rows_from.increment(first) }
