@@ -1,5 +1,7 @@
 // Joins several files into one set of runs, names the students whose files don't, and finds the
 // runs that are in more than one file.
+part proofs/overlap_lemmas
+
 import ./file_names { without_extension }
 import ./runs { Run, Series, Setup, Sheet }
 
@@ -112,27 +114,10 @@ pub fn overlaps(hand_ins: [HandIn]) -> List<Overlap> {
 
     if not hand_in.sheet.has_student_column { continue }
     spec before = first_files
-    prove every run in hand_in.sheet.runs {
-      before.get(run) == first_file_with(hand_ins[..later], run)
-    }
-
     rows_from = add_runs(edit first_files, hand_in.sheet.runs, later)
     added =
       rows_from.keys().sorted().map(earlier => Overlap { later, earlier, rows: rows_from[earlier] })
-    prove every earlier, rows in rows_from {
-      rows == hand_in.sheet.runs.count(run => before.get(run) == earlier) and rows >= 1
-    }
-
-    prove every earlier, _ in rows_from { 0 <= earlier < later }
-    prove every run in hand_in.sheet.runs {
-      if before.get(run) is some(earlier) { rows_from.has(earlier) }
-    }
-
-    prove every earlier, _ in rows_from {
-      any overlap in added { overlap.later == later and overlap.earlier == earlier }
-    }
-
-    prove is_owned_up_to(hand_ins, later, added)
+    proof tally_gives_overlaps(hand_ins, later, before, rows_from, added)
     found += added
   }
 
