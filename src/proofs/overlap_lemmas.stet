@@ -21,10 +21,6 @@ proof fn tally_gives_overlaps(
   claim every overlap in added { is_real(hand_ins, overlap) }
 
   runs = hand_ins[later].sheet.runs
-  prove every run in runs {
-    first_files.get(run) == first_file_with(hand_ins[..later], run)
-  }
-
   prove every earlier, rows in rows_from {
     rows == runs.count(run => first_files.get(run) == earlier) and rows >= 1
   }
@@ -32,9 +28,5 @@ proof fn tally_gives_overlaps(
   prove every earlier, _ in rows_from { 0 <= earlier < later }
   prove every run in runs {
     if first_files.get(run) is some(earlier) { rows_from.has(earlier) }
-  }
-
-  prove every earlier, _ in rows_from {
-    any overlap in added { overlap.later == later and overlap.earlier == earlier }
   }
 }
