@@ -1,7 +1,13 @@
 # Notes
 
 ## Open questions about the spec
-None.
+- **Which separators cut a quoted cell of several lines into pieces?** Only the file's own, so a note
+  with the line `1,2,3` is read in a file of semicolons. The alternative is all four, which would
+  also catch a hidden row that was typed with the wrong one, and would refuse more real notes.
+- **Should a quoted cell of several lines be refused if its only numbers are mistyped?** Under
+  `size,processors,note,seconds`, the rows `1000,2,",70s` and `1000 4,",40` are read as 40 s on 2
+  processors. That goes against the aim of rules 3 and 5, but the cell can't be told from a note such
+  as "reran at 5 pm", which has to be read. So it's read, and README.md says so.
 
 ## Rules that must always hold
 1. My runs are only compared with my own runs of the same experiment: exactly the same total size,
@@ -54,9 +60,8 @@ None.
   Decimals need a point.
 - A row with nothing but spaces and separators is skipped, even above the header. Any other with too
   few or too many cells is refused.
-- In a quoted cell or heading, a lone CR is a line break too, and only the file's own separator cuts
-  it into pieces. A piece could be a size, count or time if it's a number in either range below, even
-  in a doubtful form, so `0` and `70s` couldn't.
+- In a quoted cell or heading, a lone CR is a line break too. A piece of one could be a size, count
+  or time if it's a number in either range below, even in a doubtful form, so `0` and `70s` couldn't.
 - A student or `--by` cell is refused if it's blank or a ditto mark: a quote of any kind, with no
   letter or digit. Anything else is a name, even `-` or `same`.
 - A likely student column's values are compared as names are, so `Ada` and `ada` are two, and a ditto
@@ -68,7 +73,8 @@ None.
 - A bad row or a refused file stops the command before any chart is saved.
 - Efficiency is shown rounded down, so a count that missed the target never seems to reach it.
 - A count meets the target if its median does. If the slowest repeat at the recommended count
-  doesn't, the report and the experiment's own chart say so, and so does a class table.
+  doesn't, the report and the experiment's own chart say so, and so does a class table. The same
+  goes for a miss against the baseline's fastest repeat. Both are of the count within any limit.
 - Of the counts that meet the target and are within any limit, the one with the greatest speedup is
   recommended, and the smallest of those on a tie.
 - If no larger count is both faster and on target, the baseline is recommended, and called that.

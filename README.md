@@ -167,6 +167,9 @@ take every row as a real run, so a row that's given twice, as in a copy of a fil
 
 **Sorting the runs**
 - Joining files loses no run, and changes no run's size, count, time, `--by` values or named student.
+- A named student's run that an earlier file has too is always found, and put down to the first such
+  file. No other pair of files is named, and each pair's number of rows is exact. The lines' order,
+  and printing them, are only tested.
 - A file with no `student` column counts as a student of its own, even if another has the same name.
 - Runs are pooled as repeats only if their student, `--by` values, size and count are all equal.
   Each run is in exactly one pool.
@@ -190,6 +193,9 @@ take every row as a real run, so a row that's given twice, as in a copy of a fil
   less. In weak scaling that's the scaled speedup, so a smaller count may take less time.
 - It's never over the limit. There's no recommendation just when every count that was run is over it.
 - If the count that's best without a limit is within the limit, it's the one recommended.
+- It's doubted just when it's above the baseline and its median would miss the target against any of
+  the baseline's repeats. The sentence is then among those that the report and the chart are given.
+  Its wording and place, and the note in a class row, are only tested.
 - Choosing it leaves the experiment's runs alone, and gives the same serial share and range whatever
   the limit. That the limit changes no figure anywhere else in the command is only tested.
 

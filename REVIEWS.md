@@ -1,5 +1,7 @@
 # Reviews
 
+Gaps 1, 2, 6, 8, 9 and 10 below have since been decided, and README.md has their rules.
+
 ## 2027-01-07, at 9fe1ee3 (after `--limit`)
 
 **No bug found.**
