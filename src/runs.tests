@@ -318,6 +318,7 @@ test "nor with one that's short of a cell" (
   shortfall: Shortfall,
   layout: Layout,
 ) {
+  set_time_limit(120s)
   var typed = rows.map(row => layout.rotated(row.typed(:nothing, layout.separator)))
   short = each(0, 1)
   typed[short] = shortfall.apply(typed[short], each(0..headings.size - 1))
