@@ -1,6 +1,6 @@
 // Charts a class's files one after another, into one folder.
-import server/scenarios { read_file, run_command, write_file }
-import ./main
+import server/scenarios { run_command, write_file }
+import ./tool { chart_paths, saved_chart, with_tool }
 
 table Student | name: Str      | spelled: Str {
   ada         | "Ada"          | "ada"
@@ -43,7 +43,7 @@ fn HandIn.baseline_seconds(self) -> Int { 10 + Int(@student) }
 
 test "each student's report still points to their own charts at the end" (class: Class)
     with scenarios {
-  scenarios.run(main.main, autostart: false, () => {
+  with_tool([], () => {
     reports = class.map(hand_in => {
       write_file(hand_in.path(), hand_in.contents())
       run_command(
@@ -52,9 +52,9 @@ test "each student's report still points to their own charts at the end" (class:
     })
 
     for at, hand_in in class {
-      paths = reports[at].lines().filter_map(line => Text(try line.strip_prefix("Chart: ")))
+      paths = chart_paths(reports[at])
       for path in paths {
-        expect (read_file(path) else "").contains("median {hand_in.baseline_seconds()} s")
+        expect saved_chart(path).contains("median {hand_in.baseline_seconds()} s")
       }
 
       start =

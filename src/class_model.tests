@@ -1,8 +1,8 @@
 // Compares a class's report with a slow model of the ticket. The model gives each student's runs to
 // the command alone, and takes every figure from that report, which model.tests checks.
-import server/scenarios { read_file, run_command, write_file }
-import ./main
+import server/scenarios { run_command, write_file }
 import ./plot_reader { Plot }
+import ./tool { has_line, saved_chart, with_tool }
 
 table Source  | path: Str     | short_name: Str | has_column: Bool {
   ada_monday  | "monday.csv"  | "Ada"           | true
@@ -159,8 +159,8 @@ fn check_table(section: Str, members: [Own], goal: Goal, limit: Count?) {
   expect section.lines().map(line => line.words().list().join(" "))
     == expected + warnings + ["Chart: {path}"]
 
-  chart = read_file(path) else panic("no chart was saved")
-  expect (heading + warnings).all(line => chart.contains(">{line}</text>"))
+  chart = saved_chart(path)
+  expect (heading + warnings).all(line => has_line(chart, line))
   expect chart.count("<g id=") == rows.size
   for at, own in rows {
     own.check_plot(Plot(chart, "row-{at + 1}"), Plot(chart, "row-1"), goal)
@@ -187,7 +187,7 @@ fn without_chart(section: Str) -> Text { section.cut_text("Chart: ").0 }
 fn expect_own_reports(class: Class, goal: Goal, limit: Count?) {
   var options: Text = "--by machine -e {goal}"
   if limit is some(most) { options.add(" --limit {most}") }
-  scenarios.run(main.main, autostart: false, () => {
+  with_tool([], () => {
     var owns = List<Own>(), left_over = List<Text>()
     for student in Set.of(class.map(sweep => student_of(sweep.source, class))).keys().sorted() {
       sweeps = class.filter(sweep => student_of(sweep.source, class) == student)

@@ -1,5 +1,6 @@
 // These tests run the real main on a simulated machine.
 import server/scenarios { CommandResult, read_file, run_command, start_command, write_file }
+import ./tool { chart_paths, saved_chart, with_tool }
 
 const sample = """
   student,size,processors,seconds,notes
@@ -14,22 +15,20 @@ const sample = """
 
 const sample_report: Str = embed "../test/sample_report.txt"
 
-fn with_tool(scene: fn()) {
-  scenarios.run(main, autostart: false, files: [("runs.csv", sample)], scene)
-}
+const sample_file: List<(Str, Str)> = [("runs.csv", sample)]
 
 test "reads a file or standard input" with scenarios {
-  with_tool(() => {
+  with_tool(sample_file, () => {
     expect run_command("runs.csv") == CommandResult { stdout: sample_report }
     expect run_command("-", input: sample) == run_command("runs.csv")
   })
 }
 
 test "saves a chart for each experiment, in the chosen folder" with scenarios {
-  with_tool(() => {
+  with_tool(sample_file, () => {
     expect run_command("runs.csv -o day/2").stdout.contains("Chart: day/2/ada-weak-100.svg\n")
-    expect (read_file("day/2/ada-strong-100.svg") else "").contains("Ada: Strong scaling")
-    expect (read_file("day/2/ada-weak-100.svg") else "").contains("Ada: Weak scaling")
+    expect saved_chart("day/2/ada-strong-100.svg").contains("Ada: Strong scaling")
+    expect saved_chart("day/2/ada-weak-100.svg").contains("Ada: Weak scaling")
     expect read_file("plots/ada-weak-100.svg") is none
   })
 }
@@ -37,38 +36,38 @@ test "saves a chart for each experiment, in the chosen folder" with scenarios {
 test "students whose names are spelled alike each keep their own chart" with scenarios {
   students = ["ADA", "Ada", "ada", "ada!"]
   rows = students.map(student => "{student},8,1,10\n{student},8,2,6\n").join("")
-  with_tool(() => {
+  with_tool([], () => {
     report = run_command("-", input: "student,size,processors,seconds\n{rows}").stdout
     paths = ["", "_2", "_3", "_4"].map(ending => "plots/ada-strong-8{ending}.svg")
-    expect report.lines().filter_map(line => Text(try line.strip_prefix("Chart: "))) == paths
+    expect chart_paths(report) == paths
     for at, student in students {
-      expect (read_file(paths[at]) else "").contains("<title>{student}: Strong scaling")
+      expect saved_chart(paths[at]).contains("<title>{student}: Strong scaling")
     }
   })
 }
 
 test "Bo's file doesn't replace the chart of Ada's" with scenarios {
-  with_tool(() => {
+  with_tool([], () => {
     write_file("ada.csv", "size,processors,seconds\n8,1,10\n8,2,6\n")
     write_file("bo.csv", "size,processors,seconds\n8,1,70\n8,2,60\n")
-    path = run_command("ada.csv").stdout.cut_text("Chart: ").1 else panic("there's no chart")
+    path = chart_paths(run_command("ada.csv").stdout)[0]
     expect run_command("bo.csv").exit_code == 0
-    expect (read_file(path.trim()) else "").contains("median 10 s")
+    expect saved_chart(path).contains("median 10 s")
   })
 }
 
 test "a chart replaces an earlier one of the same name, and other files stay" with scenarios {
-  with_tool(() => {
+  with_tool(sample_file, () => {
     write_file("plots/ada-strong-100.svg", "stale")
     write_file("plots/bob-strong-100.svg", "kept")
     expect run_command("runs.csv") == CommandResult { stdout: sample_report }
-    expect (read_file("plots/ada-strong-100.svg") else "").contains("Ada: Strong scaling")
+    expect saved_chart("plots/ada-strong-100.svg").contains("Ada: Strong scaling")
     expect read_file("plots/bob-strong-100.svg") == "kept"
   })
 }
 
 test "a bad row at the end stops the command before any chart is saved" with scenarios {
-  with_tool(() => {
+  with_tool([], () => {
     expect run_command("-", input: "{sample}\nZoe,100,2,soon,\n") == CommandResult {
       exit_code: 1,
       stderr: "speedup: line 9: seconds must be a number from 1e-9 to 9.2e9, but is \"soon\"\n",
@@ -79,7 +78,7 @@ test "a bad row at the end stops the command before any chart is saved" with sce
 }
 
 test "a chart that can't be saved is a failure, and the input is never replaced" with scenarios {
-  with_tool(() => {
+  with_tool(sample_file, () => {
     expect run_command("runs.csv -o runs.csv").exit_code == 3
     write_file("ada-strong-100.svg", sample)
     expect run_command("ada-strong-100.svg -o .") == CommandResult {
@@ -92,7 +91,7 @@ test "a chart that can't be saved is a failure, and the input is never replaced"
 }
 
 test "the target is a percentage that the user chooses" with scenarios {
-  with_tool(() => {
+  with_tool(sample_file, () => {
     expect run_command("runs.csv -e 62.5").stdout
       .contains("Use 4 processors: speedup 2.50 at 62.5%")
     expect run_command("runs.csv --efficiency 0.8") == CommandResult {
@@ -103,7 +102,7 @@ test "the target is a percentage that the user chooses" with scenarios {
 }
 
 test "runs that make no experiment are listed, and that's a failure" with scenarios {
-  with_tool(() => {
+  with_tool([], () => {
     outcome = run_command("-", input: "size,processors,seconds\n100,1,5\n150,2,4\n")
     expect outcome.stdout.ends_with(
       "size 100 on 1 processor, 1 run\n  size 150 on 2 processors, 1 run\n"
@@ -117,7 +116,7 @@ test "nothing in the file can control the terminal" with scenarios {
   clear = "\u{1b}[2J"
   input =
     "student,size,processors,seconds,x{clear}\nA{clear},8,1,2,\nA{clear},8,2,1,\nB{clear},8,1,2,\n"
-  with_tool(() => {
+  with_tool([], () => {
     report = run_command("-", input: input).stdout
     expect report.count("\u{fffd}") == 3 and not report.has('\u{1b}')
     refusal = run_command("-", input: "{input}C,8,1,{clear},\n").stderr
@@ -126,7 +125,7 @@ test "nothing in the file can control the terminal" with scenarios {
 }
 
 test "says what's wrong with the input" with scenarios {
-  with_tool(() => {
+  with_tool(sample_file, () => {
     expect run_command("x")
       == CommandResult { exit_code: 2, stderr: "speedup: \"x\": no such file or folder\n" }
     expect run_command("-", input: [0xff])
@@ -139,7 +138,7 @@ test "says what's wrong with the input" with scenarios {
 }
 
 test "a file that isn't UTF-8 is refused with its line" with scenarios {
-  with_tool(() => {
+  with_tool([], () => {
     expect run_command("-", input: concat([sample, "\nZo", [0xeb], ",100,2,5,\n"]))
       == CommandResult { exit_code: 1, stderr: "speedup: line 9: the file isn't UTF-8 text\n" }
   })
@@ -151,7 +150,7 @@ test "a size that a spreadsheet may have reformatted is a bad row" with scenario
     ("size;processors;seconds\n500;1;50\n1.000;2;52\n", "1.000"),
   )
 
-  with_tool(() => {
+  with_tool([], () => {
     expect run_command("-", input: input) == CommandResult {
       exit_code: 1,
       stderr: "speedup: line 3: size must be written in full, but is \"{size}\"\n",
@@ -165,7 +164,7 @@ test "so is such a count" with scenarios {
     ("size;processors;seconds\n8000000;500;190\n8000000;1.000;100\n8000000;2.000;52\n", "1.000"),
   )
 
-  with_tool(() => {
+  with_tool([], () => {
     expect run_command("-", input: input) == CommandResult {
       exit_code: 1,
       stderr: "speedup: line 3: processors must be written in full, but is \"{count}\"\n",
@@ -175,7 +174,7 @@ test "so is such a count" with scenarios {
 
 test "a class whose names are under another heading is refused, and not pooled" with scenarios {
   rows = "Ada,1000,1,100\nAda,1000,2,70\nBo,1000,1,60\nBo,1000,4,24\n"
-  with_tool(() => {
+  with_tool([], () => {
     expect run_command("-", input: "Student Name,size,processors,seconds\n{rows}")
       == CommandResult {
         exit_code: 1,
@@ -192,7 +191,7 @@ test "stray quotes can't hide rows that are short of a cell" with scenarios {
     ("size,processors,note,seconds\n1000,1,,100\n1000,2,\",70\n1000 4,\",40\n", 3),
   )
 
-  with_tool(() => {
+  with_tool([], () => {
     outcome = run_command("-", input: input)
     expect outcome.exit_code == 1 and outcome.stdout == ""
     expect outcome.stderr.starts_with("speedup: line {line}: a quote takes in the runs")
@@ -200,7 +199,7 @@ test "stray quotes can't hide rows that are short of a cell" with scenarios {
 }
 
 test "a reader that goes away ends the tool with 141" with scenarios {
-  with_tool(() => {
+  with_tool(sample_file, () => {
     process = start_command("runs.csv")
     process.close_output()
     expect process.wait_for_exit(1m) == 141

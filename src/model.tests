@@ -1,7 +1,7 @@
 // Compares the whole command with a slow model of the spec, which uses none of the program's code.
 import server/scenarios { read_file, run_command }
-import ./main
 import ./plot_reader { Element, Plot }
+import ./tool { chart_paths, has_line, saved_chart, with_tool }
 
 // There are few values, so that runs often repeat and experiments often overlap. Two of the series
 // differ only in case, and two only in the machine.
@@ -207,9 +207,7 @@ fn percentages(sentence: Str) -> List<F64> {
 
 // The file has to be this experiment's, and to say what the report does.
 fn Expected.check_chart(self, chart: Str, sentences: [Text]) {
-  for line in [@title()] + sentences {
-    expect chart.contains(">{line.replace("'", "&#39;")}</text>")
-  }
+  for line in [@title()] + sentences { expect has_line(chart, line) }
 
   plot = Plot(chart, "speedup")
   expect plot.count_ticks().map(tick => tick.text) == @counts().map(count => "{count}")
@@ -231,7 +229,7 @@ fn Expected.check_section(self, section: Str) {
   sentences = lines[2 + counts.size..lines.size - 1]
   @check_sentences(sentences)
   path = lines[lines.size - 1].trim_prefix("Chart: ")
-  @check_chart(read_file(path) else panic("no chart was saved"), sentences)
+  @check_chart(saved_chart(path), sentences)
 }
 
 fn left_over_line(row: Row, rows: [Row]) -> Text {
@@ -264,7 +262,7 @@ fn expect_model(rows: [Row], goal: Goal, limit: Count?) {
   }
 
   option: Text = if limit is some(most) { " --limit {most}" } else { "" }
-  scenarios.run(main.main, autostart: false, () => {
+  with_tool([], () => {
     outcome = run_command("- -e {goal} --by machine{option}", input: file_of(rows))
     expect outcome.exit_code == if expected.is_empty() { 1 } else { 0 }
     (charted, not_charted) = outcome.stdout.cut_text("Not charted")
@@ -313,15 +311,15 @@ test "a limit changes only the advice, and nothing if that's within it" (
   goal: Goal,
   limit: Count,
 ) with scenarios {
-  scenarios.run(main.main, autostart: false, files: [("runs.csv", file_of(rows))], () => {
+  with_tool([("runs.csv", file_of(rows))], () => {
     plain = run_command("runs.csv -e {goal}").stdout.split_text("\n\n").map(part => Text(part))
-    paths = plain.map(section => section.cut_text("Chart: ").1.map(path => Text(path.trim())))
+    paths = plain.map(section => chart_paths(section).first())
     plain_charts = paths.map(path => read_file(try path))
     limited = run_command("runs.csv -e {goal} --limit {limit}").stdout
     expect without_advice(limited) == without_advice(plain.join("\n\n"))
     for at, section in limited.split_text("\n\n").list() {
       plain_chart = plain_charts[at] else continue
-      chart = read_file(paths[at] else never) else panic("no chart was saved")
+      chart = saved_chart(paths[at] else never)
       best = (plain[at].cut_text("\nUse ").1 else never).cut(' ').0.to_int() else never
       if best <= limit { expect section == plain[at] and chart == plain_chart }
       for id in ["speedup", "efficiency"] {

@@ -1,13 +1,8 @@
 // Runs the command on several files at once.
 import server/scenarios { CommandResult, read_file, run_command, write_file }
-import ./main
+import ./tool { saved_chart, with_tool }
 
 const two_counts = "size,processors,seconds\n1000,1,100\n1000,2,52\n"
-
-fn with_files(files: [(Str, Str)], scene: fn()) {
-  contents = files.map(((path, text)) => (path, text.bytes))
-  scenarios.run(main.main, autostart: false, files: contents, scene)
-}
 
 test "files with their own layouts are one set of runs" with scenarios {
   files = [
@@ -40,9 +35,9 @@ test "files with their own layouts are one set of runs" with scenarios {
     in/bo.csv: Ignored columns: host. To keep runs apart by one, pass --by COLUMN.
 
     """
-  with_files(files, () => {
+  with_tool(files, () => {
     expect run_command("in/bo.csv monday.csv tuesday.csv") == CommandResult { stdout: report }
-    expect (read_file("plots/bo-strong-1000.svg") else "").contains("<title>bo: Strong scaling")
+    expect saved_chart("plots/bo-strong-1000.svg").contains("<title>bo: Strong scaling")
   })
 }
 
@@ -71,7 +66,7 @@ test "students who'd be called alike go by their paths, and aren't pooled" with 
       bo/runs.csv: size 1,000 on 4 processors, 1 run
 
     """
-  with_files(files, () => {
+  with_tool(files, () => {
     expect run_command("ada/runs.csv bo/runs.csv Cy.csv class.csv")
       == CommandResult { stdout: report }
   })
@@ -84,7 +79,7 @@ test "ignored columns are listed in the files' order, with no blank line between
     ("a\u{1b}.csv", "size,processors,seconds,day,note\n8,1,10,,\n8,2,6,,\n"),
   ]
 
-  with_files(files, () => {
+  with_tool(files, () => {
     report = run_command("zoe.csv bo.csv 'a\u{1b}.csv'").stdout
     expect report.split_text("\n\n").last() == """
       zoe.csv: Ignored columns: host. To keep runs apart by one, pass --by COLUMN.
@@ -97,11 +92,11 @@ test "ignored columns are listed in the files' order, with no blank line between
 
 test "files whose names are spelled alike each keep their own chart" with scenarios {
   files = [("Ada.csv", two_counts), ("in/ada.csv", two_counts)]
-  with_files(files, () => {
+  with_tool(files, () => {
     expect run_command("in/ada.csv Ada.csv -", input: two_counts).exit_code == 0
     charts = [("-", "strong-1000"), ("Ada", "ada-strong-1000"), ("ada", "ada-strong-1000_2")]
     for (student, name) in charts {
-      expect (read_file("plots/{name}.svg") else "").contains("<title>{student}: Strong scaling")
+      expect saved_chart("plots/{name}.svg").contains("<title>{student}: Strong scaling")
     }
   })
 }
@@ -109,7 +104,7 @@ test "files whose names are spelled alike each keep their own chart" with scenar
 test "a chart replaces none of the inputs" with scenarios {
   files = [("ada.csv", two_counts), ("plots/ada-strong-1000.svg", two_counts)]
   command = each("ada.csv plots/ada-strong-1000.svg", "plots/ada-strong-1000.svg ada.csv")
-  with_files(files, () => {
+  with_tool(files, () => {
     expect run_command(command) == CommandResult {
       exit_code: 3,
       stderr: "speedup: plots/ada-strong-1000.svg: the chart ada-strong-1000.svg would replace the input\n",
@@ -128,7 +123,7 @@ test "every refused file's first fault is reported, and nothing is saved" with s
 
   bo = "speedup: bo.csv: line 2: seconds must be a number from 1e-9 to 9.2e9, but is \"oops\"\n"
   cy = "speedup: cy.csv: line 3: size must be written in full, but is \"1.000\"\n"
-  with_files(files, () => {
+  with_tool(files, () => {
     expect run_command("ada.csv bo.csv cy.csv") == CommandResult { exit_code: 1, stderr: bo + cy }
     expect run_command("cy.csv - ada.csv", input: [0xff]) == CommandResult {
       exit_code: 1,
@@ -147,7 +142,7 @@ test "every refused file's first fault is reported, and nothing is saved" with s
 test "a file that's given twice is refused, and a copy isn't" with scenarios {
   runs = "student,size,processors,seconds\nAda,1000,1,100\nAda,1000,2,52\n"
   (first, second) = each(("ada.csv", "./ada.csv"), ("ada.csv", "ada.csv"), ("-", "-"))
-  with_files([("ada.csv", runs), ("copy.csv", runs)], () => {
+  with_tool([("ada.csv", runs), ("copy.csv", runs)], () => {
     expect run_command("{first} copy.csv {second}", input: runs) == CommandResult {
       exit_code: 2,
       stderr: "speedup: {second}: the same file is given twice, first as {first}\n",
@@ -192,7 +187,7 @@ test "runs that are handed in again are counted again, and that's said" with sce
     Check all.csv: runs that are also in new.csv are counted again (1 of 4).
 
     """
-  with_files(files, () => {
+  with_tool(files, () => {
     expect run_command("old.csv new.csv all.csv Cy.csv --summary")
       == CommandResult { stdout: summary }
     report = run_command("old.csv new.csv").stdout
@@ -257,7 +252,7 @@ test "every named student's run that an earlier file has is owned up to, and no 
   var command = paths[..files.size].join(" ")
   if is_by_machine { command.add(" --by machine") }
   if is_summary { command.add(" --summary") }
-  with_files([], () => {
+  with_tool([], () => {
     for at, file in files { write_file(paths[at], file.text()) }
     report = run_command(command).stdout
     expect report.count("counted again") == expected.count("\n")
@@ -267,7 +262,7 @@ test "every named student's run that an earlier file has is owned up to, and no 
 
 test "the paths in that paragraph can't control the terminal" with scenarios {
   runs = "student,size,processors,seconds\nAda,1000,1,100\nAda,1000,2,52\n"
-  with_files([("a\u{1b}.csv", runs), ("b\n.csv", runs)], () => {
+  with_tool([("a\u{1b}.csv", runs), ("b\n.csv", runs)], () => {
     expect run_command("'a\u{1b}.csv' 'b\n.csv' -", input: runs).stdout.ends_with("""
 
       Check b\u{fffd}.csv: runs that are also in a\u{fffd}.csv are counted again (2 of 2).

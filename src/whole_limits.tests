@@ -1,6 +1,6 @@
 // The owner's examples of --limit, with every word of their reports, and its odd cases.
-import server/scenarios { CommandResult, read_file, run_command }
-import ./main
+import server/scenarios { read_file, run_command }
+import ./tool { expect_report, with_tool }
 
 const ada = """
   size,processors,seconds
@@ -52,34 +52,16 @@ const eve = """
 
   """
 
-fn with_tool(scene: fn()) {
-  files: List<(Str, [u8])> = [
-    ("ada.csv", ada),
-    ("bo.csv", bo),
-    ("eve.csv", eve),
-    ("Ada.csv", ada),
-    ("Bo.csv", bo),
-    ("Cy.csv", cy),
-    ("Di.csv", di),
-    ("from-4.csv", "size,processors,seconds\n1000,4,50\n1000,8,26\n1000,16,20\n"),
-  ]
-
-  scenarios.run(main.main, autostart: false, files: files, scene)
-}
-
-// The chart has to have each of the report's sentences.
-fn expect_report(command: Str, report: Str) {
-  with_tool(() => {
-    expect run_command(command) == CommandResult { stdout: report }
-    path = report.cut_text("Chart: ").1 else panic("a report names its chart")
-    chart = read_file(path.trim()) else panic("no chart was saved")
-    for sentence in report.lines().filter(line => line.ends_with(".")) {
-      // A class chart has no serial share to remind anyone about.
-      if command.contains("--summary") and sentence.starts_with("Weak scaling shows") { continue }
-      expect chart.contains(">{sentence.replace("'", "&#39;")}</text>")
-    }
-  })
-}
+const files: List<(Str, Str)> = [
+  ("ada.csv", ada),
+  ("bo.csv", bo),
+  ("eve.csv", eve),
+  ("Ada.csv", ada),
+  ("Bo.csv", bo),
+  ("Cy.csv", cy),
+  ("Di.csv", di),
+  ("from-4.csv", "size,processors,seconds\n1000,4,50\n1000,8,26\n1000,16,20\n"),
+]
 
 test "a recommendation that's over the limit is brought down" with scenarios {
   report = """
@@ -98,7 +80,7 @@ test "a recommendation that's over the limit is brought down" with scenarios {
     Chart: plots/bo-strong-1000.svg
 
     """
-  expect_report("bo.csv --limit 4", report)
+  with_tool(files, () => expect_report("bo.csv --limit 4", report))
 }
 
 test "one that's on the limit stays as it is" with scenarios {
@@ -119,7 +101,7 @@ test "one that's on the limit stays as it is" with scenarios {
     Chart: plots/bo-strong-1000.svg
 
     """
-  expect_report("bo.csv --limit 8", report)
+  with_tool(files, () => expect_report("bo.csv --limit 8", report))
 }
 
 test "one that's brought down to the baseline has its figures" with scenarios {
@@ -139,7 +121,7 @@ test "one that's brought down to the baseline has its figures" with scenarios {
     Chart: plots/ada-strong-1000.svg
 
     """
-  expect_report("ada.csv --limit 1", report)
+  with_tool(files, () => expect_report("ada.csv --limit 1", report))
 }
 
 test "the slowest repeat is the new count's, and a count over the limit is still questioned"
@@ -163,7 +145,7 @@ test "the slowest repeat is the new count's, and a count over the limit is still
     Chart: plots/eve-weak-500.svg
 
     """
-  expect_report("eve.csv -e 75 --limit 4", report)
+  with_tool(files, () => expect_report("eve.csv -e 75 --limit 4", report))
 }
 
 test "a class table's rows have the new counts' figures, and go by them" with scenarios {
@@ -178,7 +160,7 @@ test "a class table's rows have the new counts' figures, and go by them" with sc
     Chart: plots/class-strong-1000-from-1.svg
 
     """
-  expect_report("Ada.csv Bo.csv Cy.csv Di.csv --summary --limit 4", report)
+  with_tool(files, () => expect_report("Ada.csv Bo.csv Cy.csv Di.csv --summary --limit 4", report))
 }
 
 test "a row's note on the limit stands between its others" with scenarios {
@@ -192,12 +174,12 @@ test "a row's note on the limit stands between its others" with scenarios {
     Chart: plots/class-weak-500-from-2.svg
 
     """
-  expect_report("eve.csv --summary -e 75 --limit 4", report)
+  with_tool(files, () => expect_report("eve.csv --summary -e 75 --limit 4", report))
 }
 
 test "a limit that isn't a whole number from 1 up is a wrong option" with scenarios {
   limit = each("0", "2.5", "-4", "four", "''", "1e3", "")
-  with_tool(() => {
+  with_tool(files, () => {
     outcome = run_command("ada.csv --limit {limit}")
     expect outcome.exit_code == 2 and outcome.stdout == "" and outcome.stderr.contains("--limit")
     expect read_file("plots/ada-strong-1000.svg") is none
@@ -220,7 +202,7 @@ test "if every count is over the limit, there's no count to use" with scenarios 
     Chart: plots/from-4-strong-1000.svg
 
     """
-  expect_report("from-4.csv --limit 3", report)
+  with_tool(files, () => expect_report("from-4.csv --limit 3", report))
 }
 
 test "such an experiment keeps its row in a class table" with scenarios {
@@ -233,5 +215,5 @@ test "such an experiment keeps its row in a class table" with scenarios {
     Chart: plots/class-strong-1000-from-4.svg
 
     """
-  expect_report("from-4.csv --summary --limit 3", report)
+  with_tool(files, () => expect_report("from-4.csv --summary --limit 3", report))
 }

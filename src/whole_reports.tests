@@ -1,21 +1,6 @@
 // The owner's examples, with every word of their reports.
-import server/scenarios { CommandResult, read_file, run_command }
-import ./main
-
-// `file` is a path, or - for standard input. The chart has to have each of the report's sentences.
-fn expect_report(file: Str, runs: Str, report: Str) {
-  scenarios.run(main.main, autostart: false, files: [(file, runs)], () => {
-    input = if file == "-" { runs } else { "" }
-    expect run_command("'{file}'", input: input) == CommandResult { stdout: report }
-    for section in report.split_text("\n\n") {
-      path = section.cut_text("Chart: ").1 else panic("a section names its chart")
-      chart = read_file(path.trim()) else panic("no chart was saved")
-      for sentence in section.lines().filter(line => line.ends_with(".")) {
-        expect chart.contains(">{sentence.replace("'", "&#39;")}</text>")
-      }
-    }
-  })
-}
+import server/scenarios
+import ./tool { expect_report, with_tool }
 
 test "weak scaling says which serial work it can show" with scenarios {
   runs = """
@@ -43,7 +28,7 @@ test "weak scaling says which serial work it can show" with scenarios {
     Chart: plots/weak-1000.svg
 
     """
-  expect_report("-", runs, report)
+  with_tool([], () => expect_report("-", report, input: runs))
 }
 
 test "a crashed run that gets its count recommended is questioned" with scenarios {
@@ -74,7 +59,7 @@ test "a crashed run that gets its count recommended is questioned" with scenario
     Chart: plots/strong-1000.svg
 
     """
-  expect_report("-", runs, report)
+  with_tool([], () => expect_report("-", report, input: runs))
 }
 
 test "so is one crashed repeat" with scenarios {
@@ -111,7 +96,7 @@ test "so is one crashed repeat" with scenarios {
     Chart: plots/strong-1000.svg
 
     """
-  expect_report("-", runs, report)
+  with_tool([], () => expect_report("-", report, input: runs))
 }
 
 test "the baseline can be questioned, and exactly 200% isn't" with scenarios {
@@ -150,7 +135,7 @@ test "the baseline can be questioned, and exactly 200% isn't" with scenarios {
     Chart: plots/bo-strong-1000.svg
 
     """
-  expect_report("class.csv", runs, report)
+  with_tool([("class.csv", runs)], () => expect_report("class.csv", report))
 }
 
 test "a size that has all its digits is read, however it's written" with scenarios {
@@ -174,7 +159,7 @@ test "a size that has all its digits is read, however it's written" with scenari
     Chart: plots/strong-1000.svg
 
     """
-  expect_report("-", runs, report)
+  with_tool([], () => expect_report("-", report, input: runs))
 }
 
 test "a file with no student column gives its name to its charts" with scenarios {
@@ -202,7 +187,10 @@ test "a file with no student column gives its name to its charts" with scenarios
     Chart: plots/ada-lovelace-strong-1000.svg
 
     """
-  expect_report("week 1/Ada Lovelace.csv", runs, report)
+  with_tool(
+    [("week 1/Ada Lovelace.csv", runs)],
+    () => expect_report("'week 1/Ada Lovelace.csv'", report),
+  )
 }
 
 test "advice that rests on a slow baseline repeat is doubted" with scenarios {
@@ -230,5 +218,5 @@ test "advice that rests on a slow baseline repeat is doubted" with scenarios {
     Chart: plots/di-strong-1000.svg
 
     """
-  expect_report("di.csv", runs, report)
+  with_tool([("di.csv", runs)], () => expect_report("di.csv", report))
 }

@@ -1,20 +1,6 @@
 // The owner's examples of class summaries, with every word of their reports.
 import server/scenarios { CommandResult, read_file, run_command, write_file }
-import ./main
-
-fn with_tool(scene: fn()) { scenarios.run(main.main, autostart: false, scene) }
-
-// Each table's chart has to have its heading and its warnings.
-fn expect_summary(command: Str, report: Str) {
-  expect run_command(command) == CommandResult { stdout: report }
-  for section in report.split_text("\n\n") {
-    path = section.cut_text("Chart: ").1 else continue
-    chart = read_file(path.trim()) else panic("no chart was saved")
-    for at, line in section.lines() {
-      if at < 2 or line.contains(": Check ") { expect chart.contains(">{line}</text>") }
-    }
-  }
-}
+import ./tool { expect_report, saved_chart, with_tool }
 
 test "students share a table only if they have the same baseline" with scenarios {
   class = """
@@ -57,9 +43,8 @@ test "students share a table only if they have the same baseline" with scenarios
     Chart: plots/class-strong-1000-from-2.svg
 
     """
-  with_tool(() => {
-    write_file("class.csv", class)
-    expect_summary("class.csv --summary", report)
+  with_tool([("class.csv", class)], () => {
+    expect_report("class.csv --summary", report)
     expect read_file("plots/ada-strong-1000.svg") is none
   })
 }
@@ -96,10 +81,8 @@ test "a student with a questioned run comes last, and a left-over run is listed"
       bo: size 777 on 3 processors, 1 run
 
     """
-  with_tool(() => {
-    write_file("in/ada.csv", ada)
-    write_file("in/bo.csv", bo)
-    expect_summary("in/ada.csv in/bo.csv --summary", report)
+  with_tool([("in/ada.csv", ada), ("in/bo.csv", bo)], () => {
+    expect_report("in/ada.csv in/bo.csv --summary", report)
   })
 }
 
@@ -141,15 +124,14 @@ test "--by values begin the title, and a weak table with a share has the reminde
     Chart: plots/class-machine-x-weak-1000-from-1.svg
 
     """
-  with_tool(() => {
-    write_file("class.csv", class)
-    expect_summary("class.csv --summary --by machine -e 70", report)
+  with_tool([("class.csv", class)], () => {
+    expect_report("class.csv --summary --by machine -e 70", report)
   })
 }
 
 test "standard input's student is called -, and nothing to compare is still a failure"
     with scenarios {
-  with_tool(() => {
+  with_tool([], () => {
     outcome = run_command("- --summary", input: "size,processors,seconds\n1000,1,100\n1000,1,101\n")
     expect outcome == CommandResult {
       exit_code: 1,
@@ -160,8 +142,7 @@ test "standard input's student is called -, and nothing to compare is still a fa
 }
 
 test "with one file, messages don't begin with its path" with scenarios {
-  with_tool(() => {
-    write_file("ada.csv", "size,processors,seconds,host\n8,1,10,x\n8,2,6,x\n")
+  with_tool([("ada.csv", "size,processors,seconds,host\n8,1,10,x\n8,2,6,x\n")], () => {
     expect run_command("ada.csv --summary").stdout.contains(".svg\n\nIgnored columns: host.")
     expect run_command("- --summary", input: "size,processors,seconds\n8,1,\n").stderr
       .starts_with("speedup: line 2: ")
@@ -171,11 +152,11 @@ test "with one file, messages don't begin with its path" with scenarios {
 test "a class chart replaces neither another nor an input" with scenarios {
   runs = "machine,size,processors,seconds\nX,8,1,10\nX,8,2,6\nx,8,1,10\nx,8,2,6\n"
   second = "plots/class-machine-x-strong-8-from-1_2.svg"
-  with_tool(() => {
+  with_tool([], () => {
     expect run_command("- --summary --by machine", input: runs).stdout
       .ends_with("Chart: {second}\n")
-    expect (read_file(second.replace("_2", "")) else "").contains("<title>machine X: ")
-    expect (read_file(second) else "").contains("<title>machine x: ")
+    expect saved_chart(second.replace("_2", "")).contains("<title>machine X: ")
+    expect saved_chart(second).contains("<title>machine x: ")
 
     write_file(second, runs)
     expect run_command("{second} --summary --by machine").exit_code == 3
@@ -184,8 +165,7 @@ test "a class chart replaces neither another nor an input" with scenarios {
 }
 
 test "no name in a summary can control the terminal" with scenarios {
-  with_tool(() => {
-    write_file("a\u{1b}.csv", "size,processors,seconds\n8,1,10\n8,2,1\n")
+  with_tool([("a\u{1b}.csv", "size,processors,seconds\n8,1,10\n8,2,1\n")], () => {
     report = run_command("'a\u{1b}.csv' --summary").stdout
     expect report.count("a\u{fffd}") == 2 and not report.has('\u{1b}')
   })
@@ -229,8 +209,5 @@ test "a row says if its count misses against the baseline's fastest repeat" with
     Chart: plots/class-strong-1000-from-8.svg
 
     """
-  with_tool(() => {
-    write_file("class.csv", runs)
-    expect_summary("class.csv --summary --limit 6", report)
-  })
+  with_tool([("class.csv", runs)], () => { expect_report("class.csv --summary --limit 6", report) })
 }
