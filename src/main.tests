@@ -90,6 +90,21 @@ test "a chart that can't be saved is a failure, and the input is never replaced"
   })
 }
 
+test "a class chart replaces neither another nor an input" with scenarios {
+  runs = "machine,size,processors,seconds\nX,8,1,10\nX,8,2,6\nx,8,1,10\nx,8,2,6\n"
+  second = "plots/class-machine-x-strong-8-from-1_2.svg"
+  with_tool([], () => {
+    expect run_command("- --summary --by machine", input: runs).stdout
+      .ends_with("Chart: {second}\n")
+    expect saved_chart(second.replace("_2", "")).contains("<title>machine X: ")
+    expect saved_chart(second).contains("<title>machine x: ")
+
+    write_file(second, runs)
+    expect run_command("{second} --summary --by machine").exit_code == 3
+    expect read_file(second) == runs
+  })
+}
+
 test "the target is a percentage that the user chooses" with scenarios {
   with_tool(sample_file, () => {
     expect run_command("runs.csv -e 62.5").stdout
@@ -98,6 +113,15 @@ test "the target is a percentage that the user chooses" with scenarios {
       exit_code: 2,
       stderr: "speedup: --efficiency: must be a percentage from 1 to 100 (see --help)\n",
     }
+  })
+}
+
+test "a limit that isn't a whole number from 1 up is a wrong option" with scenarios {
+  limit = each("0", "2.5", "-4", "four", "''", "1e3", "")
+  with_tool(sample_file, () => {
+    outcome = run_command("runs.csv --limit {limit}")
+    expect outcome.exit_code == 2 and outcome.stdout == "" and outcome.stderr.contains("--limit")
+    expect read_file("plots/ada-strong-100.svg") is none
   })
 }
 
@@ -121,6 +145,13 @@ test "nothing in the file can control the terminal" with scenarios {
     expect report.count("\u{fffd}") == 3 and not report.has('\u{1b}')
     refusal = run_command("-", input: "{input}C,8,1,{clear},\n").stderr
     expect refusal.contains("line 5: seconds") and not refusal.has('\u{1b}')
+  })
+}
+
+test "no name in a summary can control the terminal" with scenarios {
+  with_tool([("a\u{1b}.csv", "size,processors,seconds\n8,1,10\n8,2,1\n")], () => {
+    report = run_command("'a\u{1b}.csv' --summary").stdout
+    expect report.count("a\u{fffd}") == 2 and not report.has('\u{1b}')
   })
 }
 

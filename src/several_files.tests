@@ -90,6 +90,14 @@ test "ignored columns are listed in the files' order, with no blank line between
   })
 }
 
+test "with one file, messages don't begin with its path" with scenarios {
+  with_tool([("ada.csv", "size,processors,seconds,host\n8,1,10,x\n8,2,6,x\n")], () => {
+    expect run_command("ada.csv --summary").stdout.contains(".svg\n\nIgnored columns: host.")
+    expect run_command("- --summary", input: "size,processors,seconds\n8,1,\n").stderr
+      .starts_with("speedup: line 2: ")
+  })
+}
+
 test "files whose names are spelled alike each keep their own chart" with scenarios {
   files = [("Ada.csv", two_counts), ("in/ada.csv", two_counts)]
   with_tool(files, () => {

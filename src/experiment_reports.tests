@@ -1,5 +1,6 @@
-// The owner's examples, with every word of their reports.
+// Examples of an experiment's own report, word for word.
 import server/scenarios
+import ./sample_runs { ada, sample_files }
 import ./tool { expect_report, with_tool }
 
 test "weak scaling says which serial work it can show" with scenarios {
@@ -163,14 +164,6 @@ test "a size that has all its digits is read, however it's written" with scenari
 }
 
 test "a file with no student column gives its name to its charts" with scenarios {
-  runs = """
-    size,processors,seconds
-    1000,1,102
-    1000,2,52
-    1000,4,29
-    1000,8,18.6
-
-    """
   report = """
     Strong scaling, total size 1,000
     Processors  Runs  Seconds  (range)  Speedup  (range)  Efficiency  (range)
@@ -188,7 +181,7 @@ test "a file with no student column gives its name to its charts" with scenarios
 
     """
   with_tool(
-    [("week 1/Ada Lovelace.csv", runs)],
+    [("week 1/Ada Lovelace.csv", ada)],
     () => expect_report("'week 1/Ada Lovelace.csv'", report),
   )
 }
@@ -219,4 +212,108 @@ test "advice that rests on a slow baseline repeat is doubted" with scenarios {
 
     """
   with_tool([("di.csv", runs)], () => expect_report("di.csv", report))
+}
+
+test "a recommendation that's over the limit is brought down" with scenarios {
+  report = """
+    Strong scaling, total size 1,000
+    Processors  Runs  Seconds  (range)  Speedup  (range)      Efficiency  (range)
+             1     1      200              1.00                   100.0%
+             2     1      101              1.98                    99.0%
+             4     1       52              3.85                    96.1%                 recommended
+             8     3       28  (27-33)     7.14  (6.06-7.41)       89.2%  (75.7%-92.5%)
+    Use 4 processors: speedup 3.85 at 96.1% efficiency, for a target of 80%.
+    The limit is 4. Without it, the count would be 8.
+    Baseline: 1 processor, median 200 s.
+    Serial share: 0.0% of the time on 1 processor. The model is within 0.0% of every median.
+    Shares from 0.0% to 2.4% fit about as well.
+    Model: 0 s serial and 200 s divisible at the baseline, and 1 s of communication for each doubling.
+    Chart: plots/bo-strong-1000.svg
+
+    """
+  with_tool(sample_files, () => expect_report("bo.csv --limit 4", report))
+}
+
+test "one that's on the limit stays as it is" with scenarios {
+  report = """
+    Strong scaling, total size 1,000
+    Processors  Runs  Seconds  (range)  Speedup  (range)      Efficiency  (range)
+             1     1      200              1.00                   100.0%
+             2     1      101              1.98                    99.0%
+             4     1       52              3.85                    96.1%
+             8     3       28  (27-33)     7.14  (6.06-7.41)       89.2%  (75.7%-92.5%)  recommended
+    Use 8 processors: speedup 7.14 at 89.2% efficiency, for a target of 80%.
+    That's the largest count that was run, so more may still pay.
+    The median on 8 processors met the target, but the slowest repeat didn't (75.7%).
+    Baseline: 1 processor, median 200 s.
+    Serial share: 0.0% of the time on 1 processor. The model is within 0.0% of every median.
+    Shares from 0.0% to 2.4% fit about as well.
+    Model: 0 s serial and 200 s divisible at the baseline, and 1 s of communication for each doubling.
+    Chart: plots/bo-strong-1000.svg
+
+    """
+  with_tool(sample_files, () => expect_report("bo.csv --limit 8", report))
+}
+
+test "one that's brought down to the baseline has its figures" with scenarios {
+  report = """
+    Strong scaling, total size 1,000
+    Processors  Runs  Seconds  (range)  Speedup  (range)  Efficiency  (range)
+             1     1      102              1.00               100.0%           recommended
+             2     1       52              1.96                98.0%
+             4     1       29              3.52                87.9%
+             8     1     18.6              5.48                68.5%           below target
+    Use 1 processor: speedup 1.00 at 100.0% efficiency, for a target of 80%.
+    The limit is 1. Without it, the count would be 4.
+    Baseline: 1 processor, median 102 s.
+    Serial share: 2.5% of the time on 1 processor. The model is within 1.0% of every median.
+    Shares from 0.0% to 5.8% fit about as well.
+    Model: 2.498 s serial and 98.95 s divisible at the baseline, and 0.5361 s of communication for each added processor.
+    Chart: plots/ada-strong-1000.svg
+
+    """
+  with_tool(sample_files, () => expect_report("ada.csv --limit 1", report))
+}
+
+test "the slowest repeat is the new count's, and a count over the limit is still questioned"
+    with scenarios {
+  report = """
+    Weak scaling, size 500 per processor
+    Processors  Runs  Seconds  (range)   Scaled speedup  (range)        Efficiency  (range)
+             2     1       50                      1.00                     100.0%
+             4     3       55  (54-70)             1.82  (1.43-1.85)         90.9%  (71.4%-92.5%)     recommended
+             8     3       58  (0.5-60)            3.45  (3.33-400.00)       86.2%  (83.3%-10000.0%)
+            16     1       80                      5.00                      62.5%                    below target
+    Use 4 processors: scaled speedup 1.82 at 90.9% efficiency, for a target of 75%.
+    Check the 0.5 s run on 8 processors: over 200% efficiency may mean that it crashed.
+    The limit is 4. Without it, the count would be 8.
+    The median on 4 processors met the target, but the slowest repeat didn't (71.4%).
+    Baseline: 2 processors, median 50 s. There's no single-processor run, so all figures are relative to this one.
+    Serial share: 8.1% of the time on 2 processors. The model is within 6.1% of every median.
+    Shares from 3.9% to 10.6% fit about as well.
+    Weak scaling shows only serial work that grows with the size.
+    Model: 4.003 s serial and 45.53 s divisible at the baseline, and 0 s of communication for each doubling.
+    Chart: plots/eve-weak-500.svg
+
+    """
+  with_tool(sample_files, () => expect_report("eve.csv -e 75 --limit 4", report))
+}
+
+test "if every count is over the limit, there's no count to use" with scenarios {
+  report = """
+    Strong scaling, total size 1,000
+    Processors  Runs  Seconds  (range)  Speedup  (range)  Efficiency  (range)
+             4     1       50              1.00               100.0%
+             8     1       26              1.92                96.1%
+            16     1       20              2.50                62.5%           below target
+    No count that was run is within the limit, so there's none to recommend.
+    The limit is 3. Without it, the count would be 8.
+    Baseline: 4 processors, median 50 s. There's no single-processor run, so all figures are relative to this one.
+    Serial share: 0.0% of the time on 4 processors. It's rough, since three counts leave none to check the model with.
+    Shares from 0.0% to 7.3% fit about as well.
+    Model: 0 s serial and 48.65 s divisible at the baseline, and 0.6388 s of communication for each added processor.
+    Chart: plots/from-4-strong-1000.svg
+
+    """
+  with_tool(sample_files, () => expect_report("from-4.csv --limit 3", report))
 }

@@ -1,6 +1,7 @@
-// The owner's examples of class summaries, with every word of their reports.
-import server/scenarios { CommandResult, read_file, run_command, write_file }
-import ./tool { expect_report, saved_chart, with_tool }
+// Examples of a class's summary, word for word.
+import server/scenarios { CommandResult, read_file, run_command }
+import ./sample_runs { sample_files }
+import ./tool { expect_report, with_tool }
 
 test "students share a table only if they have the same baseline" with scenarios {
   class = """
@@ -141,36 +142,6 @@ test "standard input's student is called -, and nothing to compare is still a fa
   })
 }
 
-test "with one file, messages don't begin with its path" with scenarios {
-  with_tool([("ada.csv", "size,processors,seconds,host\n8,1,10,x\n8,2,6,x\n")], () => {
-    expect run_command("ada.csv --summary").stdout.contains(".svg\n\nIgnored columns: host.")
-    expect run_command("- --summary", input: "size,processors,seconds\n8,1,\n").stderr
-      .starts_with("speedup: line 2: ")
-  })
-}
-
-test "a class chart replaces neither another nor an input" with scenarios {
-  runs = "machine,size,processors,seconds\nX,8,1,10\nX,8,2,6\nx,8,1,10\nx,8,2,6\n"
-  second = "plots/class-machine-x-strong-8-from-1_2.svg"
-  with_tool([], () => {
-    expect run_command("- --summary --by machine", input: runs).stdout
-      .ends_with("Chart: {second}\n")
-    expect saved_chart(second.replace("_2", "")).contains("<title>machine X: ")
-    expect saved_chart(second).contains("<title>machine x: ")
-
-    write_file(second, runs)
-    expect run_command("{second} --summary --by machine").exit_code == 3
-    expect read_file(second) == runs
-  })
-}
-
-test "no name in a summary can control the terminal" with scenarios {
-  with_tool([("a\u{1b}.csv", "size,processors,seconds\n8,1,10\n8,2,1\n")], () => {
-    report = run_command("'a\u{1b}.csv' --summary").stdout
-    expect report.count("a\u{fffd}") == 2 and not report.has('\u{1b}')
-  })
-}
-
 test "a row says if its count misses against the baseline's fastest repeat" with scenarios {
   runs = """
     student,size,processors,seconds
@@ -210,4 +181,49 @@ test "a row says if its count misses against the baseline's fastest repeat" with
 
     """
   with_tool([("class.csv", runs)], () => { expect_report("class.csv --summary --limit 6", report) })
+}
+
+test "a class table's rows have the new counts' figures, and go by them" with scenarios {
+  report = """
+    Strong scaling, total size 1,000
+    Baseline: 1 processor. Target: 80% efficiency. Limit: 4 processors.
+    Student  Use  Seconds  Speedup  Efficiency  Serial share  (range)
+    Di         4     25.5     3.92       98.0%          0.0%  (0.0%-4.0%)
+    Bo         4       52     3.85       96.1%          0.0%  (0.0%-2.4%)   limited from 8
+    Ada        4       29     3.52       87.9%          2.5%  (0.0%-5.8%)
+    Cy         1       60     1.00      100.0%         26.7%  (5.7%-42.6%)  rough fit
+    Chart: plots/class-strong-1000-from-1.svg
+
+    """
+  with_tool(
+    sample_files,
+    () => expect_report("Ada.csv Bo.csv Cy.csv Di.csv --summary --limit 4", report),
+  )
+}
+
+test "a row's note on the limit stands between its others" with scenarios {
+  report = """
+    Weak scaling, size 500 per processor
+    Baseline: 2 processors. Target: 75% efficiency. Limit: 4 processors.
+    Student  Use  Seconds  Scaled speedup  Efficiency  Serial share  (range)
+    eve        4       55            1.82       90.9%          8.1%  (3.9%-10.6%)  may have crashed, limited from 8, slowest repeat missed
+    Weak scaling shows only serial work that grows with the size.
+    eve: Check the 0.5 s run on 8 processors: over 200% efficiency may mean that it crashed.
+    Chart: plots/class-weak-500-from-2.svg
+
+    """
+  with_tool(sample_files, () => expect_report("eve.csv --summary -e 75 --limit 4", report))
+}
+
+test "such an experiment keeps its row in a class table" with scenarios {
+  report = """
+    Strong scaling, total size 1,000
+    Baseline: 4 processors. Target: 80% efficiency. Limit: 3 processors.
+    Student   Use  Seconds  Speedup  Efficiency  Serial share  (range)
+    from-4   none                                        0.0%  (0.0%-7.3%)  limited from 8, rough fit
+    No count that was run is within the limit, so there's none to recommend.
+    Chart: plots/class-strong-1000-from-4.svg
+
+    """
+  with_tool(sample_files, () => expect_report("from-4.csv --summary --limit 3", report))
 }
