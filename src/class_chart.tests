@@ -30,7 +30,7 @@ fn texts(picture: Str, class: Str) -> List<Text> {
   elements_of(picture).filter(element => element.get("class") == class).map(element => element.text)
 }
 
-test "it has the table's heading, its warnings and a named plot for each row" {
+test "a class chart has the table's heading, its warnings and a named plot for each row" {
   picture = picture_of(runs)
   expect texts(picture, "title") == ["machine x: Strong scaling, total size 8"]
   expect texts(picture, "advice") == ["Baseline: 2 processors. Target: 80% efficiency."]

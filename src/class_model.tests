@@ -1,5 +1,5 @@
-// Compares a class's report with a slow model of the ticket. The model gives each student's runs to
-// the command alone, and takes every figure from that report, which model.tests checks.
+// Compares a class's report and summary with a slow model, which gives each student's runs to the
+// command alone, and takes every figure from that report. model.tests checks such reports.
 import server/scenarios { run_command, write_file }
 import ./plot_reader { Plot }
 import ./tool { has_line, saved_chart, with_tool }
@@ -229,6 +229,10 @@ test "a class's report and summary match the students' own reports" (class: Clas
   expect_own_reports(class, goal, none)
 }
 
-test "so do they with a limit" (class: Class, goal: Goal, limit: Count) with scenarios {
+test "with a limit, a class's report and summary match the students' own reports" (
+  class: Class,
+  goal: Goal,
+  limit: Count,
+) with scenarios {
   expect_own_reports(class, goal, limit)
 }

@@ -183,7 +183,8 @@ test "a row says if its count misses against the baseline's fastest repeat" with
   with_tool([("class.csv", runs)], () => { expect_report("class.csv --summary --limit 6", report) })
 }
 
-test "a class table's rows have the new counts' figures, and go by them" with scenarios {
+test "with a limit, a table's rows have the figures of the counts within it, and go by them"
+    with scenarios {
   report = """
     Strong scaling, total size 1,000
     Baseline: 1 processor. Target: 80% efficiency. Limit: 4 processors.
@@ -215,7 +216,8 @@ test "a row's note on the limit stands between its others" with scenarios {
   with_tool(sample_files, () => expect_report("eve.csv --summary -e 75 --limit 4", report))
 }
 
-test "such an experiment keeps its row in a class table" with scenarios {
+test "an experiment whose every count is over the limit keeps its row in a class table"
+    with scenarios {
   report = """
     Strong scaling, total size 1,000
     Baseline: 4 processors. Target: 80% efficiency. Limit: 3 processors.

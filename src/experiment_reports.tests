@@ -63,7 +63,7 @@ test "a crashed run that gets its count recommended is questioned" with scenario
   with_tool([], () => expect_report("-", report, input: runs))
 }
 
-test "so is one crashed repeat" with scenarios {
+test "a count with one crashed repeat is questioned" with scenarios {
   runs = """
     size,processors,seconds
     1000,1,100
@@ -234,7 +234,7 @@ test "a recommendation that's over the limit is brought down" with scenarios {
   with_tool(sample_files, () => expect_report("bo.csv --limit 4", report))
 }
 
-test "one that's on the limit stays as it is" with scenarios {
+test "a recommendation that's on the limit stays as it is" with scenarios {
   report = """
     Strong scaling, total size 1,000
     Processors  Runs  Seconds  (range)  Speedup  (range)      Efficiency  (range)
@@ -255,7 +255,7 @@ test "one that's on the limit stays as it is" with scenarios {
   with_tool(sample_files, () => expect_report("bo.csv --limit 8", report))
 }
 
-test "one that's brought down to the baseline has its figures" with scenarios {
+test "a recommendation that a limit brings down to the baseline has its figures" with scenarios {
   report = """
     Strong scaling, total size 1,000
     Processors  Runs  Seconds  (range)  Speedup  (range)  Efficiency  (range)
@@ -275,7 +275,7 @@ test "one that's brought down to the baseline has its figures" with scenarios {
   with_tool(sample_files, () => expect_report("ada.csv --limit 1", report))
 }
 
-test "the slowest repeat is the new count's, and a count over the limit is still questioned"
+test "the slowest repeat is the limited count's, and a count over the limit is still questioned"
     with scenarios {
   report = """
     Weak scaling, size 500 per processor

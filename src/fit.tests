@@ -40,7 +40,7 @@ test "the serial share is Amdahl's when there's a single-processor run" {
   expect model.speedup(100.0, 9.0).is_near(5.0, 1e-9)
 }
 
-test "without one, it's a share of the actual baseline's time" {
+test "without a single-processor run, the serial share is of the actual baseline's time" {
   expect model_of(["8,2,55", "8,10,19", "8,90,11"]).serial_share().is_near(10.0 / 55.0, 1e-9)
 }
 
@@ -214,7 +214,10 @@ test "the range has just the shares that fit a noisy program about as well" (
   expect_true_range(experiment_of(rows.map(row => row[..])))
 }
 
-test "and so it does for times that follow no model" (timings: Timings, is_weak: Bool) {
+test "the range has just the shares that fit about as well, for times that follow no model" (
+  timings: Timings,
+  is_weak: Bool,
+) {
   if Set.of(timings.map(timing => timing.0)).size < 3 { return }
   rows: List<Text> =
     timings.map(((count, time)) => "{if is_weak { count } else { 8 }},{count},{time}")

@@ -189,7 +189,7 @@ test "a size that a spreadsheet may have reformatted is a bad row" with scenario
   })
 }
 
-test "so is such a count" with scenarios {
+test "a count that a spreadsheet may have reformatted is a bad row" with scenarios {
   (input, count) = each(
     ("size,processors,seconds\n4096000,5.12E+02,100\n4096000,1.02E+03,52\n", "1.02E+03"),
     ("size;processors;seconds\n8000000;500;190\n8000000;1.000;100\n8000000;2.000;52\n", "1.000"),

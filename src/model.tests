@@ -282,7 +282,11 @@ test "the report and the charts match the model" (rows: List<Row>, goal: Goal) w
   expect_model(rows, goal, none)
 }
 
-test "so do they with a limit" (rows: List<Row>, goal: Goal, limit: Count) with scenarios {
+test "with a limit, the report and the charts match the model" (
+  rows: List<Row>,
+  goal: Goal,
+  limit: Count,
+) with scenarios {
   expect_model(rows, goal, limit)
 }
 

@@ -59,7 +59,7 @@ test "a long title in capitals stays on the page" {
   )
 }
 
-test "so does the label of a very large count" {
+test "the label of a very large count stays on the page" {
   expect_words_on_page("Ada", [1, 9_000_000_000_000_000_001])
 }
 
@@ -83,7 +83,7 @@ fn spelled(words: Words) -> Text {
   words.map(((letter, length)) => letter.glyph.repeat(length)).join(" ")
 }
 
-test "so do any name and any counts" (words: Words, counts: Counts) {
+test "any name and the labels of any counts stay on the page" (words: Words, counts: Counts) {
   expect_words_on_page(spelled(words), counts)
 }
 
@@ -179,14 +179,14 @@ test "thirty students fit on a class chart, with their whole names and nothing o
   }))
 }
 
-test "so do the labels of very large counts" {
+test "the labels of very large counts fit on a class chart" {
   // The baseline's label is at a plot's left edge, and the largest count's at its right.
   timings: List<(Positive, Positive)> = [(9_000_000_000_000_000_001, each(1, 1000))]
   students = List.filled_by(5, at => Student { name: "s{at}", timings })
   expect_readable_class(students, each(1, 1_000_000_000_000_000_001))
 }
 
-test "so does a heading with a very large limit, whether or not it leaves a count" {
+test "a very large limit fits in a class chart's heading, whether or not it leaves a count" {
   students = [Student { name: "Ada", timings: [(9_000_000_000_000_000_001, 1)] }]
   limit: Limit = each(1_000_000_000_000_000_001, 8_000_000_000_000_000_001)
   expect_readable_class(students, 2_000_000_000_000_000_001, limit)
@@ -195,12 +195,15 @@ test "so does a heading with a very large limit, whether or not it leaves a coun
 type Timings = List<(Positive, Positive)> where 1 <= it.size <= 4
 type Class = List<(Words, Timings)> where 1 <= it.size <= 6
 
-test "so do any students and any timings, with any limit" (class: Class, limit: Limit?) {
+test "any students and any timings fit on a class chart, with any limit" (
+  class: Class,
+  limit: Limit?,
+) {
   students = class.map(((words, timings)) => Student { name: spelled(words), timings })
   expect_readable_class(students)
   if limit is not none { expect_readable_class(students, limit: limit) }
 }
 
-test "so does the warning of a student whose name is all broad letters" {
+test "the warning of a student whose name is all broad letters fits on a class chart" {
   expect_readable_class([Student { name: "@".repeat(70), timings: [(2, 1)] }])
 }

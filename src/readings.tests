@@ -195,7 +195,7 @@ test "a workshop's chart reads true" (timed: Workshop, is_weak: Bool, target: Ta
   expect_true_readings(timings, is_weak, target)
 }
 
-test "so does a chart of any counts and times" (
+test "a chart of any counts and times reads true" (
   timings: AnyTimings,
   is_weak: Bool,
   target: Target,
@@ -263,7 +263,7 @@ test "the recommended count keeps its label among crowded ones" {
   expect ["1", "2", "4", "8", "16", "37"].all(count => labels.has(count)) and not labels.has("38")
 }
 
-test "so do a count that a limit brought down, and the one that it ruled out" {
+test "a count that a limit brought down, and the one that it ruled out, keep their labels" {
   timings =
     timings_of(List.filled_by(64, at => (at + 1, 1_000_000_000 / if at < 37 { at + 1 } else { 1 })))
   plot = Plot(chart.svg(analysis_of(timings, false, 80, 13)), each("speedup", "efficiency"))

@@ -20,7 +20,7 @@ test "a file with no student column is called by its name, without folder or las
   expect students(paths.map(path => hand_in(path))) == ["Ada Lovelace", "bo.v2", "cy", ".di", "-"]
 }
 
-test "it's called by its path if another file's student would have that name" {
+test "a file's student is called by its path if another file's would have the same name" {
   expect students([hand_in("ada/runs.csv"), hand_in("runs.txt"), hand_in("in/bo.csv")])
     == ["ada/runs.csv", "runs.txt", "bo"]
   expect students([hand_in("Cy.csv"), hand_in("cy.csv"), hand_in("class.csv", "Cy")])

@@ -125,7 +125,7 @@ test "a note can have several lines, and commas" {
   expect sheet.runs.map(run => run.setup.processors) == [1, 2]
 }
 
-test "but not a number on its own, which a note of one line can" {
+test "a number on its own is refused in a note of several lines, and read in a note of one" {
   header = "size,processors,seconds,notes\n"
   expect problem("{header}8,1,10,\"sizes\n1,2,3\n\"\n") == "line 2: {swallowed}"
   expect problem("{header}8,1,10,\"sizes,1,2,3\"\n") == "accepted"
@@ -312,7 +312,7 @@ fn Shortfall.apply(self, cells: [Text], at: Int) -> List<Text> {
 }
 
 // The quotes open in one row and close in the next. One of the two is short of a cell.
-test "nor with one that's short of a cell" (
+test "stray quotes are refused even if a row between them is short of a cell" (
   rows: [Row; 2],
   is_ditto: Bool,
   shortfall: Shortfall,
@@ -567,13 +567,15 @@ test "a size or count in scientific notation is read exactly, or refused if a di
 
 type Thousands = Int where it >= 1000
 
-test "one with points between its thousands is never taken for a smaller one" (number: Thousands) {
+test "a size or count with points between its thousands is never taken for a smaller one" (
+  number: Thousands,
+) {
   column = each(Whole.all)
   expect_refused_as_reformatted(column, number.with_commas().replace(",", "."))
   expect_refused_as_reformatted(column, (number - number % 1000).with_commas().replace(",", "."))
 }
 
-test "zeros after its point are read, unless they could be its thousands" (
+test "zeros after a size's or count's point are read, unless they could be its thousands" (
   number: Positive,
   places: Places,
 ) {
@@ -586,14 +588,14 @@ test "zeros after its point are read, unless they could be its thousands" (
   }
 }
 
-test "a doubtful one is refused as that even if it isn't whole, and no other bad one is" {
+test "a doubtful size or count is refused as that even if it isn't whole, and no other bad one is" {
   column = each(Whole.all)
   expect_refused_as_reformatted(column, each("1.5e6", "1.024", "1.5e30"))
   expect problem(file_with(column, each("2.5", "1.2345e3", "1.5e-6", "1.5e", "in.txt")))
     .starts_with("line 3: {column.name} must be a whole number")
 }
 
-test "one with no point is read, and a time can be in either doubtful form" {
+test "a size or count with no point is read, and a time can be in either doubtful form" {
   expect_read_as(each(Whole.all), each("1e6", "1E+06", "10000000.0e-1"), 1_000_000)
   run = parse("size,processors,seconds\n8,100,{each("150.000", "1.5e2")}\n", []).runs[0]
   expect run.nanoseconds == 150_000_000_000

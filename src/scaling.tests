@@ -14,7 +14,7 @@ fn recommended(rows: [Str], target: Target, limit: Limit? = none) -> Int {
   recommend(experiment_of(rows), target, limit).processors()
 }
 
-test "strong scaling" {
+test "strong scaling compares times for the same work" {
   expect speedups(["8,1,12", "8,2,8", "8,8,2"]) == [1.0, 1.5, 6.0]
   expect efficiencies(["8,1,12", "8,2,8", "8,8,2"]) == ["1000", "750", "750"]
 }
@@ -55,7 +55,7 @@ test "a limit allows a count that equals it, and one that wasn't run isn't recom
   expect recommended(["8,1,80", "8,2,40", "8,4,20", "8,8,10"], 80, limit) == count
 }
 
-test "nor is the limit recommended if it missed the target, or fewer did as well" {
+test "the limit itself isn't recommended if it missed the target, or fewer did as well" {
   expect recommended(["8,1,80", "8,2,40", "8,4,30", "8,8,10"], 80, 4) == 2
   expect recommended(["8,1,80", "8,2,40", "8,4,{each(40, 45)}", "8,8,10"], 10, 4) == 2
 }

@@ -268,7 +268,7 @@ test "every named student's run that an earlier file has is owned up to, and no 
   })
 }
 
-test "the paths in that paragraph can't control the terminal" with scenarios {
+test "the paths of files whose runs are counted again can't control the terminal" with scenarios {
   runs = "student,size,processors,seconds\nAda,1000,1,100\nAda,1000,2,52\n"
   with_tool([("a\u{1b}.csv", runs), ("b\n.csv", runs)], () => {
     expect run_command("'a\u{1b}.csv' 'b\n.csv' -", input: runs).stdout.ends_with("""

@@ -100,7 +100,7 @@ test "rows go by the speedup that the limit leaves, and by name if it leaves non
   expect students(class_tables(runs, 1)[0]) == ["Ada", "Bo", "Cy"]
 }
 
-test "the second line names the limit, even if no row was brought down" {
+test "a table's second line names the limit, even if no row was brought down" {
   (limit, words): (Limit, Str) = each((1, "1 processor"), (1024, "1,024 processors"))
   expect class_tables(["Ada,x,8,1,10", "Ada,x,8,2,10"], limit)[0].subtitle()
     == "Baseline: 1 processor. Target: 80% efficiency. Limit: {words}."
