@@ -1,65 +1,50 @@
 import ./experiments
 import ./helpers { experiment_of }
 import ./measurements
-import ./plot_reader { Element, Plot, elements_of }
+import ./plot_reader { Plot, elements_of, of_class, plot_groups }
 import ./runs { Positive, Run, Series, Setup }
-
-// Returns an attribute's value from each element that has the class, in the plot with this id.
-fn attributes(picture: Str, plot: Str, class: Str, name: Str) -> List<Text> {
-  after_start = picture.cut_text("<g id=\"{plot}\"").1 else panic("the plot is missing")
-  elements = after_start.cut_text("<g id=").0.cut_text("<g transform=").0.split('<').list()
-  elements.filter(element => element.contains("class=\"{class}\"")).filter_map(element => {
-    rest = try element.cut_text(" {name}=\"").1
-    Text(rest.cut('"').0)
-  })
-}
-
-fn numbers(picture: Str, plot: Str, class: Str, name: Str) -> List<F64> {
-  attributes(picture, plot, class, name).map(value => value.to_float() else panic("not a number"))
-}
 
 test "perfect scaling lies on the ideal line" {
   rows: List<Str> = each(["8,2,8", "8,8,2"], ["8,2,8", "32,8,8"])
   picture = svg(Analysis(experiment_of(rows), 80))
-  plot = each("speedup", "efficiency")
-  (x, y) = (numbers(picture, plot, "met", "cx"), numbers(picture, plot, "met", "cy"))
-  expect attributes(picture, plot, "ideal", "points") == ["{x[0]},{y[0]} {x[1]},{y[1]}"]
+  plot = Plot(picture, each("speedup", "efficiency"))
+  expect plot.dots().map(dot => dot.is_met) == [true, true]
+  expect plot.line("ideal") == plot.dots().map(dot => dot.place)
   expect picture.contains("Efficiency relative to 2 processors")
     and not picture.contains("1 processor")
-  expect attributes(picture, plot, "unpaid", "x").is_empty()
+  expect plot.all("rect", "unpaid").is_empty()
 }
 
 test "the mark is on the recommended point, and what lies beyond is shaded" {
   picture = svg(Analysis(experiment_of(["8,1,16", "8,2,9", "8,4,5", "8,8,4"]), 80))
-  plot = each("speedup", "efficiency")
-  x = numbers(picture, plot, "met", "cx")
-  expect x.size == 3 and numbers(picture, plot, "missed", "cx").size == 1
-  expect numbers(picture, plot, "chosen", "cx") == [x[2]]
-  expect numbers(picture, plot, "chosen", "cy") == [numbers(picture, plot, "met", "cy")[2]]
-  expect numbers(picture, plot, "unpaid", "x") == [x[2]]
+  plot = Plot(picture, each("speedup", "efficiency"))
+  dots = plot.dots()
+  expect dots.map(dot => dot.is_met) == [true, true, true, false]
+  expect plot.only("circle", "chosen").center() == dots[2].place
+  expect plot.only("rect", "unpaid").number("x") == dots[2].place.x
   expect picture.count(">use 4<") == 2
 
   // Four processors are exactly 80% efficient.
-  expect numbers(picture, "efficiency", "target", "y1")
-    == numbers(picture, "efficiency", "chosen", "cy")
+  efficiency = Plot(picture, "efficiency")
+  expect efficiency.only("line", "target").number("y1")
+    == efficiency.only("circle", "chosen").center().y
 }
 
 test "a bar runs from the slowest repeat to the fastest" {
   // The repeats on two processors are 50%, 80% and 100% efficient, and the baseline has no repeats.
   picture = svg(Analysis(experiment_of(["8,1,16", "8,2,16", "8,2,10", "8,2,8"]), 50))
-  x = numbers(picture, "efficiency", "met", "cx")[1]
-  at_half = numbers(picture, "efficiency", "target", "y1")[0]
-  at_full = numbers(picture, "efficiency", "met", "cy")[0]
-  expect attributes(picture, "efficiency", "range", "d")
-    == ["M{x} {at_half}m-6 0h12m-6 0V{at_full}m-6 0h12"]
+  plot = Plot(picture, "efficiency")
+  [baseline, repeated] = plot.all("circle", "met") else panic("both counts met the target")
+  (x, at_full) = (repeated.center().x, baseline.center().y)
+  at_half = plot.only("line", "target").number("y1")
+  expect plot.only("path", "range").get("d") == "M{x} {at_half}m-6 0h12m-6 0V{at_full}m-6 0h12"
 }
 
 test "a model that fits exactly starts and ends on the measurements" {
   picture = svg(Analysis(experiment_of(["8,1,100", "8,2,55", "8,10,19"]), 10))
-  plot = each("speedup", "efficiency")
-  (x, y) = (numbers(picture, plot, "met", "cx"), numbers(picture, plot, "met", "cy"))
-  curve = attributes(picture, plot, "model", "points")[0]
-  expect curve.starts_with("{x[0]},{y[0]} ") and curve.ends_with(" {x[2]},{y[2]}")
+  plot = Plot(picture, each("speedup", "efficiency"))
+  (dots, curve) = (plot.all("circle", "met"), plot.line("model"))
+  expect curve.first() == dots[0].center() and curve.last() == dots[2].center()
 }
 
 test "any runs give a chart with every point inside its plot" (
@@ -74,14 +59,13 @@ test "any runs give a chart with every point inside its plot" (
 
   for experiment in experiments.sort(measurements.gather(timed)).experiments {
     picture = svg(Analysis(experiment, 80))
-    for plot in ["speedup", "efficiency"] {
-      x = numbers(picture, plot, "met", "cx") + numbers(picture, plot, "missed", "cx")
-      y = numbers(picture, plot, "met", "cy") + numbers(picture, plot, "missed", "cy")
-      expect x.size == experiment.measurements.size
-      expect x.all(at => 0.0 <= at <= panel.width) and y.all(at => 0.0 <= at <= panel.height)
-      expect attributes(picture, plot, "ideal", "points").size == 1
-      expect attributes(picture, plot, "model", "points")
-        .all(curve => not curve.lower_ascii().contains("n"))
+    for plot in ["speedup", "efficiency"].map(id => Plot(picture, id)) {
+      places = plot.dots().map(dot => dot.place)
+      expect places.size == experiment.measurements.size
+      expect places.all(at => 0.0 <= at.x <= panel.width and 0.0 <= at.y <= panel.height)
+      expect plot.all("polyline", "ideal").size == 1
+      if plot.all("polyline", "model").is_empty() { continue }
+      expect plot.line("model").all(at => at.x.is_finite() and at.y.is_finite())
     }
   }
 }
@@ -136,23 +120,14 @@ test "every line and mark has a style that shows it" {
   expect Plot(picture, each("speedup", "efficiency")).elements[0].get("class") == "unpaid"
 }
 
-fn corner_of(group: Element) -> List<F64> {
-  move = group.get("transform") else panic("a group isn't placed")
-  move.trim_prefix("translate(")
-    .trim_suffix(")")
-    .words()
-    .map(word => word.to_float() else panic("not a number"))
-}
-
 test "the plots lie side by side, and they and the text are on the page" {
   page = elements_of(svg(with_every_mark()))
-  corners = page.filter(element => element.get("id") is not none).map(group => corner_of(group))
+  corners = plot_groups(page).map(group => group.origin())
   (page_width, page_height) = (page[0].number("width"), page[0].number("height"))
-  expect 0.0 < corners[0][0]
-    and corners[0][0] + panel.width < corners[1][0] < page_width - panel.width
-  findings = page.filter(element => element.get("class") == "finding")
+  expect 0.0 < corners[0].x and corners[0].x + panel.width < corners[1].x < page_width - panel.width
+  findings = of_class(page, "finding")
   expect findings.all(
-    line => corners.all(corner => corner[1] + panel.height < line.number("y") < page_height)
+    line => corners.all(corner => corner.y + panel.height < line.number("y") < page_height)
   )
   expect findings.size == with_every_mark().findings().size
 }
@@ -174,10 +149,10 @@ test "the legend explains an arrow, and stays on the page and above the findings
     == "arrow: Over 200% efficient. Anything over 200% is drawn where 200% would be."
 
   page = elements_of(picture)
-  finding = page.first_where(element => element.get("class") == "finding") else never
+  finding = of_class(page, "finding")[0]
   last = page.last_where(element => element.tag.starts_with("g transform=")) else never
-  [left, middle] = corner_of(last) else panic("not a place")
-  expect left + 470.0 <= page[0].number("width") and middle + 20.0 <= finding.number("y")
+  expect last.origin().x + 470.0 <= page[0].number("width")
+  expect last.origin().y + 20.0 <= finding.number("y")
 }
 
 test "the model's curve is only held to 200% on a chart that questions a run" {

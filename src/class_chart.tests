@@ -1,7 +1,7 @@
 // Reads a class chart back, as a person would.
 import ./chart
 import ./helpers { class_tables }
-import ./plot_reader { Plot, elements_of }
+import ./plot_reader { Plot, elements_of, of_class }
 import ./scaling { Limit }
 
 // Bo has the most processors, and Ada has a crashed repeat, which puts her last.
@@ -27,7 +27,7 @@ fn plots_of(picture: Str) -> List<Plot> {
 }
 
 fn texts(picture: Str, class: Str) -> List<Text> {
-  elements_of(picture).filter(element => element.get("class") == class).map(element => element.text)
+  of_class(elements_of(picture), class).map(element => element.text)
 }
 
 test "a class chart has the table's heading, its warnings and a named plot for each row" {

@@ -4,7 +4,7 @@ import ./analysis { Analysis }
 import ./chart
 import ./experiments
 import ./measurements
-import ./plot_reader { Element, Place, Plot, elements_of }
+import ./plot_reader { Element, Place, Plot, elements_of, of_class, plot_groups }
 import ./runs { Positive, Run, Series, Setup }
 import ./scaling { Limit }
 import ./summary
@@ -36,14 +36,13 @@ fn expect_words_on_page(student: Str, counts: [Positive]) {
     picture = chart.svg(Analysis(experiment, 80))
     page = elements_of(picture)
     page_width = page[0].number("width")
-    for line in page.filter(element => element.get("class") == "title") {
+    for line in of_class(page, "title") {
       expect line.number("x") + text_width(line.text, 21.0) <= page_width
     }
 
-    for group in page.filter(element => element.get("id") is not none) {
+    for group in plot_groups(page) {
       id = group.get("id") else never
-      move = (group.get("transform") else panic("a plot isn't placed")).trim_prefix("translate(")
-      left = move.cut(' ').0.to_float() else panic("not a number")
+      left = group.origin().x
       for tick in Plot(picture, id).count_ticks() {
         half = text_width(tick.text, 12.0) / 2.0
         expect half <= left + tick.pixel <= page_width - half
@@ -105,15 +104,7 @@ table font_size(class: Str) -> F64 {
 fn areas_of(page: [Element]) -> List<Area> {
   var areas = List<Area>(), origin = Place { x: 0.0, y: 0.0 }
   for element in page {
-    if element.get("transform") is some(move) {
-      [x, y] = move.trim_prefix("translate(")
-          .trim_suffix(")")
-          .words()
-          .filter_map(word => word.to_float())
-        else panic("not a place")
-      origin = Place { x, y }
-    }
-
+    if element.get("transform") is not none { origin = element.origin() }
     class = element.get("class") else ""
     if class == "frame" {
       (right, bottom) = (origin.x + element.number("width"), origin.y + element.number("height"))

@@ -27,6 +27,27 @@ pub fn Element.number(self, name: Str) -> F64 { number_in(@get(name) else panic(
 
 pub fn Element.center(self) -> Place { Place { x: @number("cx"), y: @number("cy") } }
 
+// Where a group's origin is on the page.
+pub fn Element.origin(self) -> Place {
+  move = @get("transform") else panic("a group isn't placed")
+  place_in(move.trim_prefix("translate(").trim_suffix(")"))
+}
+
+pub fn of_class(elements: [Element], class: Str) -> List<Element> {
+  elements.filter(element => element.get("class") == class)
+}
+
+// The groups that hold the plots, in order.
+pub fn plot_groups(page: [Element]) -> List<Element> {
+  page.filter(element => element.get("id") is not none)
+}
+
+fn place_in(pair: Str) -> Place {
+  [x, y] =
+    pair.replace(",", " ").words().map(word => number_in(word)) else panic("{pair} isn't a place")
+  Place { x, y }
+}
+
 fn number_in(text: Str) -> F64 {
   text.replace(",", "").to_float() else panic("{text} isn't a number")
 }
@@ -39,7 +60,7 @@ pub fn Plot.new(picture: Str, id: Str) -> Plot {
 }
 
 pub fn Plot.all(self, name: Str, class: Str) -> List<Element> {
-  @elements.filter(element => element.tag.starts_with("{name} ") and element.get("class") == class)
+  of_class(@elements, class).filter(element => element.tag.starts_with("{name} "))
 }
 
 pub fn Plot.only(self, name: Str, class: Str) -> Element {
@@ -91,10 +112,8 @@ fn Plot.y_of(self, value: F64) -> F64 {
 }
 
 pub fn Plot.line(self, class: Str) -> List<Place> {
-  (@only("polyline", class).get("points") else panic("no points")).words().map(pair => {
-    (x, y) = pair.cut(',')
-    Place { x: number_in(x), y: number_in(y else panic("no y")) }
-  })
+  (@only("polyline", class).get("points") else panic("no points")).words()
+    .map(pair => place_in(pair))
 }
 
 // Each dot comes after its tooltip, its bar and its arrow.
@@ -116,8 +135,7 @@ pub fn Plot.dots(self) -> List<Dot> {
 
 fn start_of(path: Element) -> Place {
   outline = path.get("d") else panic("no outline")
-  (x, y) = outline.trim_prefix("M").cut('m').0.cut(' ')
-  Place { x: number_in(x), y: number_in(y else panic("no y")) }
+  place_in(outline.trim_prefix("M").cut('m').0)
 }
 
 fn bar_of(path: Element) -> Bar {
