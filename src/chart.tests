@@ -1,8 +1,6 @@
-import ./experiments
-import ./helpers { experiment_of }
-import ./measurements
+import ./helpers { experiment_of, experiments_of, runs_of }
 import ./plot_reader { Plot, elements_of, of_class, plot_groups }
-import ./runs { Positive, Run, Series, Setup }
+import ./runs { Positive }
 
 test "perfect scaling lies on the ideal line" {
   rows: List<Str> = each(["8,2,8", "8,8,2"], ["8,2,8", "32,8,8"])
@@ -52,12 +50,7 @@ test "any runs give a chart with every point inside its plot" (
   timings: List<(Positive, Positive)>,
   is_weak: Bool,
 ) {
-  timed = timings.map(((processors, nanoseconds)) => {
-    size = if is_weak { processors } else { 8 }
-    Run { setup: Setup { series: Series { student }, size, processors }, nanoseconds }
-  })
-
-  for experiment in experiments.sort(measurements.gather(timed)).experiments {
+  for experiment in experiments_of(runs_of(student, timings, is_weak)) {
     picture = svg(Analysis(experiment, 80))
     for plot in ["speedup", "efficiency"].map(id => Plot(picture, id)) {
       places = plot.dots().map(dot => dot.place)

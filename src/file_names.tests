@@ -1,15 +1,10 @@
-import ./helpers { experiment_of }
-import ./measurements
-import ./runs { Run, Series, Setup }
+import ./helpers { experiment_of, experiments_of, runs_of }
 
 // Each student gets one experiment.
 fn names_for(students: [Text]) -> List<Text> {
-  timed = students.flat_map(student => [1, 2].map(processors => {
-    Run { setup: Setup { series: Series { student }, size: 8, processors }, nanoseconds: 1 }
-  }))
-
+  timed = students.flat_map(student => runs_of(student, [(1, 1), (2, 1)]))
   var names = FileNames()
-  experiments.sort(measurements.gather(timed)).experiments.map(each => names.next(each))
+  experiments_of(timed).map(each => names.next(each))
 }
 
 test "a name says whose experiment it is, and which" {

@@ -1,7 +1,7 @@
 // Builds the values that several modules' tests start from.
 import ./experiments
 import ./measurements
-import ./runs
+import ./runs { Positive, Run, Series, Setup }
 import ./scaling { Limit }
 import ./summary
 
@@ -23,5 +23,17 @@ pub fn experiment_of(rows: [Str]) -> experiments.Experiment {
 pub fn class_tables(rows: [Str], limit: Limit? = none) -> List<summary.ClassTable> {
   text = "student,machine,size,processors,seconds\n{rows.join("\n")}"
   sheet = runs.parse(text, ["machine"]) catch e { panic("{e.message}") }
-  summary.tables(experiments.sort(measurements.gather(sheet.runs)).experiments, 80, limit)
+  summary.tables(experiments_of(sheet.runs), 80, limit)
+}
+
+// Each timing is a count and its nanoseconds. The size is 8, or in weak scaling the count.
+pub fn runs_of(student: Str, timings: [(Positive, Positive)], is_weak: Bool = false) -> List<Run> {
+  timings.map(((processors, nanoseconds)) => {
+    size = if is_weak { processors } else { 8 }
+    Run { setup: Setup { series: Series { student }, size, processors }, nanoseconds }
+  })
+}
+
+pub fn experiments_of(timed: [Run]) -> List<experiments.Experiment> {
+  experiments.sort(measurements.gather(timed)).experiments
 }

@@ -2,10 +2,9 @@
 // overlap on a class chart.
 import ./analysis { Analysis }
 import ./chart
-import ./experiments
-import ./measurements
+import ./helpers { experiments_of, runs_of }
 import ./plot_reader { Element, Place, Plot, elements_of, of_class, plot_groups }
-import ./runs { Positive, Run, Series, Setup }
+import ./runs { Positive }
 import ./scaling { Limit }
 import ./summary
 
@@ -28,11 +27,7 @@ fn text_width(text: Str, font_size: F64) -> F64 {
 }
 
 fn expect_words_on_page(student: Str, counts: [Positive]) {
-  timed = counts.map(processors => {
-    Run { setup: Setup { series: Series { student }, size: 8, processors }, nanoseconds: 1 }
-  })
-
-  for experiment in experiments.sort(measurements.gather(timed)).experiments {
+  for experiment in experiments_of(runs_of(student, counts.map(count => (count, 1)))) {
     picture = chart.svg(Analysis(experiment, 80))
     page = elements_of(picture)
     page_width = page[0].number("width")
@@ -137,15 +132,9 @@ data Student { name: Text, timings: List<(Positive, Positive)> }
 
 // Each student also has a run of 1,000 ns on `baseline` processors.
 fn expect_readable_class(students: [Student], baseline: Positive = 1, limit: Limit? = none) {
-  timed = students.flat_map(student => {
-    series = Series { student: student.name }
-    first: List<(Positive, Positive)> = [(baseline, 1000)]
-    (first + student.timings).map(((processors, nanoseconds)) => {
-      Run { setup: Setup { series, size: 8, processors }, nanoseconds }
-    })
-  })
-
-  for table in summary.tables(experiments.sort(measurements.gather(timed)).experiments, 80, limit) {
+  first: List<(Positive, Positive)> = [(baseline, 1000)]
+  timed = students.flat_map(student => runs_of(student.name, first + student.timings))
+  for table in summary.tables(experiments_of(timed), 80, limit) {
     picture = chart.class_svg(table)
     page = elements_of(picture)
     areas = areas_of(page)

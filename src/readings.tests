@@ -3,11 +3,10 @@ import big { Integer }
 import decimal
 import ./analysis { Analysis }
 import ./chart
-import ./experiments
-import ./measurements
+import ./helpers { experiments_of, runs_of }
 import ./panel
 import ./plot_reader { Place, Plot }
-import ./runs { Positive, Run, Series, Setup }
+import ./runs { Positive }
 import ./scaling { Limit, Target }
 
 data Timing { processors: Positive, nanoseconds: Positive }
@@ -71,16 +70,8 @@ fn expect_true_readings(timings: [Timing], is_weak: Bool, target: Target) {
 }
 
 fn analysis_of(timings: [Timing], is_weak: Bool, target: Target, limit: Limit? = none) -> Analysis {
-  timed = timings.map(timing => {
-    size = if is_weak { timing.processors } else { 8 }
-    Run {
-      setup: Setup { series: Series {}, size, processors: timing.processors },
-      nanoseconds: timing.nanoseconds,
-    }
-  })
-
-  [experiment] =
-    experiments.sort(measurements.gather(timed)).experiments else panic("not one experiment")
+  pairs = timings.map(timing => (timing.processors, timing.nanoseconds))
+  [experiment] = experiments_of(runs_of("", pairs, is_weak)) else panic("not one experiment")
   Analysis(experiment, target, limit)
 }
 
