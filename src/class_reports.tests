@@ -229,3 +229,31 @@ test "an experiment whose every count is over the limit keeps its row in a class
     """
   with_tool(sample_files, () => expect_report("from-4.csv --summary --limit 3", report))
 }
+
+test "a row whose closest model is all communication has no serial share" with scenarios {
+  class = """
+    student,size,processors,seconds
+    Ada,1000,1,80
+    Ada,1000,2,41
+    Ada,1000,4,30
+    Ada,1000,8,11
+    Bo,1000,1,9000
+    Bo,1000,2,1
+    Bo,1000,4,3
+    Bo,1000,8,9
+
+    """
+  report = """
+    Strong scaling, total size 1,000
+    Baseline: 1 processor. Target: 80% efficiency. Limit: 6 processors.
+    Student  Use  Seconds   Speedup  Efficiency  Serial share  (range)
+    Ada        2       41      1.95       97.5%          1.7%  (0.0%-8.2%)  limited from 8, unreliable fit
+    Bo         2        1  9,000.00   450000.0%          none               may have crashed
+    Bo: Check the 1 s run on 2 processors: over 200% efficiency may mean that it crashed.
+    Bo: Check the 3 s run on 4 processors: over 200% efficiency may mean that it crashed.
+    Bo: Check the 9 s run on 8 processors: over 200% efficiency may mean that it crashed.
+    Chart: plots/class-strong-1000-from-1.svg
+
+    """
+  with_tool([("class.csv", class)], () => expect_report("class.csv --summary --limit 6", report))
+}

@@ -317,3 +317,82 @@ test "if every count is over the limit, there's no count to use" with scenarios 
     """
   with_tool(sample_files, () => expect_report("from-4.csv --limit 3", report))
 }
+
+test "a spreadsheet's export is read, and its column with no heading is named" with scenarios {
+  runs = "\u{feff}\t\t\t\r\nSeconds\tProcessors\tSIZE\t\r\n100\t4\t4096\tcold\r\n\r\n62.5\t8\t4096\t\r\n40\t16\t4096\t\r\n36\t32\t4096\t\r\n"
+  report = """
+    Strong scaling, total size 4,096
+    Processors  Runs  Seconds  (range)  Speedup  (range)  Efficiency  (range)
+             4     1      100              1.00               100.0%
+             8     1     62.5              1.60                80.0%
+            16     1       40              2.50                62.5%           recommended
+            32     1       36              2.78                34.7%           below target
+    Use 16 processors: speedup 2.50 at 62.5% efficiency, for a target of 62.5%.
+    Adding more stops paying: every larger count that was run missed the target or was no faster.
+    Baseline: 4 processors, median 100 s. There's no single-processor run, so all figures are relative to this one.
+    Serial share: 15.0% of the time on 4 processors. The model is within 4.1% of every median.
+    Shares from 0.0% to 23.0% fit about as well.
+    Model: 15.24 s serial and 86.64 s divisible at the baseline, and 0.3461 s of communication for each added processor.
+    Chart: day/2/runs-strong-4096.svg
+
+    Ignored columns: column 4 (no heading). To keep runs apart by one, pass --by COLUMN.
+
+    """
+  with_tool([("runs.tsv", runs)], () => {
+    expect_report("runs.tsv --efficiency 62.5 --out day/2", report)
+  })
+}
+
+test "--by keeps apart the names in a likely student column" with scenarios {
+  runs = """
+    name;size;processors;seconds;note
+    Ada;1000;3;12;"sizes
+    1,2,3"
+    Ada;2000;6;12.5;
+    ada;1000;3;30;
+    ada;2000;6;45;
+
+    """
+  report = """
+    name Ada: Weak scaling, size 1,000/3 per processor
+    Processors  Runs  Seconds  (range)  Scaled speedup  (range)  Efficiency  (range)
+             3     1       12                     1.00               100.0%
+             6     1     12.5                     1.92                96.0%           recommended
+    Use 6 processors: scaled speedup 1.92 at 96.0% efficiency, for a target of 80%.
+    That's the largest count that was run, so more may still pay.
+    Baseline: 3 processors, median 12 s. There's no single-processor run, so all figures are relative to this one.
+    No serial share is fitted, since that takes 3 processor counts.
+    Chart: plots/runs-name-ada-weak-1000over3.svg
+
+    name ada: Weak scaling, size 1,000/3 per processor
+    Processors  Runs  Seconds  (range)  Scaled speedup  (range)  Efficiency  (range)
+             3     1       30                     1.00               100.0%           recommended
+             6     1       45                     1.33                66.6%           below target
+    Use 3 processors, the baseline: no larger count was both faster and 80% efficient.
+    Adding more stops paying: every larger count that was run missed the target or was no faster.
+    Baseline: 3 processors, median 30 s. There's no single-processor run, so all figures are relative to this one.
+    No serial share is fitted, since that takes 3 processor counts.
+    Chart: plots/runs-name-ada-weak-1000over3_2.svg
+
+    Ignored columns: note. To keep runs apart by one, pass --by COLUMN.
+
+    """
+  with_tool([("runs.csv", runs)], () => expect_report("runs.csv --by Name", report))
+}
+
+test "a limit that leaves no count still names the largest one that was run" with scenarios {
+  runs = "size,processors,seconds\n1000,4,50\n1000,8,26\n"
+  report = """
+    Strong scaling, total size 1,000
+    Processors  Runs  Seconds  (range)  Speedup  (range)  Efficiency  (range)
+             4     1       50              1.00               100.0%
+             8     1       26              1.92                96.1%
+    No count that was run is within the limit, so there's none to recommend.
+    The limit is 3. Without it, the count would be 8.
+    Baseline: 4 processors, median 50 s. There's no single-processor run, so all figures are relative to this one.
+    No serial share is fitted, since that takes 3 processor counts.
+    Chart: plots/strong-1000.svg
+
+    """
+  with_tool([], () => expect_report("- --limit 3", report, input: runs))
+}

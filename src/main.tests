@@ -56,6 +56,17 @@ test "Bo's file doesn't replace the chart of Ada's" with scenarios {
   })
 }
 
+test "standard input takes up none of a chart's name, though a file that's called - does"
+    with scenarios {
+  machine = "x".repeat(100)
+  runs = "machine,size,processors,seconds\n{machine},8,1,10\n{machine},8,2,6\n"
+  (file, letters_kept) = each(("-", 72), ("./-", 70))
+  with_tool([("-", runs)], () => {
+    expect chart_paths(run_command("{file} --by machine", input: runs).stdout)
+      == ["plots/machine-{machine[..letters_kept]}-strong-8.svg"]
+  })
+}
+
 test "a chart replaces an earlier one of the same name, and other files stay" with scenarios {
   with_tool(sample_file, () => {
     write_file("plots/ada-strong-100.svg", "stale")

@@ -147,6 +147,15 @@ test "every refused file's first fault is reported, and nothing is saved" with s
   })
 }
 
+test "a file that can't be read sets the exit code, even after a bad row" with scenarios {
+  runs = "student,size,processors,seconds\nAda,1000,1,100\n'',1000,2,52\n"
+  with_tool([("class.csv", runs)], () => {
+    outcome = run_command("class.csv missing.csv")
+    expect outcome.exit_code == 2 and outcome.stdout == ""
+    expect outcome.stderr.contains("class.csv: line 3: student must be filled in")
+  })
+}
+
 test "a file that's given twice is refused, and a copy isn't" with scenarios {
   runs = "student,size,processors,seconds\nAda,1000,1,100\nAda,1000,2,52\n"
   (first, second) = each(("ada.csv", "./ada.csv"), ("ada.csv", "ada.csv"), ("-", "-"))
@@ -203,6 +212,28 @@ test "runs that are handed in again are counted again, and that's said" with sce
     expect report.ends_with(
       "COLUMN.\n\nCheck new.csv: runs that are also in old.csv are counted again (3 of 5).\n"
     )
+  })
+}
+
+test "runs that are counted again are named even if there's nothing to compare" with scenarios {
+  files = [
+    ("b.csv", "student,size,processors,seconds\nAda,1000,1,100\n"),
+    ("a.csv", "student,size,processors,seconds\nAda,1e3,1,100.0\nAda,1000,1,101\n"),
+  ]
+
+  report = """
+    Not charted, since no other processor count has the same size or size per processor:
+      Ada: size 1,000 on 1 processor, 3 runs
+
+    Check a.csv: runs that are also in b.csv are counted again (1 of 2).
+
+    """
+  with_tool(files, () => {
+    expect run_command("b.csv a.csv") == CommandResult {
+      exit_code: 1,
+      stdout: report,
+      stderr: "speedup: no experiment has two processor counts to compare\n",
+    }
   })
 }
 
