@@ -1,6 +1,6 @@
 import ./helpers { sort_rows }
 import ./measurements
-import ./runs
+import ./sheets
 
 // Shows each experiment's kind, and its setups as "size/processors".
 fn outline(sorted: Sorted) -> List<Text> {
@@ -38,7 +38,7 @@ test "the baseline is the smallest count that was run" {
 
 test "a student can't borrow another's single-processor run" {
   text = "student,size,processors,seconds\nAda,100,1,9\nGrace,100,2,5\nGrace,100,4,3"
-  sorted = sort(measurements.gather(runs.parse(text, []).runs))
+  sorted = sort(measurements.gather(sheets.parse(text, []).runs))
   expect outline(sorted) == ["strong 100/2 100/4"]
   expect sorted.left_over[0].setup.series.labels() == ["Ada"]
 }

@@ -3,11 +3,12 @@ import ./experiments
 import ./measurements
 import ./runs { Positive, Run, Series, Setup }
 import ./scaling { Limit }
+import ./sheets
 import ./summary
 
 // Each row is "size,processors,seconds".
 pub fn sort_rows(rows: [Str]) -> experiments.Sorted {
-  sheet = runs.parse("size,processors,seconds\n{rows.join("\n")}", []) catch e {
+  sheet = sheets.parse("size,processors,seconds\n{rows.join("\n")}", []) catch e {
     panic("{e.message}")
   }
 
@@ -22,7 +23,7 @@ pub fn experiment_of(rows: [Str]) -> experiments.Experiment {
 // Each row is "student,machine,size,processors,seconds". The target is 80%.
 pub fn class_tables(rows: [Str], limit: Limit? = none) -> List<summary.ClassTable> {
   text = "student,machine,size,processors,seconds\n{rows.join("\n")}"
-  sheet = runs.parse(text, ["machine"]) catch e { panic("{e.message}") }
+  sheet = sheets.parse(text, ["machine"]) catch e { panic("{e.message}") }
   summary.tables(experiments_of(sheet.runs), 80, limit)
 }
 

@@ -10,8 +10,8 @@ import ./file_names { FileNames }
 import ./measurements
 import ./report
 import ./roster { HandIn }
-import ./runs { InvalidSheet }
 import ./scaling
+import ./sheets { InvalidSheet }
 import ./summary
 
 // Charts speedup and efficiency from CSV files with the columns size, processors, seconds and,
@@ -68,7 +68,7 @@ type Inputs { hand_ins: List<HandIn> = [], paths: Map<FileId, Text> = Map() }
 fn read_inputs(options: Options) -> Inputs {
   // It only succeeds if every file was read and accepted.
   claim if succeeds {
-    result.hand_ins.size == options.files.size and runs.parse never failed
+    result.hand_ins.size == options.files.size and sheets.parse never failed
   }
 
   var inputs = Inputs {}, messages = List<Text>(), code = ExitCode.bad_runs
@@ -95,7 +95,7 @@ fn read_inputs(options: Options) -> Inputs {
 
 fn Inputs.read(edit self, file: cli.FileOrDash, by: [Text]) {
   contents = @read_bytes(file)
-  sheet = runs.parse(contents.utf8() else fail not_utf8(contents), by)
+  sheet = sheets.parse(contents.utf8() else fail not_utf8(contents), by)
   @hand_ins.push(HandIn { path: file.text(), file_name: file_name(file), sheet })
 }
 
@@ -138,7 +138,7 @@ claim before save_chart(_, _, name, _) {
 }
 
 // A bad row stops the command before any chart is saved.
-claim before save_chart(_, _, _, _) { runs.parse returned _ }
+claim before save_chart(_, _, _, _) { sheets.parse returned _ }
 
 // So does any other fault in any of the files.
 claim before save_chart(_, _, _, _) { read_inputs returned _ }

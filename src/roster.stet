@@ -3,7 +3,8 @@
 part proofs/overlap_lemmas
 
 import ./file_names { without_extension }
-import ./runs { Run, Series, Setup, Sheet }
+import ./runs { Run, Series, Setup }
+import ./sheets { Sheet }
 
 pub data HandIn {
   path: Text,       // As it was given, which is - for standard input.

@@ -7,7 +7,7 @@ fn hand_in(path: Str, student: Str? = none) -> HandIn {
     none => "size,processors,seconds\n8,1,10\n"
   }
 
-  sheet = runs.parse(text, []) catch e { panic("{e.message}") }
+  sheet = sheets.parse(text, []) catch e { panic("{e.message}") }
   HandIn { path, file_name: path.cut_last('/').1 else path, sheet }
 }
 
