@@ -10,8 +10,9 @@ import ./file_names { FileNames }
 import ./measurements
 import ./report
 import ./roster { HandIn }
+import ./rows { InvalidSheet }
 import ./scaling
-import ./sheets { InvalidSheet }
+import ./sheets
 import ./summary
 
 // Charts speedup and efficiency from CSV files with the columns size, processors, seconds and,

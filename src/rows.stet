@@ -13,6 +13,8 @@ pub type Rows {
   pub readonly names: List<Text>,
 }
 
+pub data InvalidSheet { message: Text }
+
 pub fn column_name(heading: Str) -> Text { unicode.lower(unicode.trim(heading)) }
 
 // The separator is the one that gives the header the most of the `wanted` columns.
@@ -59,8 +61,10 @@ fn next_filled_row(edit reader: csv.Reader) -> Bool {
   false
 }
 
-// The line on which the current row starts.
-pub fn Rows.line(self) -> Int { @reader.line }
+// Refuses the file at the line on which the current row starts.
+pub fn Rows.refusal(self, reason: Str) -> InvalidSheet {
+  InvalidSheet { message: "line {@reader.line}: {reason}" }
+}
 
 pub fn Rows.cells(self) -> [Text] { @reader.row }
 

@@ -1,20 +1,15 @@
 // Reads timing runs from CSV.
 import csv
-import decimal
 import unicode
-import ./rows { Rows, column_name }
-import ./runs { Positive, Run, Series, Setup }
+import ./cells
+import ./rows { InvalidSheet, Rows, column_name }
+import ./runs { Run, Series, Setup }
 
 pub data Sheet { runs: List<Run>, has_student_column: Bool, ignored_columns: List<Text> }
-
-pub data InvalidSheet { message: Text }
-
-type Seconds = Decimal(9)
 
 const required_columns: List<Text> = ["size", "processors", "seconds"]
 const student_column = "student"
 const line_breaks = ascii_set("\r\n")
-const ditto_marks = "\"'“”„‘’«»\u{2033}\u{3003}\u{ff02}"
 
 // Reads every row, or fails at the first bad one. `by` names more columns that keep runs apart.
 pub fn parse(text: Str, by: [Text]) -> Sheet {
@@ -45,17 +40,17 @@ fn read_rows(text: Str, by: [Text]) -> Sheet {
     refuse_swallowed_runs(reader)
     for edit column in likely_columns { column.refuse_second_value(reader) }
     series = Series {
-      student: if has_student_column { filled_cell(reader, student_column) } else { "" },
-      by: by_columns.map(column => "{column} {filled_cell(reader, column)}"),
+      student: if has_student_column { cells.label(reader, student_column) } else { "" },
+      by: by_columns.map(column => "{column} {cells.label(reader, column)}"),
     }
 
     setup = Setup {
       series,
-      size: whole_number(reader, "size"),
-      processors: whole_number(reader, "processors"),
+      size: cells.whole_number(reader, "size"),
+      processors: cells.whole_number(reader, "processors"),
     }
 
-    runs.push(Run { setup, nanoseconds: time_taken(reader) })
+    runs.push(Run { setup, nanoseconds: cells.time_taken(reader) })
     for at, text_in_cell in reader.cells() {
       if not is_filled[at] { is_filled[at] = not text_in_cell.is_blank() }
     }
@@ -104,18 +99,18 @@ fn LikelyColumn.refuse_second_value(edit self, reader: Rows) {
   if value.is_blank() { return }
   if @first_value is none { @first_value = value }
   if @first_value == value { return }
-  fail InvalidSheet {
-    message: "line {reader.line()}: the column \"{reader.names[@at]}\" has a second value, \"{value}\". If it says whose runs these are, rename the column \"{student_column}\"",
-  }
+  fail reader.refusal(
+    "the column \"{reader.names[@at]}\" has a second value, \"{value}\". If it says whose runs these are, rename the column \"{student_column}\""
+  )
 }
 
 // Two stray quotes, such as ditto marks, are valid CSV for one cell that holds every line between
 // them. Those lines may be mistyped in any other way too, so one figure is enough to refuse it.
 fn refuse_swallowed_runs(reader: Rows) {
   if reader.cells().any(text => may_hide_run(text, reader.separator)) {
-    fail InvalidSheet {
-      message: "line {reader.line()}: a quote takes in the runs on later lines, or a note of several lines has a number on its own",
-    }
+    fail reader.refusal(
+      "a quote takes in the runs on later lines, or a note of several lines has a number on its own"
+    )
   }
 }
 
@@ -123,63 +118,6 @@ fn may_hide_run(text: Str, separator: csv.Separator) -> Bool {
   if text.find_in(line_breaks) is none { return false }
   between = "{Char(separator)}"
   text.split_in(line_breaks).any(line => {
-    line.split_text(between).any(piece => is_figure(unicode.trim(piece)))
+    line.split_text(between).any(piece => cells.is_figure(unicode.trim(piece)))
   })
-}
-
-fn is_figure(text: Str) -> Bool {
-  parse_whole_number(text) is not none or parse_nanoseconds(text) is not none
-}
-
-fn cell(reader: Rows, column: Str) -> Text {
-  unicode.trim(reader.get(column) else panic("the header was checked for this column"))
-}
-
-fn invalid_cell(reader: Rows, column: Str, expected: Str) -> InvalidSheet {
-  found = cell(reader, column)
-  InvalidSheet { message: "line {reader.line()}: {column} must be {expected}, but is \"{found}\"" }
-}
-
-fn filled_cell(reader: Rows, column: Str) -> Text {
-  value = cell(reader, column)
-  if means_as_above(value) { fail invalid_cell(reader, column, "filled in") }
-  value
-}
-
-// Taking a blank or a ditto mark for a name would pool different people's runs.
-fn means_as_above(label: Str) -> Bool {
-  if label.chars.any(c => unicode.is_letter(c) or unicode.is_digit(c)) { return false }
-  label.is_blank() or label.chars.any(c => ditto_marks.chars.has(c))
-}
-
-// A spreadsheet may have rounded 1.5e6 from any number near it, and 1.000 may mean a thousand.
-fn may_be_reformatted(number: Str) -> Bool {
-  after_point = (number.cut_last('.').1 else return false).lower_ascii()
-  (places, exponent) = after_point.cut('e')
-  if not places.bytes.all(byte => byte.is_digit()) { return false }
-  match exponent {
-    some(written) => written.to_int() is some(power) and places.size < power
-    none => places.size == 3
-  }
-}
-
-fn whole_number(reader: Rows, column: Str) -> Positive {
-  written = cell(reader, column)
-  if may_be_reformatted(written) { fail invalid_cell(reader, column, "written in full") }
-  parse_whole_number(written)
-    else fail invalid_cell(reader, column, "a whole number from 1 to 9.2e18")
-}
-
-fn time_taken(reader: Rows) -> Positive {
-  parse_nanoseconds(cell(reader, "seconds"))
-    else fail invalid_cell(reader, "seconds", "a number from 1e-9 to 9.2e9")
-}
-
-fn parse_whole_number(text: Str) -> Positive? { Positive.of(try decimal.read(text, 0)) }
-
-// A time is exact to nine places. One with more, as a printed float often has, is rounded.
-fn parse_nanoseconds(text: Str) -> Positive? {
-  if Seconds.read(text) is some(exact) { return Positive.of(exact.units) }
-  rounded = try Seconds.from_float(try text.to_float(), :half_even)
-  Positive.of(rounded.units)
 }
