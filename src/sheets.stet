@@ -4,12 +4,12 @@ import unicode
 import ./cells
 import ./rows { InvalidSheet, Rows, column_name }
 import ./runs { Run, Series, Setup }
+import ./stray_quotes
 
 pub data Sheet { runs: List<Run>, has_student_column: Bool, ignored_columns: List<Text> }
 
 const required_columns: List<Text> = ["size", "processors", "seconds"]
 const student_column = "student"
-const line_breaks = ascii_set("\r\n")
 
 // Reads every row, or fails at the first bad one. `by` names more columns that keep runs apart.
 pub fn parse(text: Str, by: [Text]) -> Sheet {
@@ -21,7 +21,7 @@ pub fn parse(text: Str, by: [Text]) -> Sheet {
 fn read_rows(text: Str, by: [Text]) -> Sheet {
   var reader = Rows(text, required_columns)
   if reader.names.is_empty() { fail InvalidSheet { message: "there are no runs" } }
-  refuse_swallowed_runs(reader)
+  stray_quotes.refuse_hidden_runs(reader)
   for column in required_columns + by {
     if not reader.names.has(column) {
       fail InvalidSheet { message: "the first row has no column named \"{column}\"" }
@@ -37,7 +37,7 @@ fn read_rows(text: Str, by: [Text]) -> Sheet {
   var runs = List<Run>(), is_filled = List.filled(reader.names.size, false)
   var likely_columns = unused_student_columns(reader.names, by_columns)
   while reader.next() {
-    refuse_swallowed_runs(reader)
+    stray_quotes.refuse_hidden_runs(reader)
     for edit column in likely_columns { column.refuse_second_value(reader) }
     series = Series {
       student: if has_student_column { cells.label(reader, student_column) } else { "" },
@@ -102,22 +102,4 @@ fn LikelyColumn.refuse_second_value(edit self, reader: Rows) {
   fail reader.refusal(
     "the column \"{reader.names[@at]}\" has a second value, \"{value}\". If it says whose runs these are, rename the column \"{student_column}\""
   )
-}
-
-// Two stray quotes, such as ditto marks, are valid CSV for one cell that holds every line between
-// them. Those lines may be mistyped in any other way too, so one figure is enough to refuse it.
-fn refuse_swallowed_runs(reader: Rows) {
-  if reader.cells().any(text => may_hide_run(text, reader.separator)) {
-    fail reader.refusal(
-      "a quote takes in the runs on later lines, or a note of several lines has a number on its own"
-    )
-  }
-}
-
-fn may_hide_run(text: Str, separator: csv.Separator) -> Bool {
-  if text.find_in(line_breaks) is none { return false }
-  between = "{Char(separator)}"
-  text.split_in(line_breaks).any(line => {
-    line.split_text(between).any(piece => cells.is_figure(unicode.trim(piece)))
-  })
 }
