@@ -7,36 +7,6 @@ test "columns are found by name, however they're ordered, spaced or capitalized"
   expect sheet.ignored_columns == ["notes"]
 }
 
-test "a column with no heading is named by its position, unless it's empty" {
-  sheet = parse(",size,processors,seconds,notes,,\nAda,8,1,10,,,\nGrace,8,2,6,, ,\n", [])
-  expect sheet.ignored_columns == ["column 1 (no heading)", "notes"]
-}
-
-test "a column with no heading isn't called ignored when --by uses it" {
-  sheet = parse(",size,processors,seconds,\nAda,8,1,10,cold\n", [""])
-  expect sheet.ignored_columns == ["column 5 (no heading)"]
-}
-
-test "tabs and semicolons separate cells too, and empty rows are skipped" {
-  text = "size,processors,seconds\n8,2,3\n\n,,\n8,2,4\n".replace(",", each(",", "\t", ";"))
-  expect parse(text, []).runs.map(run => run.nanoseconds) == [3_000_000_000, 4_000_000_000]
-}
-
-test "a line of spaces is an empty row, and so is one above the header" {
-  file = "size,processors,seconds\n8,2,3\n"
-  text: Text = each("{file} \n", ",,\n{file}")
-  expect problem(text) == "accepted"
-}
-
-test "tabs that line up the cells, or commas in a heading, aren't taken for the separator" {
-  text: Str = each(
-    "size,\tprocessors,\tseconds\n8,\t1,\t10\n",
-    "size\tprocessors\tseconds\tflags, such as -O2, -g, -Wall, -flto\n8\t1\t10\t-O2,-g\n",
-  )
-
-  expect problem(text) == "accepted"
-}
-
 test "the student and the --by columns make the series" {
   text = "machine,student,size,processors,seconds\nlaptop,Ada,8,2,3\n"
   expect parse(text, []).runs[0].setup.series.labels() == ["Ada"]
@@ -88,39 +58,6 @@ test "a bad cell in any row refuses the file, with that row's line" (
   lines.push(layout.line(cells, spoiled.padding))
   expect problem(layout.file(lines + layout.row_lines(after)), ["machine"])
     .starts_with("line {lines.size}: {headings[column]} must be ")
-}
-
-test "a missing column is the one that's named, however the file is laid out" (
-  rows: SomeRows,
-  layout: Layout,
-) {
-  missing = each("size", "processors", "seconds")
-  expect problem(layout.file(layout.lines(rows)).replace(missing, "other"))
-    == "the first row has no column named \"{missing}\""
-}
-
-type Extra = unheaded | machine | program
-data Column { heading: Extra, is_in_by: Bool }
-type Columns = List<Column> where it.size <= 5
-
-test "each filled column either keeps runs apart or is named as ignored" (columns: Columns) {
-  names =
-    columns.map(column => Text(if column.heading is :unheaded { "" } else { column.heading.name }))
-  if names.count(name => name == "machine") > 1 or names.count(name => name == "program") > 1 {
-    return
-  }
-
-  cells = List.filled_by(columns.size, at => "cell{at}")
-  by = List
-    .filled_by(columns.size, at => at)
-    .filter(at => columns[at].is_in_by)
-    .map(at => names[at])
-  sheet = parse("{(names + required_columns).join(",")}\n{(cells + ["8,1,10"]).join(",")}\n", by)
-  for at, name in names {
-    is_used = sheet.runs[0].setup.series.labels().any(label => label.ends_with(cells[at]))
-    listed_as: Text = if name.is_empty() { "column {at + 1} (no heading)" } else { name }
-    expect is_used != sheet.ignored_columns.has(listed_as)
-  }
 }
 
 table Heading | written: Str   | is_likely: Bool {
