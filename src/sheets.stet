@@ -1,8 +1,8 @@
 // Reads timing runs from CSV.
 import csv
-import unicode
 import ./cells
 import ./columns { Columns }
+import ./likely_students
 import ./rows { InvalidSheet, Rows, column_name }
 import ./runs { Run, Series, Setup }
 import ./stray_quotes
@@ -22,7 +22,7 @@ fn read_rows(text: Str, by: [Text]) -> Sheet {
   stray_quotes.refuse_hidden_runs(reader)
 
   var header = Columns(reader.names, by), runs = List<Run>()
-  var likely_columns = unused_student_columns(header.names, header.by)
+  var likely_columns = likely_students.likely_columns(header)
   while reader.next() {
     stray_quotes.refuse_hidden_runs(reader)
     for edit column in likely_columns { column.refuse_second_value(reader) }
@@ -49,31 +49,4 @@ fn read_run(reader: Rows, header: Columns) -> Run {
   }
 
   Run { setup, nanoseconds: cells.time_taken(reader) }
-}
-
-// A column that's likely to say whose the runs are, and the first value in it.
-type LikelyColumn { at: Int, first_value: Text? = none }
-
-// There are none if some column already keeps the students apart.
-fn unused_student_columns(names: [Text], by: [Text]) -> List<LikelyColumn> {
-  var likely = List<LikelyColumn>()
-  if names.has(columns.student) or by.any(name => is_likely_student_column(name)) { return likely }
-  for at, name in names {
-    if is_likely_student_column(name) { likely.push(LikelyColumn { at }) }
-  }
-
-  likely
-}
-
-fn is_likely_student_column(name: Str) -> Bool { name == "name" or name.contains(columns.student) }
-
-// A file with no student column is one person's, so a second name would be pooled with the first.
-fn LikelyColumn.refuse_second_value(edit self, reader: Rows) {
-  value = unicode.trim(reader.cells()[@at])
-  if value.is_blank() { return }
-  if @first_value is none { @first_value = value }
-  if @first_value == value { return }
-  fail reader.refusal(
-    "the column \"{reader.names[@at]}\" has a second value, \"{value}\". If it says whose runs these are, rename the column \"{columns.student}\""
-  )
 }
