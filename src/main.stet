@@ -14,6 +14,7 @@ import ./rows { InvalidSheet }
 import ./scaling
 import ./sheets
 import ./summary
+import ./wording
 
 // Charts speedup and efficiency from CSV files with the columns size, processors, seconds and,
 // optionally, student.
@@ -42,10 +43,7 @@ fn Options.folder(self) -> Path { @out?.path() else "plots" }
 // In a class, every student needs a name.
 fn Options.is_class(self) -> Bool { @files.size > 1 or @summary }
 
-// What a message about one of the files begins with.
-fn Options.prefix(self, path: Str) -> Text {
-  if @files.size > 1 { "{path}: " } else { "" }
-}
+fn Options.prefix(self, path: Str) -> Text { wording.file_prefix(path, @files.size) }
 
 table ExitCode | number: u8 {
   bad_runs     | 1
@@ -224,18 +222,7 @@ fn run(options: Options) {
     }
   }
 
-  if not sorted.left_over.is_empty() { sections.push(report.left_over_section(sorted.left_over)) }
-  ignored = inputs.hand_ins.filter_map(each => {
-    if each.sheet.ignored_columns.is_empty() { return none }
-    report.ignored_columns_line(options.prefix(each.path), each.sheet.ignored_columns)
-  })
-
-  if not ignored.is_empty() { sections.push(ignored.join("")) }
-  overlaps =
-    roster.overlaps(inputs.hand_ins).map(each => report.overlap_line(each, inputs.hand_ins))
-  if not overlaps.is_empty() { sections.push(overlaps.join("")) }
-
-  print(sections.join("\n"))
+  print(report.whole(sections, sorted.left_over, inputs.hand_ins, roster.overlaps(inputs.hand_ins)))
   if sorted.experiments.is_empty() {
     fail Failure(:bad_runs, "no experiment has two processor counts to compare")
   }

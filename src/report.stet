@@ -7,6 +7,21 @@ import ./roster { HandIn, Overlap }
 import ./summary { ClassTable }
 import ./wording
 
+// The charts' sections come first, and then each closing paragraph that has something to say.
+pub fn whole(
+  take sections: List<Text>,
+  left_over: [Measurement],
+  hand_ins: [HandIn],
+  overlaps: [Overlap],
+) -> Text {
+  if not left_over.is_empty() { sections.push(left_over_section(left_over)) }
+  ignored = hand_ins.filter_map(each => ignored_columns_line(each, hand_ins.size))
+  if not ignored.is_empty() { sections.push(ignored.join("")) }
+  counted_again = overlaps.map(each => overlap_line(each, hand_ins))
+  if not counted_again.is_empty() { sections.push(counted_again.join("")) }
+  sections.join("\n")
+}
+
 pub fn experiment_section(found: Analysis, chart_path: Str) -> Text {
   var rows: List<List<Text>> = [
     [
@@ -121,7 +136,7 @@ fn notes(found: Analysis) -> List<Text> {
   notes
 }
 
-pub fn left_over_section(left_over: [Measurement]) -> Text {
+fn left_over_section(left_over: [Measurement]) -> Text {
   var text =
     "Not charted, since no other processor count has the same size or size per processor:\n"
   for measured in left_over {
@@ -136,13 +151,16 @@ pub fn left_over_section(left_over: [Measurement]) -> Text {
 }
 
 // A column such as "program" or a misspelled "student" may have been meant to keep runs apart.
-pub fn ignored_columns_line(file_prefix: Str, names: [Text]) -> Text {
+fn ignored_columns_line(hand_in: HandIn, file_count: Int) -> Text? {
+  names = hand_in.sheet.ignored_columns
+  if names.is_empty() { return none }
+  file_prefix = wording.file_prefix(hand_in.path, file_count)
   listed = printf.replace_control_chars("{file_prefix}Ignored columns: {names.join(", ")}")
   "{listed}. To keep runs apart by one, pass --by COLUMN.\n"
 }
 
 // They still count, since two real runs can take the same time.
-pub fn overlap_line(overlap: Overlap, hand_ins: [HandIn]) -> Text {
+fn overlap_line(overlap: Overlap, hand_ins: [HandIn]) -> Text {
   (later, earlier) = (hand_ins[overlap.later], hand_ins[overlap.earlier])
   share = "{overlap.rows.with_commas()} of {later.sheet.runs.size.with_commas()}"
   line = "Check {later.path}: runs that are also in {earlier.path} are counted again ({share})."

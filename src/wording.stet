@@ -95,6 +95,11 @@ pub fn series_prefix(series: [Text]) -> Text {
   if series.is_empty() { "" } else { "{printf.replace_control_chars(series.join(", "))}: " }
 }
 
+// What a message about one of the files begins with.
+pub fn file_prefix(path: Str, file_count: Int) -> Text {
+  if file_count > 1 { "{path}: " } else { "" }
+}
+
 expect processors(1) == "1 processor" and processors(1024) == "1,024 processors"
 expect fraction(1000, 1) == "1,000" and fraction(1000, 3) == "1,000/3"
 expect [0, 7, 1000].map(n => tenths_as_percent(Integer.from_int(n))) == ["0.0%", "0.7%", "100.0%"]
