@@ -3,17 +3,16 @@ import cli
 import io
 import system
 import unicode
-import ./analysis { Analysis }
 import ./chart
-import ./experiments
+import ./experiments { Experiment }
 import ./file_names { FileNames }
-import ./measurements
+import ./measurements { Measurement }
 import ./report
 import ./roster { HandIn }
 import ./rows { InvalidSheet }
 import ./scaling
 import ./sheets
-import ./summary
+import ./subjects
 import ./wording
 
 // Charts speedup and efficiency from CSV files with the columns size, processors, seconds and,
@@ -184,6 +183,29 @@ fn print(text: Str) {
   }
 }
 
+// Only a class's students need names, and giving them copies every run.
+fn gather_runs(options: Options, hand_ins: [HandIn]) -> List<Measurement> {
+  if not options.is_class() { return measurements.gather(hand_ins[0].sheet.runs) }
+  measurements.gather(roster.join(hand_ins))
+}
+
+// Saves every chart, and returns each one's section of the report.
+fn chart_experiments(options: Options, inputs: Inputs, found: [Experiment]) -> List<Text> {
+  var sections = List<Text>(), names = chart_names(options, inputs)
+  for subject in subjects.of_experiments(
+    found, options.efficiency, options.limit, options.summary,
+  ) {
+    invariant every save_chart(_, _, name, _) returned _ {
+      names.taken.has(unicode.fold_full(name))
+    }
+
+    saved_as = save_chart(options, inputs, subject.chart_name(edit names), subject.svg())
+    sections.push(subject.section(saved_as))
+  }
+
+  sections
+}
+
 fn run(options: Options) {
   // All advice that's printed or drawn was worked out for the limit that was given.
   claim before report.experiment_section(found, _) { found.limit == options.limit }
@@ -192,36 +214,8 @@ fn run(options: Options) {
   claim before chart.class_svg(table) { table.is_for(options.limit) }
 
   inputs = read_inputs(options)
-  measured = if options.is_class() {
-    measurements.gather(roster.join(inputs.hand_ins))
-  } else {
-    measurements.gather(inputs.hand_ins[0].sheet.runs)
-  }
-
-  sorted = experiments.sort(measured)
-  var sections = List<Text>(), names = chart_names(options, inputs)
-  if options.summary {
-    for table in summary.tables(sorted.experiments, options.efficiency, options.limit) {
-      invariant every save_chart(_, _, name, _) returned _ {
-        names.taken.has(unicode.fold_full(name))
-      }
-
-      chart_name = names.next_for_class(table.rows[0].experiment)
-      saved_as = save_chart(options, inputs, chart_name, chart.class_svg(table))
-      sections.push(report.class_section(table, saved_as))
-    }
-  } else {
-    for experiment in sorted.experiments {
-      invariant every save_chart(_, _, name, _) returned _ {
-        names.taken.has(unicode.fold_full(name))
-      }
-
-      found = Analysis(experiment, options.efficiency, options.limit)
-      saved_as = save_chart(options, inputs, names.next(experiment), chart.svg(found))
-      sections.push(report.experiment_section(found, saved_as))
-    }
-  }
-
+  sorted = experiments.sort(gather_runs(options, inputs.hand_ins))
+  sections = chart_experiments(options, inputs, sorted.experiments)
   print(report.whole(sections, sorted.left_over, inputs.hand_ins, roster.overlaps(inputs.hand_ins)))
   if sorted.experiments.is_empty() {
     fail Failure(:bad_runs, "no experiment has two processor counts to compare")
