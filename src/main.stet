@@ -117,10 +117,7 @@ fn Inputs.add_path(edit self, id: FileId, path: Str) {
   @paths[id] = path
 }
 
-fn file_name(file: cli.FileOrDash) -> Text {
-  name = file.path()?.name() else return file.text()
-  name.bytes.utf8_lossy()
-}
+fn file_name(file: cli.FileOrDash) -> Text? { (try file.path()?.name()).bytes.utf8_lossy() }
 
 fn not_utf8(contents: [u8]) -> InvalidSheet {
   at = contents.find_invalid_utf8() else panic("the file should have an invalid byte")
@@ -144,10 +141,9 @@ claim before save_chart(_, _, _, _) { read_inputs returned _ }
 claim never uses files except [files.read, save_chart]
 
 // With no student column, only the file's name keeps one student's charts from replacing another's.
-fn chart_names(options: Options, inputs: Inputs) -> FileNames {
-  if options.is_class() or inputs.hand_ins[0].sheet.has_student_column { return FileNames() }
-  input_name = options.files[0].path()?.name() else return FileNames()
-  FileNames(input_name.bytes.utf8_lossy())
+fn chart_names(options: Options, hand_ins: [HandIn]) -> FileNames {
+  if options.is_class() or hand_ins[0].sheet.has_student_column { return FileNames() }
+  FileNames(hand_ins[0].file_name else "")
 }
 
 fn chart_path(options: Options, name: Str) -> Path { "{options.folder()}/{name}" }
@@ -191,7 +187,7 @@ fn gather_runs(options: Options, hand_ins: [HandIn]) -> List<Measurement> {
 
 // Saves every chart, and returns each one's section of the report.
 fn chart_experiments(options: Options, inputs: Inputs, found: [Experiment]) -> List<Text> {
-  var sections = List<Text>(), names = chart_names(options, inputs)
+  var sections = List<Text>(), names = chart_names(options, inputs.hand_ins)
   for subject in subjects.of_experiments(
     found, options.efficiency, options.limit, options.summary,
   ) {

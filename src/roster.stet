@@ -7,8 +7,8 @@ import ./runs { Run, Series, Setup }
 import ./sheets { Sheet }
 
 pub data HandIn {
-  path: Text,       // As it was given, which is - for standard input.
-  file_name: Text,  // Without its folder.
+  path: Text,        // As it was given, which is - for standard input.
+  file_name: Text?,  // Without its folder. Standard input has none.
   sheet: Sheet,
 }
 
@@ -80,7 +80,7 @@ fn student_names(hand_ins: [HandIn]) -> List<Text> {
   }
 
   // One file's path can be another's short name, as a.csv is for a.csv.txt, so this takes rounds.
-  var names = hand_ins.map(each => Text(without_extension(each.file_name)))
+  var names = hand_ins.map(each => Text(without_extension(each.file_name else each.path)))
   loop {
     var bearers = Map<Text, Int>()
     for at in unnamed { bearers.increment(names[at]) }

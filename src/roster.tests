@@ -8,7 +8,8 @@ fn hand_in(path: Str, student: Str? = none) -> HandIn {
   }
 
   sheet = sheets.parse(text, []) catch e { panic("{e.message}") }
-  HandIn { path, file_name: path.cut_last('/').1 else path, sheet }
+  file_name: Text? = if path == "-" { none } else { path.cut_last('/').1 else path }
+  HandIn { path, file_name, sheet }
 }
 
 fn students(hand_ins: [HandIn]) -> List<Text> {
