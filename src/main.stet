@@ -132,10 +132,10 @@ claim before save_chart(_, _, name, _) {
   }
 }
 
-// A bad row stops the command before any chart is saved.
-claim before save_chart(_, _, _, _) { sheets.parse returned _ }
+// No chart is saved before a file has been parsed, or after one was refused for a bad row.
+claim before save_chart(_, _, _, _) { sheets.parse returned _ and sheets.parse never failed }
 
-// So does any other fault in any of the files.
+// No chart is saved until read_inputs has succeeded, which takes every file to be accepted.
 claim before save_chart(_, _, _, _) { read_inputs returned _ }
 
 claim never uses files except [files.read, save_chart]
