@@ -18,11 +18,11 @@ pub type Analysis {
   pub readonly experiment: Experiment,
   pub readonly target: Target,
   pub readonly limit: Limit?,
-  pub readonly unlimited: Measurement,  // What would be recommended if there were no limit.
+  pub readonly recommended_without_limit: Measurement,
   pub readonly recommended: Measurement?,
   pub readonly fit: Fit,
 }
-  claim is_best_count(@experiment, @unlimited, @target, none)
+  claim is_best_count(@experiment, @recommended_without_limit, @target, none)
   claim if @recommended is some(chosen) { is_best_count(@experiment, chosen, @target, @limit) }
   // Nobody is told to use more processors than the limit.
   claim if @recommended is some(chosen) and @limit is some(most) { chosen.setup.processors <= most }
@@ -31,7 +31,9 @@ pub type Analysis {
     every measured in @experiment.measurements { not scaling.can_be_booked(measured, @limit) }
   }
   // A recommendation that's within the limit stays as it is.
-  claim if scaling.can_be_booked(@unlimited, @limit) { @recommended == @unlimited }
+  claim if scaling.can_be_booked(@recommended_without_limit, @limit) {
+    @recommended == @recommended_without_limit
+  }
 
 // The report and the chart can only be given a count that was measured and met the target. It's the
 // fastest such count within the limit, and fewer processors never did as well.
@@ -54,16 +56,23 @@ pub fn Analysis.new(take experiment: Experiment, target: Target, limit: Limit? =
   // The limit has no say in the serial share or its range.
   claim identical(result.fit, fit.to_medians(old experiment))
 
-  unlimited = scaling.recommend(experiment, target)
-  recommended: Measurement? = if scaling.is_within(unlimited, limit) {
-    unlimited
+  recommended_without_limit = scaling.recommend(experiment, target)
+  recommended: Measurement? = if scaling.is_within(recommended_without_limit, limit) {
+    recommended_without_limit
   } else if scaling.is_within(experiment.baseline(), limit) {
     scaling.recommend(experiment, target, limit)
   } else {
     none
   }
 
-  Analysis { fit: fit.to_medians(experiment), experiment, target, limit, unlimited, recommended }
+  Analysis {
+    fit: fit.to_medians(experiment),
+    experiment,
+    target,
+    limit,
+    recommended_without_limit,
+    recommended,
+  }
 }
 
 pub fn Analysis.recommends(self, measured: Measurement) -> Bool {
@@ -71,7 +80,9 @@ pub fn Analysis.recommends(self, measured: Measurement) -> Bool {
 }
 
 // Whether the limit ruled out the count that would have been recommended.
-pub fn Analysis.is_limited(self) -> Bool { not scaling.is_within(@unlimited, @limit) }
+pub fn Analysis.is_limited(self) -> Bool {
+  not scaling.is_within(@recommended_without_limit, @limit)
+}
 
 pub fn Analysis.meets_target(self, measured: Measurement, time: HalfNanoseconds) -> Bool {
   // A count is marked as below the target by the same rule that the recommendation follows.
@@ -146,14 +157,22 @@ pub fn Analysis.crash_warnings(self) -> List<Text> {
 }
 
 fn crash_warning(measured: Measurement) -> Text {
-  time = wording.significant(measurements.seconds(measured.fastest()))
+  time = wording.seconds(measured.fastest())
   "Check the {time} s run on {wording.processors(measured.processors())}: over 200% efficiency may mean that it crashed."
 }
 
 // Whether a larger count than the best one was tried, and so was seen not to pay. A limit has no
 // say.
 pub fn Analysis.stops_paying(self) -> Bool {
-  @experiment.measurements.any(each => each.processors() > @unlimited.processors())
+  @experiment.measurements.any(each => each.processors() > @recommended_without_limit.processors())
+}
+
+// What's said of the counts above the recommended one.
+pub type Outlook = limited(Limit) | stops_paying | more_may_pay
+
+pub fn Analysis.outlook(self) -> Outlook {
+  if @limit is some(most) and @is_limited() { return :limited(most) }
+  if @stops_paying() { :stops_paying } else { :more_may_pay }
 }
 
 pub fn Analysis.slowest_repeat_missed(self) -> Bool {
@@ -161,7 +180,7 @@ pub fn Analysis.slowest_repeat_missed(self) -> Bool {
 }
 
 // One slow repeat of the baseline can raise its median, and so flatter every other count.
-pub fn Analysis.baseline_varies(self) -> Bool {
+pub fn Analysis.misses_against_fastest_baseline(self) -> Bool {
   claim result == (@recommended is some(chosen) and @rests_on_slow_baseline(chosen))
 
   @recommended is some(chosen)
@@ -189,16 +208,7 @@ pub fn Analysis.findings(self) -> List<Text> {
     result.has(@baseline_doubt(chosen))
   }
 
-  var findings: List<Text> = [
-    if @limit is some(most) and @is_limited() {
-      "The limit is {most.with_commas()}. Without it, the count would be {@unlimited.processors().with_commas()}."
-    } else if @stops_paying() {
-      "Adding more stops paying: every larger count that was run missed the target or was no faster."
-    } else {
-      "That's the largest count that was run, so more may still pay."
-    },
-  ]
-
+  var findings: List<Text> = [@outlook_finding()]
   if @recommended is some(chosen) and @slowest_repeat_missed() {
     count = wording.processors(chosen.processors())
     slowest = @efficiency_text(chosen, chosen.slowest())
@@ -207,13 +217,27 @@ pub fn Analysis.findings(self) -> List<Text> {
     )
   }
 
-  if @recommended is some(chosen) and @baseline_varies() { findings.push(@baseline_doubt(chosen)) }
+  if @recommended is some(chosen) and @misses_against_fastest_baseline() {
+    findings.push(@baseline_doubt(chosen))
+  }
+
   findings + [@baseline_finding()] + @fit_findings()
+}
+
+fn Analysis.outlook_finding(self) -> Text {
+  match @outlook() {
+    :limited(most) => {
+      count = @recommended_without_limit.processors()
+      "The limit is {most.with_commas()}. Without it, the count would be {count.with_commas()}."
+    }
+    :stops_paying => "Adding more stops paying: every larger count that was run missed the target or was no faster."
+    :more_may_pay => "That's the largest count that was run, so more may still pay."
+  }
 }
 
 fn Analysis.baseline_doubt(self, chosen: Measurement) -> Text {
   fastest = @experiment.baseline().fastest()
-  time = wording.significant(measurements.seconds(fastest))
+  time = wording.seconds(fastest)
   count = wording.processors(chosen.processors())
   tenths = scaling.efficiency_against(@experiment, fastest, chosen, chosen.median())
   "Against the baseline's fastest repeat ({time} s), {count} would miss the target ({wording.tenths_as_percent(tenths)})."
@@ -221,7 +245,7 @@ fn Analysis.baseline_doubt(self, chosen: Measurement) -> Text {
 
 fn Analysis.baseline_finding(self) -> Text {
   baseline = @experiment.baseline()
-  time = wording.significant(measurements.seconds(baseline.median()))
+  time = wording.seconds(baseline.median())
   named = "Baseline: {wording.processors(baseline.processors())}, median {time} s."
   if baseline.processors() == 1 { return named }
   "{named} There's no single-processor run, so all figures are relative to this one."

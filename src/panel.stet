@@ -178,7 +178,7 @@ fn Panel.count_ticks(self) -> Html {
     doublings = scaling.ideal_speedup(experiment, measured).log2()
     (
       not @found.recommends(measured),
-      measured.setup != @found.unlimited.setup,
+      measured.setup != @found.recommended_without_limit.setup,
       doublings != doublings.round(),
     )
   })
@@ -214,7 +214,7 @@ fn Panel.target_line(self) -> Html {
 
 fn Panel.unpaid_region(self) -> Html {
   if not @found.stops_paying() { return "" }
-  x = @x_of(@found.unlimited)
+  x = @x_of(@found.recommended_without_limit)
   region: Html =
     "<rect class=\"unpaid\" x=\"{x}\" width=\"{(@width - x).round_to(1)}\" height=\"{@height}\"/>\n"
 

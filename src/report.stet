@@ -2,7 +2,7 @@
 import printf
 import unicode
 import ./analysis { Analysis }
-import ./measurements { HalfNanoseconds, Measurement }
+import ./measurements { Measurement }
 import ./roster { HandIn, Overlap }
 import ./summary { ClassTable }
 import ./wording
@@ -48,8 +48,8 @@ fn row(found: Analysis, measured: Measurement) -> List<Text> {
   [
     measured.processors().with_commas(),
     measured.times.size.with_commas(),
-    seconds(median),
-    range(measured, seconds(fastest), seconds(slowest)),
+    wording.seconds(median),
+    range(measured, wording.seconds(fastest), wording.seconds(slowest)),
     found.speedup_text(measured, median),
     range(measured, found.speedup_text(measured, slowest), found.speedup_text(measured, fastest)),
     found.efficiency_text(measured, median),
@@ -61,8 +61,6 @@ fn row(found: Analysis, measured: Measurement) -> List<Text> {
     verdict(found, measured),
   ]
 }
-
-fn seconds(time: HalfNanoseconds) -> Text { wording.significant(measurements.seconds(time)) }
 
 // A single run has no range, and showing one of no width would make it look repeatable.
 fn range(measured: Measurement, low: Str, high: Str) -> Text {
@@ -115,7 +113,7 @@ fn advice_cells(found: Analysis) -> List<Text> {
   median = chosen.median()
   [
     chosen.processors().with_commas(),
-    seconds(median),
+    wording.seconds(median),
     found.speedup_text(chosen, median),
     found.efficiency_text(chosen, median),
   ]
@@ -124,14 +122,15 @@ fn advice_cells(found: Analysis) -> List<Text> {
 fn notes(found: Analysis) -> List<Text> {
   var notes = List<Text>()
   if found.has_possible_crash() { notes.push("may have crashed") }
-  if found.is_limited() {
-    notes.push("limited from {found.unlimited.processors().with_commas()}")
-  } else if not found.stops_paying() {
-    notes.push("more may pay")
+  match found.outlook() {
+    :limited(_) =>
+      notes.push("limited from {found.recommended_without_limit.processors().with_commas()}")
+    :stops_paying => {}
+    :more_may_pay => notes.push("more may pay")
   }
 
   if found.slowest_repeat_missed() { notes.push("slowest repeat missed") }
-  if found.baseline_varies() { notes.push("baseline varies") }
+  if found.misses_against_fastest_baseline() { notes.push("baseline varies") }
   if found.fit_doubt() is some(doubt) { notes.push("{doubt.name} fit") }
   notes
 }

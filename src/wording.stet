@@ -2,6 +2,7 @@
 import big { Integer }
 import printf
 import unicode
+import ./measurements { HalfNanoseconds }
 
 pub fn processors(count: Int) -> Text {
   if count == 1 { "1 processor" } else { "{count.with_commas()} processors" }
@@ -25,6 +26,8 @@ pub fn significant(number: F64, digits: Int = 4) -> Text {
   places = (F64(digits - 1) - number.log10().floor()).to_int_clamped(0, 20)
   number.to_fixed(places).without_trailing_zeros().with_commas()
 }
+
+pub fn seconds(time: HalfNanoseconds) -> Text { significant(measurements.seconds(time)) }
 
 // Like `significant`, but with an exponent where that would be too long for an axis.
 pub fn compact(number: F64) -> Text {
