@@ -2,6 +2,7 @@
 // small plot for each row.
 import markup
 import ./analysis { Analysis }
+import ./experiment_words
 import ./panel
 import ./summary { ClassTable }
 import ./wording
@@ -34,15 +35,15 @@ type Page { parts: List<Html> = [], bottom: Int = 14 }
 
 pub fn svg(found: Analysis) -> Text {
   var page = Page {}
-  page.add_text(:title, found.title())
-  page.add_text(:advice, found.recommendation())
-  for warning in found.crash_warnings() { page.add_text(:warning, warning) }
+  page.add_text(:title, experiment_words.title(found))
+  page.add_text(:advice, experiment_words.recommendation(found))
+  for warning in experiment_words.crash_warnings(found) { page.add_text(:warning, warning) }
   page.add_plots(found)
   page.add_legend(legend_entries([found], has_model_and_region: true))
-  for finding in found.findings() { page.add_text(:finding, finding) }
+  for finding in experiment_words.findings(found) { page.add_text(:finding, finding) }
 
   width = max(usual_width, efficiency_left + panel.right_edge(found).ceil().to_int_clamped())
-  page.document(found.title(), found.recommendation(), width)
+  page.document(experiment_words.title(found), experiment_words.recommendation(found), width)
 }
 
 pub fn class_svg(table: ClassTable) -> Text {
@@ -52,7 +53,10 @@ pub fn class_svg(table: ClassTable) -> Text {
   var page = Page {}
   page.add_text(:title, table.title())
   page.add_text(:advice, table.subtitle())
-  if not table.has_advice() { page.add_text(:advice, analysis.nothing_within_limit) }
+  if not table.has_advice() {
+    page.add_text(:advice, experiment_words.nothing_within_limit)
+  }
+
   for warning in table.crash_warnings() {
     page.add_lines(:warning, wording.wrap_in_full(warning, named_warning_columns))
   }
@@ -151,7 +155,7 @@ fn legend_entries(plotted: [Analysis], has_model_and_region: Bool) -> List<Legen
     LegendEntry { symbol: `<line class="ideal" x2="24"/>`, label: "Ideal", room: 88 },
     LegendEntry {
       symbol: `<line class="target" x2="24"/>`,
-      label: "{plotted[0].target_text()} target",
+      label: "{experiment_words.target_text(plotted[0])} target",
       room: 126,
     },
   ]

@@ -122,7 +122,7 @@ test "the plots lie side by side, and they and the text are on the page" {
   expect findings.all(
     line => corners.all(corner => corner.y + panel.height < line.number("y") < page_height)
   )
-  expect findings.size == with_every_mark().findings().size
+  expect findings.size == experiment_words.findings(with_every_mark()).size
 }
 
 test "a crashed run doesn't flatten the rest of a plot" {

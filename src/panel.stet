@@ -2,6 +2,7 @@
 import markup
 import ./analysis { Analysis }
 import ./axis { Axis, Label }
+import ./experiment_words
 import ./measurements { HalfNanoseconds, Measurement }
 import ./scaling
 import ./wording
@@ -138,7 +139,7 @@ fn Panel.y_of(self, measured: Measurement, time: HalfNanoseconds) -> F64 {
 
 fn Panel.heading(self) -> Html {
   name = match @metric {
-    :speedup => @found.speedup_name()
+    :speedup => experiment_words.speedup_name(@found)
     :efficiency => "Efficiency"
   }
 
@@ -255,8 +256,8 @@ fn Panel.measurement(self, measured: Measurement) -> Html {
   above: Html = if may_have_crashed { arrow(x, fastest) } else { "" }
   style = if @found.meets_target(measured, median) { "met" } else { "missed" }
   value = match @metric {
-    :speedup => @found.speedup_text(measured, median)
-    :efficiency => @found.efficiency_text(measured, median)
+    :speedup => experiment_words.speedup_text(@found, measured, median)
+    :efficiency => experiment_words.efficiency_text(@found, measured, median)
   }
 
   """

@@ -2,6 +2,7 @@
 import printf
 import unicode
 import ./analysis { Analysis }
+import ./experiment_words
 import ./measurements { Measurement }
 import ./roster { HandIn, Overlap }
 import ./summary { ClassTable }
@@ -29,7 +30,7 @@ pub fn experiment_section(found: Analysis, chart_path: Str) -> Text {
       "Runs",
       "Seconds",
       "(range)",
-      found.speedup_name(),
+      experiment_words.speedup_name(found),
       "(range)",
       "Efficiency",
       "(range)",
@@ -38,9 +39,11 @@ pub fn experiment_section(found: Analysis, chart_path: Str) -> Text {
 
   for measured in found.experiment.measurements { rows.push(row(found, measured)) }
   columns = unicode.format_table(rows, [:right, :right, :right, :left, :right, :left, :right])
-  sentences =
-    [found.recommendation()] + found.crash_warnings() + found.findings() + ["Chart: {chart_path}"]
-  "{found.title()}\n{columns}{sentences.join("\n")}\n"
+  sentences = [experiment_words.recommendation(found)]
+    + experiment_words.crash_warnings(found)
+    + experiment_words.findings(found)
+    + ["Chart: {chart_path}"]
+  "{experiment_words.title(found)}\n{columns}{sentences.join("\n")}\n"
 }
 
 fn row(found: Analysis, measured: Measurement) -> List<Text> {
@@ -50,13 +53,17 @@ fn row(found: Analysis, measured: Measurement) -> List<Text> {
     measured.times.size.with_commas(),
     wording.seconds(median),
     range(measured, wording.seconds(fastest), wording.seconds(slowest)),
-    found.speedup_text(measured, median),
-    range(measured, found.speedup_text(measured, slowest), found.speedup_text(measured, fastest)),
-    found.efficiency_text(measured, median),
+    experiment_words.speedup_text(found, measured, median),
     range(
       measured,
-      found.efficiency_text(measured, slowest),
-      found.efficiency_text(measured, fastest),
+      experiment_words.speedup_text(found, measured, slowest),
+      experiment_words.speedup_text(found, measured, fastest),
+    ),
+    experiment_words.efficiency_text(found, measured, median),
+    range(
+      measured,
+      experiment_words.efficiency_text(found, measured, slowest),
+      experiment_words.efficiency_text(found, measured, fastest),
     ),
     verdict(found, measured),
   ]
@@ -78,7 +85,7 @@ pub fn class_section(table: ClassTable, chart_path: Str) -> Text {
     "Student",
     "Use",
     "Seconds",
-    first.speedup_name(),
+    experiment_words.speedup_name(first),
     "Efficiency",
     "Serial share",
     "(range)",
@@ -87,9 +94,9 @@ pub fn class_section(table: ClassTable, chart_path: Str) -> Text {
   columns = unicode.format_table(rows, [:left, :right, :right, :right, :right, :right])
 
   var sentences = List<Text>()
-  if not table.has_advice() { sentences.push(analysis.nothing_within_limit) }
+  if not table.has_advice() { sentences.push(experiment_words.nothing_within_limit) }
   if first.experiment.kind is :weak and table.rows.any(found => found.fit is :fitted(_, _, _)) {
-    sentences.push(analysis.weak_scaling_reminder)
+    sentences.push(experiment_words.weak_scaling_reminder)
   }
 
   sentences += table.crash_warnings() + ["Chart: {chart_path}"]
@@ -114,8 +121,8 @@ fn advice_cells(found: Analysis) -> List<Text> {
   [
     chosen.processors().with_commas(),
     wording.seconds(median),
-    found.speedup_text(chosen, median),
-    found.efficiency_text(chosen, median),
+    experiment_words.speedup_text(found, chosen, median),
+    experiment_words.efficiency_text(found, chosen, median),
   ]
 }
 

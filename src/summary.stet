@@ -1,5 +1,6 @@
 // Sets the students' experiments side by side, in a table for each kind of experiment.
 import ./analysis { Analysis }
+import ./experiment_words
 import ./experiments { Experiment, Fraction, Kind }
 import ./proofs/fractions
 import ./scaling { Limit, Target }
@@ -150,12 +151,13 @@ fn ranks_above(a: Analysis, b: Analysis) -> Bool {
 }
 
 pub fn ClassTable.title(self) -> Text {
-  wording.series_prefix(@rows[0].series().by) + @rows[0].scaling_title()
+  wording.series_prefix(@rows[0].series().by) + experiment_words.scaling_title(@rows[0])
 }
 
 pub fn ClassTable.subtitle(self) -> Text {
   baseline = wording.processors(@rows[0].experiment.baseline().processors())
-  subtitle: Text = "Baseline: {baseline}. Target: {@rows[0].target_text()} efficiency."
+  subtitle: Text =
+    "Baseline: {baseline}. Target: {experiment_words.target_text(@rows[0])} efficiency."
   most = @rows[0].limit else return subtitle
   "{subtitle} Limit: {wording.processors(most)}."
 }
@@ -170,6 +172,6 @@ pub fn ClassTable.has_advice(self) -> Bool {
 pub fn ClassTable.crash_warnings(self) -> List<Text> {
   @rows.flat_map(row => {
     prefix = wording.series_prefix([row.series().student])
-    row.crash_warnings().map(warning => prefix + warning)
+    experiment_words.crash_warnings(row).map(warning => prefix + warning)
   })
 }

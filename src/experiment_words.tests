@@ -2,23 +2,23 @@ import ./helpers { experiment_of }
 
 test "a missing single-processor run is pointed out, and the baseline is named" {
   found = Analysis(experiment_of(["1000,3,12", "2000,6,12.5"]), 80)
-  expect found.title() == "Weak scaling, size 1,000/3 per processor"
-  expect found.recommendation()
+  expect title(found) == "Weak scaling, size 1,000/3 per processor"
+  expect recommendation(found)
     == "Use 6 processors: scaled speedup 1.92 at 96.0% efficiency, for a target of 80%."
-  expect found.findings().has("That's the largest count that was run, so more may still pay.")
-  expect found.findings().has(
+  expect findings(found).has("That's the largest count that was run, so more may still pay.")
+  expect findings(found).has(
     "Baseline: 3 processors, median 12 s. There's no single-processor run, so all figures are relative to this one."
   )
 }
 
 test "the recommendation gives the median's figures" {
-  expect Analysis(experiment_of(["8,1,10", "8,2,5", "8,2,6.25", "8,2,8"]), 80).recommendation()
+  expect recommendation(Analysis(experiment_of(["8,1,10", "8,2,5", "8,2,6.25", "8,2,8"]), 80))
     == "Use 2 processors: speedup 1.60 at 80.0% efficiency, for a target of 80%."
 }
 
 test "when nothing beats the baseline, that's said plainly" {
   found = Analysis(experiment_of(["8,1,10", "8,2,9"]), 62.5)
-  expect found.recommendation()
+  expect recommendation(found)
     == "Use 1 processor, the baseline: no larger count was both faster and 62.5% efficient."
   expect found.stops_paying()
 }
@@ -26,12 +26,12 @@ test "when nothing beats the baseline, that's said plainly" {
 test "a recommendation that one repeat missed comes with a warning" {
   experiment = experiment_of(["8,1,10", "8,2,5.5", "8,2,6", "8,2,8"])
   warning = "The median on 2 processors met the target, but the slowest repeat didn't (62.5%)."
-  expect Analysis(experiment, 80).findings().has(warning)
-  expect not Analysis(experiment, 62.5).findings().has(warning)
+  expect findings(Analysis(experiment, 80)).has(warning)
+  expect not findings(Analysis(experiment, 62.5)).has(warning)
 }
 
 fn baseline_doubts(rows: [Str]) -> List<Text> {
-  Analysis(experiment_of(rows), 80).findings().filter(finding => finding.starts_with("Against"))
+  findings(Analysis(experiment_of(rows), 80)).filter(finding => finding.starts_with("Against"))
 }
 
 test "a count exactly on the target against the baseline's fastest repeat isn't doubted" {
@@ -42,7 +42,7 @@ test "a count exactly on the target against the baseline's fastest repeat isn't 
   ]
 }
 
-fn fit_text(rows: [Str]) -> Text { Analysis(experiment_of(rows), 80).fit_findings().join("\n") }
+fn fit_text(rows: [Str]) -> Text { fit_findings(Analysis(experiment_of(rows), 80)).join("\n") }
 
 test "the serial share names its baseline, and communication is for each added processor" {
   expect fit_text(["8,2,50", "8,4,31", "8,8,23", "8,16,22"]) == """
@@ -87,13 +87,13 @@ test "a model that's all communication gives no serial share" {
 
 test "a count that a limit brought down has its figures, even if it's the baseline" {
   found = Analysis(experiment_of(["8,1000,10", "8,2000,5"]), 80, 1500)
-  expect found.recommendation()
+  expect recommendation(found)
     == "Use 1,000 processors: speedup 1.00 at 100.0% efficiency, for a target of 80%."
-  expect found.findings()[0] == "The limit is 1,500. Without it, the count would be 2,000."
+  expect findings(found)[0] == "The limit is 1,500. Without it, the count would be 2,000."
 }
 
 test "a baseline that's the best count anyway is still called the baseline" {
-  expect Analysis(experiment_of(["8,1,10", "8,2,9"]), 80, 1).recommendation()
+  expect recommendation(Analysis(experiment_of(["8,1,10", "8,2,9"]), 80, 1))
     == "Use 1 processor, the baseline: no larger count was both faster and 80% efficient."
 }
 
@@ -102,8 +102,8 @@ test "if every count is over the limit, none is recommended, and no repeat is si
   (time, unlimited) = each(("5", 8), ("10", 4))
   experiment = experiment_of(["8,4,10", "8,4,10", "8,4,20", "8,8,{time}", "8,8,{time}", "8,8,20"])
   found = Analysis(experiment, 80, 3)
-  expect found.recommendation()
+  expect recommendation(found)
     == "No count that was run is within the limit, so there's none to recommend."
-  expect found.findings()[0] == "The limit is 3. Without it, the count would be {unlimited}."
-  expect found.findings()[1].starts_with("Baseline: 4 processors")
+  expect findings(found)[0] == "The limit is 3. Without it, the count would be {unlimited}."
+  expect findings(found)[1].starts_with("Baseline: 4 processors")
 }
