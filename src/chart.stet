@@ -2,6 +2,7 @@
 // small plot for each row.
 import markup
 import ./analysis { Analysis }
+import ./class_words
 import ./experiment_words
 import ./panel
 import ./summary { ClassTable }
@@ -51,13 +52,13 @@ pub fn class_svg(table: ClassTable) -> Text {
   gap = max(usual_gap, (2.0 * overhang).ceil().to_int_clamped())
 
   var page = Page {}
-  page.add_text(:title, table.title())
-  page.add_text(:advice, table.subtitle())
+  page.add_text(:title, class_words.title(table))
+  page.add_text(:advice, class_words.subtitle(table))
   if not table.has_advice() {
     page.add_text(:advice, experiment_words.nothing_within_limit)
   }
 
-  for warning in table.crash_warnings() {
+  for warning in class_words.crash_warnings(table) {
     page.add_lines(:warning, wording.wrap_in_full(warning, named_warning_columns))
   }
 
@@ -66,7 +67,7 @@ pub fn class_svg(table: ClassTable) -> Text {
   page.add_grid(table, gap)
 
   width = max(usual_width, grid_left(plots_across, gap) - gap / 2)
-  page.document(table.title(), table.subtitle(), width)
+  page.document(class_words.title(table), class_words.subtitle(table), width)
 }
 
 fn Page.document(self, title: Str, description: Str, width: Int) -> Text {

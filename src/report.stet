@@ -2,6 +2,7 @@
 import printf
 import unicode
 import ./analysis { Analysis }
+import ./class_words
 import ./experiment_words
 import ./measurements { Measurement }
 import ./roster { HandIn, Overlap }
@@ -80,66 +81,10 @@ fn verdict(found: Analysis, measured: Measurement) -> Str {
 }
 
 pub fn class_section(table: ClassTable, chart_path: Str) -> Text {
-  first = table.rows[0]
-  headings: List<Text> = [
-    "Student",
-    "Use",
-    "Seconds",
-    experiment_words.speedup_name(first),
-    "Efficiency",
-    "Serial share",
-    "(range)",
-  ]
-  rows = [headings] + table.rows.map(found => student_row(found))
+  rows = [class_words.headings(table)] + table.rows.map(found => class_words.student_row(found))
   columns = unicode.format_table(rows, [:left, :right, :right, :right, :right, :right])
-
-  var sentences = List<Text>()
-  if not table.has_advice() { sentences.push(experiment_words.nothing_within_limit) }
-  if first.experiment.kind is :weak and table.rows.any(found => found.fit is :fitted(_, _, _)) {
-    sentences.push(experiment_words.weak_scaling_reminder)
-  }
-
-  sentences += table.crash_warnings() + ["Chart: {chart_path}"]
-  "{table.title()}\n{table.subtitle()}\n{columns}{sentences.join("\n")}\n"
-}
-
-fn student_row(found: Analysis) -> List<Text> {
-  (share, share_range): (Text, Text) = match found.fit {
-    :fitted(model, _, shares) => (
-      wording.percent(model.serial_share()),
-      "({wording.percent(shares.lowest)}-{wording.percent(shares.highest)})",
-    )
-    :too_few_counts | :no_work => ("none", "")
-  }
-
-  [found.series().student] + advice_cells(found) + [share, share_range, notes(found).join(", ")]
-}
-
-fn advice_cells(found: Analysis) -> List<Text> {
-  chosen = found.recommended else return ["none", "", "", ""]
-  median = chosen.median()
-  [
-    chosen.processors().with_commas(),
-    wording.seconds(median),
-    experiment_words.speedup_text(found, chosen, median),
-    experiment_words.efficiency_text(found, chosen, median),
-  ]
-}
-
-fn notes(found: Analysis) -> List<Text> {
-  var notes = List<Text>()
-  if found.has_possible_crash() { notes.push("may have crashed") }
-  match found.outlook() {
-    :limited(_) =>
-      notes.push("limited from {found.recommended_without_limit.processors().with_commas()}")
-    :stops_paying => {}
-    :more_may_pay => notes.push("more may pay")
-  }
-
-  if found.slowest_repeat_missed() { notes.push("slowest repeat missed") }
-  if found.misses_against_fastest_baseline() { notes.push("baseline varies") }
-  if found.fit_doubt() is some(doubt) { notes.push("{doubt.name} fit") }
-  notes
+  sentences = class_words.remarks(table) + ["Chart: {chart_path}"]
+  "{class_words.title(table)}\n{class_words.subtitle(table)}\n{columns}{sentences.join("\n")}\n"
 }
 
 fn left_over_section(left_over: [Measurement]) -> Text {

@@ -1,10 +1,8 @@
 // Sets the students' experiments side by side, in a table for each kind of experiment.
 import ./analysis { Analysis }
-import ./experiment_words
 import ./experiments { Experiment, Fraction, Kind }
 import ./proofs/fractions
 import ./scaling { Limit, Target }
-import ./wording
 
 // Each row is what the student's own report would be made from.
 pub type ClassTable { pub readonly rows: Rows }
@@ -150,28 +148,9 @@ fn ranks_above(a: Analysis, b: Analysis) -> Bool {
   a.series() < b.series()
 }
 
-pub fn ClassTable.title(self) -> Text {
-  wording.series_prefix(@rows[0].series().by) + experiment_words.scaling_title(@rows[0])
-}
-
-pub fn ClassTable.subtitle(self) -> Text {
-  baseline = wording.processors(@rows[0].experiment.baseline().processors())
-  subtitle: Text =
-    "Baseline: {baseline}. Target: {experiment_words.target_text(@rows[0])} efficiency."
-  most = @rows[0].limit else return subtitle
-  "{subtitle} Limit: {wording.processors(most)}."
-}
-
 // The rows share a baseline, so a limit leaves a count for all of them or for none.
 pub fn ClassTable.has_advice(self) -> Bool {
   claim every row in @rows { (row.recommended is not none) == result }
 
   @rows[0].recommended is not none
-}
-
-pub fn ClassTable.crash_warnings(self) -> List<Text> {
-  @rows.flat_map(row => {
-    prefix = wording.series_prefix([row.series().student])
-    experiment_words.crash_warnings(row).map(warning => prefix + warning)
-  })
 }

@@ -1,3 +1,4 @@
+import ./class_words
 import ./helpers { class_tables }
 
 fn students(table: ClassTable) -> List<Text> { table.rows.map(row => row.series().student) }
@@ -23,7 +24,7 @@ test "tables go by --by values, kind, exact size and baseline" {
   ])
 
   expect found.map(
-    each => "{each.title()}. {each.subtitle().cut('.').0}: {students(each).join(" ")}"
+    each => "{class_words.title(each)}. {class_words.subtitle(each).cut('.').0}: {students(each).join(" ")}"
   )
     == [
       "machine gpu: Weak scaling, size 5,000 per processor. Baseline: 1 processor: Fa",
@@ -77,7 +78,7 @@ test "rows with a questioned run come last, and their warnings are in that order
     "Di,x,8,2,10",
   ]) else panic("they should share a table")
   expect students(table) == ["Di", "Bo", "Ada", "Cy"]
-  expect table.crash_warnings().map(warning => Text(warning.cut_text(": over").0)) == [
+  expect class_words.crash_warnings(table).map(warning => Text(warning.cut_text(": over").0)) == [
     "Bo: Check the 1 s run on 2 processors",
     "Ada: Check the 2 s run on 2 processors",
     "Cy: Check the 0.1 s run on 1 processor",
@@ -98,10 +99,4 @@ test "rows go by the speedup that the limit leaves, and by name if it leaves non
   expect students(class_tables(runs, 8)[0]) == ["Cy", "Bo", "Ada"]
   expect students(class_tables(runs, 7)[0]) == ["Bo", "Cy", "Ada"]
   expect students(class_tables(runs, 1)[0]) == ["Ada", "Bo", "Cy"]
-}
-
-test "a table's second line names the limit, even if no row was brought down" {
-  (limit, words): (Limit, Str) = each((1, "1 processor"), (1024, "1,024 processors"))
-  expect class_tables(["Ada,x,8,1,10", "Ada,x,8,2,10"], limit)[0].subtitle()
-    == "Baseline: 1 processor. Target: 80% efficiency. Limit: {words}."
 }
