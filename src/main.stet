@@ -7,6 +7,7 @@ import ./chart
 import ./experiments { Experiment }
 import ./file_names { FileNames }
 import ./measurements { Measurement }
+import ./overlaps
 import ./report
 import ./roster { HandIn }
 import ./rows { InvalidSheet }
@@ -212,7 +213,7 @@ fn run(options: Options) {
   inputs = read_inputs(options)
   sorted = experiments.sort(gather_runs(options, inputs.hand_ins))
   sections = chart_experiments(options, inputs, sorted.experiments)
-  print(report.whole(sections, sorted.left_over, inputs.hand_ins, roster.overlaps(inputs.hand_ins)))
+  print(report.whole(sections, sorted.left_over, inputs.hand_ins, overlaps.find(inputs.hand_ins)))
   if sorted.experiments.is_empty() {
     fail Failure(:bad_runs, "no experiment has two processor counts to compare")
   }

@@ -5,7 +5,8 @@ import ./analysis { Analysis }
 import ./class_words
 import ./experiment_words
 import ./measurements { Measurement }
-import ./roster { HandIn, Overlap }
+import ./overlaps { Overlap }
+import ./roster { HandIn }
 import ./summary { ClassTable }
 import ./wording
 

@@ -1,4 +1,4 @@
-part of roster
+part of overlaps
 
 // An overlap for each entry in one file's tally is all that there is to say of that file.
 proof fn tally_gives_overlaps(
