@@ -4,8 +4,16 @@ part proofs/overlap_lemmas
 import ./roster { HandIn }
 import ./runs { Run }
 
-// How many of a later file's rows are put down to an earlier one. Files go by their positions.
-pub data Overlap { later: Int, earlier: Int, rows: Int }
+// How many of a later file's rows are put down to an earlier one.
+pub data Overlap { later: Source, earlier: Source, rows: Int }
+
+// One of the files, with its position among them.
+pub data Source { position: Int, path: Text, total_rows: Int }
+
+fn source_at(hand_ins: [HandIn], position: Int) -> Source {
+  hand_in = hand_ins[position]
+  Source { position, path: hand_in.path, total_rows: hand_in.sheet.runs.size }
+}
 
 // Finds the named students' runs that an earlier file has too, in order of later and earlier file.
 pub fn find(hand_ins: [HandIn]) -> List<Overlap> {
@@ -30,8 +38,7 @@ pub fn find(hand_ins: [HandIn]) -> List<Overlap> {
     if not hand_in.sheet.has_student_column { continue }
     spec before = first_files
     rows_from = add_runs(edit first_files, hand_in.sheet.runs, later)
-    added =
-      rows_from.keys().sorted().map(earlier => Overlap { later, earlier, rows: rows_from[earlier] })
+    added = overlaps_of(hand_ins, later, rows_from)
     proof tally_gives_overlaps(hand_ins, later, before, rows_from, added)
     found += added
   }
@@ -56,6 +63,14 @@ fn add_runs(edit first_files: Map<Run, Int>, runs: [Run], file: Int) -> Map<Int,
   rows_from
 }
 
+fn overlaps_of(hand_ins: [HandIn], later: Int, rows_from: Map<Int, Int>) -> List<Overlap> {
+  rows_from.keys().sorted().map(earlier => Overlap {
+    later: source_at(hand_ins, later),
+    earlier: source_at(hand_ins, earlier),
+    rows: rows_from[earlier],
+  })
+}
+
 spec fn is_extended(before: Map<Run, Int>, after: Map<Run, Int>, runs: [Run], file: Int) -> Bool {
   every run: Run {
     after.get(run)
@@ -78,16 +93,24 @@ spec fn is_owned_up_to(hand_ins: [HandIn], later: Int, found: [Overlap]) -> Bool
   every run in hand_ins[later].sheet.runs {
     if hand_ins[later].sheet.has_student_column
         and first_file_with(hand_ins[..later], run) is some(earlier) {
-      any overlap in found { overlap.later == later and overlap.earlier == earlier }
+      any overlap in found {
+        overlap.later.position == later and overlap.earlier.position == earlier
+      }
     }
   }
 }
 
 spec fn is_real(hand_ins: [HandIn], overlap: Overlap) -> Bool {
-  0 <= overlap.earlier < overlap.later < hand_ins.size
-    and hand_ins[overlap.later].sheet.has_student_column
+  (later, earlier) = (overlap.later.position, overlap.earlier.position)
+  0 <= earlier < later < hand_ins.size
+    and describes(overlap.later, hand_ins[later])
+    and describes(overlap.earlier, hand_ins[earlier])
+    and hand_ins[later].sheet.has_student_column
     and overlap.rows >= 1
-    and overlap.rows == hand_ins[overlap.later].sheet.runs.count(
-      run => first_file_with(hand_ins[..overlap.later], run) == overlap.earlier
-    )
+    and overlap.rows
+      == hand_ins[later].sheet.runs.count(run => first_file_with(hand_ins[..later], run) == earlier)
+}
+
+spec fn describes(source: Source, hand_in: HandIn) -> Bool {
+  source.path == hand_in.path and source.total_rows == hand_in.sheet.runs.size
 }

@@ -20,7 +20,7 @@ pub fn whole(
   if not left_over.is_empty() { sections.push(left_over_section(left_over)) }
   ignored = hand_ins.filter_map(each => ignored_columns_line(each, hand_ins.size))
   if not ignored.is_empty() { sections.push(ignored.join("")) }
-  counted_again = overlaps.map(each => overlap_line(each, hand_ins))
+  counted_again = overlaps.map(each => overlap_line(each))
   if not counted_again.is_empty() { sections.push(counted_again.join("")) }
   sections.join("\n")
 }
@@ -112,9 +112,9 @@ fn ignored_columns_line(hand_in: HandIn, file_count: Int) -> Text? {
 }
 
 // They still count, since two real runs can take the same time.
-fn overlap_line(overlap: Overlap, hand_ins: [HandIn]) -> Text {
-  (later, earlier) = (hand_ins[overlap.later], hand_ins[overlap.earlier])
-  share = "{overlap.rows.with_commas()} of {later.sheet.runs.size.with_commas()}"
+fn overlap_line(overlap: Overlap) -> Text {
+  (later, earlier) = (overlap.later, overlap.earlier)
+  share = "{overlap.rows.with_commas()} of {later.total_rows.with_commas()}"
   line = "Check {later.path}: runs that are also in {earlier.path} are counted again ({share})."
   "{printf.replace_control_chars(line)}\n"
 }

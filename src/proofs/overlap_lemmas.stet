@@ -14,9 +14,7 @@ proof fn tally_gives_overlaps(
   }
 
   require is_tally(rows_from, first_files, hand_ins[later].sheet.runs)
-  require added == rows_from.keys()
-    .sorted()
-    .map(earlier => Overlap { later, earlier, rows: rows_from[earlier] })
+  require added == overlaps_of(hand_ins, later, rows_from)
   claim is_owned_up_to(hand_ins, later, added)
   claim every overlap in added { is_real(hand_ins, overlap) }
 
