@@ -1,6 +1,6 @@
 // Joins several files into one set of runs, and names the students whose files don't.
 import ./file_names { without_extension }
-import ./runs { Run, Series, Setup }
+import ./runs { Run, Series, Setup, any_file }
 import ./sheets { Sheet }
 
 pub data HandIn {
@@ -19,7 +19,7 @@ pub fn join(hand_ins: [HandIn]) -> List<Run> {
   claim result.map(run => run.setup.series.file_number)
     == range_list(0, hand_ins.size).flat_map(at => {
       sheet = hand_ins[at].sheet
-      sheet.runs.map(_ => if sheet.has_student_column { 0 } else { at + 1 })
+      sheet.runs.map(_ => if sheet.has_student_column { any_file } else { at + 1 })
     })
 
   // A run whose student is named in a column stays that student's.
@@ -33,7 +33,7 @@ pub fn join(hand_ins: [HandIn]) -> List<Run> {
 
     added = hand_in.sheet.runs.map(run => {
       (student, file_number) = if hand_in.sheet.has_student_column {
-        (run.setup.series.student, 0)
+        (run.setup.series.student, any_file)
       } else {
         (names[at], at + 1)
       }
@@ -53,7 +53,7 @@ spec fn figures(run: Run) -> ([Text], Int, Int, Int) {
 }
 
 spec fn named_student(run: Run) -> Text? {
-  if run.setup.series.file_number == 0 { run.setup.series.student } else { none }
+  if run.setup.series.file_number == any_file { run.setup.series.student } else { none }
 }
 
 spec fn HandIn.student_cells(self) -> [Text?] {
