@@ -4,6 +4,7 @@ import markup
 import ./analysis { Analysis }
 import ./class_words
 import ./experiment_words
+import ./legend
 import ./panel
 import ./summary { ClassTable }
 import ./wording
@@ -40,7 +41,7 @@ pub fn svg(found: Analysis) -> Text {
   page.add_text(:advice, experiment_words.recommendation(found))
   for warning in experiment_words.crash_warnings(found) { page.add_text(:warning, warning) }
   page.add_plots(found)
-  page.add_legend(legend_entries([found], has_model_and_region: true))
+  page.add_legend(legend.of_experiment(found))
   for finding in experiment_words.findings(found) { page.add_text(:finding, finding) }
 
   width = max(usual_width, efficiency_left + panel.right_edge(found).ceil().to_int_clamped())
@@ -63,7 +64,7 @@ pub fn class_svg(table: ClassTable) -> Text {
   }
 
   page.add_text(:finding, "Each plot shows efficiency against processors (log scale).")
-  page.add_legend(legend_entries(table.rows, has_model_and_region: false))
+  page.add_legend(legend.of_class(table))
   page.add_grid(table, gap)
 
   width = max(usual_width, grid_left(plots_across, gap) - gap / 2)
@@ -138,62 +139,7 @@ fn name_above_plot(lines: [Text]) -> Html {
   }))
 }
 
-// A symbol is 24 pixels wide, and `room` is for it and its label.
-data LegendEntry { symbol: Html, label: Text, room: Int }
-
-fn legend_entries(plotted: [Analysis], has_model_and_region: Bool) -> List<LegendEntry> {
-  var entries: List<LegendEntry> = [
-    LegendEntry {
-      symbol: `<path class="range" d="M6 -8h12m-6 0V8m-6 0h12"/><circle class="met" cx="12" r="3.5"/>`,
-      label: "Median and range of repeats",
-      room: 218,
-    },
-    LegendEntry {
-      symbol: `<circle class="missed" cx="16" r="3.5"/>`,
-      label: "Below target",
-      room: 132,
-    },
-    LegendEntry { symbol: `<line class="ideal" x2="24"/>`, label: "Ideal", room: 88 },
-    LegendEntry {
-      symbol: `<line class="target" x2="24"/>`,
-      label: "{experiment_words.target_text(plotted[0])} target",
-      room: 126,
-    },
-  ]
-
-  if has_model_and_region and plotted.any(found => found.fit is :fitted(_, _, _)) {
-    entries.push(LegendEntry {
-      symbol: `<line class="model" x2="24"/>`,
-      label: "Fitted model",
-      room: 124,
-    })
-  }
-
-  if plotted.any(found => found.recommended is not none) {
-    entries.push(LegendEntry {
-      symbol: `<circle class="chosen" cx="14" r="8.5"/>`,
-      label: "Recommended",
-      room: 142,
-    })
-  }
-
-  if has_model_and_region and plotted.any(found => found.stops_paying()) {
-    swatch: Html = `<rect class="unpaid" y="-8" width="24" height="16"/>`
-    entries.push(LegendEntry { symbol: swatch, label: "Stops paying", room: 130 })
-  }
-
-  if plotted.any(found => found.has_possible_crash()) {
-    entries.push(LegendEntry {
-      symbol: panel.arrow(12.0, 10.0),
-      label: "Over 200% efficient. Anything over 200% is drawn where 200% would be.",
-      room: 470,
-    })
-  }
-
-  entries
-}
-
-fn Page.add_legend(edit self, entries: [LegendEntry]) {
+fn Page.add_legend(edit self, entries: [legend.Entry]) {
   var left = margin
   for entry in entries {
     if left + entry.room > usual_width - margin {

@@ -78,7 +78,7 @@ test "each plot says what it shows, and so does each dot" {
 }
 
 // Each entry as its last symbol's class and its label.
-fn legend(picture: Str) -> List<Text> {
+fn legend_of(picture: Str) -> List<Text> {
   picture.split_text("<g transform=").list()[1..].map(entry => {
     parts = elements_of(entry.cut_text("</text>").0)
     [.., symbol, label] = parts else panic("an entry has a symbol and a label")
@@ -87,7 +87,7 @@ fn legend(picture: Str) -> List<Text> {
 }
 
 test "the legend explains the marks that are drawn" {
-  expect legend(svg(with_every_mark())) == [
+  expect legend_of(svg(with_every_mark())) == [
     "met: Median and range of repeats",
     "missed: Below target",
     "ideal: Ideal",
@@ -97,7 +97,7 @@ test "the legend explains the marks that are drawn" {
     "unpaid: Stops paying",
   ]
 
-  plain = legend(svg(Analysis(experiment_of(["8,1,10", "8,2,5"]), 80)))
+  plain = legend_of(svg(Analysis(experiment_of(["8,1,10", "8,2,5"]), 80)))
   expect not plain.has("model: Fitted model") and not plain.has("unpaid: Stops paying")
 }
 
@@ -137,8 +137,8 @@ test "a crashed run doesn't flatten the rest of a plot" {
 test "the legend explains an arrow, and stays on the page and above the findings" {
   rows = ["8,1,100", "8,2,52", "8,4,27", "8,4,28", "8,4,0.02", "8,8,17"]
   picture = svg(Analysis(experiment_of(rows), 80))
-  expect legend(picture).size == 8
-  expect legend(picture)[7]
+  expect legend_of(picture).size == 8
+  expect legend_of(picture)[7]
     == "arrow: Over 200% efficient. Anything over 200% is drawn where 200% would be."
 
   page = elements_of(picture)
