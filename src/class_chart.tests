@@ -1,5 +1,4 @@
 // Reads a class chart back, as a person would.
-import ./chart
 import ./helpers { class_tables }
 import ./plot_reader { Plot, elements_of, of_class }
 import ./scaling { Limit }
@@ -19,7 +18,7 @@ const runs: List<Text> = [
 
 fn picture_of(rows: [Text], limit: Limit? = none) -> Text {
   [table] = class_tables(rows.map(row => row[..]), limit) else panic("they should share a table")
-  chart.class_svg(table)
+  svg(table)
 }
 
 fn plots_of(picture: Str) -> List<Plot> {

@@ -5,8 +5,16 @@ import ./experiment_words
 import ./panel
 import ./summary { ClassTable }
 
-// A symbol is 24 pixels wide, and `room` is for it and its label.
-pub data Entry { symbol: Html, label: Text, room: Int }
+// A symbol is 24 pixels wide, and its middle is at height zero, as is the label's.
+const label_left = 30
+const label_baseline = 4.5
+
+// `room` is the width that's left for the symbol and its label.
+pub type Entry { symbol: Html, label: Text, pub readonly room: Int }
+
+pub fn Entry.draw(self) -> Html {
+  "{@symbol}<text x=\"{label_left}\" y=\"{label_baseline}\">{@label}</text>"
+}
 
 pub fn of_experiment(found: Analysis) -> List<Entry> {
   var entries = on_every_chart(found)

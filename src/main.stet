@@ -4,6 +4,7 @@ import io
 import system
 import unicode
 import ./chart
+import ./class_chart
 import ./experiments { Experiment }
 import ./file_names { FileNames }
 import ./measurements { Measurement }
@@ -208,7 +209,7 @@ fn run(options: Options) {
   claim before report.experiment_section(found, _) { found.limit == options.limit }
   claim before chart.svg(found) { found.limit == options.limit }
   claim before report.class_section(table, _) { table.is_for(options.limit) }
-  claim before chart.class_svg(table) { table.is_for(options.limit) }
+  claim before class_chart.svg(table) { table.is_for(options.limit) }
 
   inputs = read_inputs(options)
   sorted = experiments.sort(gather_runs(options, inputs.hand_ins))

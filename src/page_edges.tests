@@ -2,6 +2,7 @@
 // overlap on a class chart.
 import ./analysis { Analysis }
 import ./chart
+import ./class_chart
 import ./helpers { experiments_of, runs_of }
 import ./plot_reader { Element, Place, Plot, elements_of, of_class, plot_groups }
 import ./runs { Positive }
@@ -135,7 +136,7 @@ fn expect_readable_class(students: [Student], baseline: Positive = 1, limit: Lim
   first: List<(Positive, Positive)> = [(baseline, 1000)]
   timed = students.flat_map(student => runs_of(student.name, first + student.timings))
   for table in summary.tables(experiments_of(timed), 80, limit) {
-    picture = chart.class_svg(table)
+    picture = class_chart.svg(table)
     page = elements_of(picture)
     areas = areas_of(page)
     for at, area in areas {

@@ -1,6 +1,7 @@
 // What one chart and its section of the report are about: an experiment, or a class's table.
 import ./analysis { Analysis }
 import ./chart
+import ./class_chart
 import ./experiments { Experiment }
 import ./file_names { FileNames }
 import ./report
@@ -41,7 +42,7 @@ pub fn Subject.chart_name(self, edit names: FileNames) -> Text {
 pub fn Subject.svg(self) -> Text {
   match self {
     :own(found) => chart.svg(found)
-    :class(table) => chart.class_svg(table)
+    :class(table) => class_chart.svg(table)
   }
 }
 
