@@ -3,7 +3,7 @@ import ./analysis { Analysis }
 import ./experiment_words
 import ./legend
 import ./page { Page }
-import ./panel
+import ./panel { PlotSize }
 
 const speedup_left = 84
 const efficiency_left = 602
@@ -27,5 +27,5 @@ fn add_plots(edit page: Page, found: Analysis) {
   top = page.bottom + room_above_plots
   page.add_plot("speedup", speedup_left, top, panel.draw(found, :speedup))
   page.add_plot("efficiency", efficiency_left, top, panel.draw(found, :efficiency))
-  page.extend_to(top + panel.height.to_int_clamped() + room_below_plots)
+  page.extend_to(top + PlotSize.full.height.to_int_clamped() + room_below_plots)
 }

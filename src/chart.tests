@@ -55,7 +55,9 @@ test "any runs give a chart with every point inside its plot" (
     for plot in ["speedup", "efficiency"].map(id => Plot(picture, id)) {
       places = plot.dots().map(dot => dot.place)
       expect places.size == experiment.measurements.size
-      expect places.all(at => 0.0 <= at.x <= panel.width and 0.0 <= at.y <= panel.height)
+      expect places.all(
+        at => 0.0 <= at.x <= PlotSize.full.width and 0.0 <= at.y <= PlotSize.full.height
+      )
       expect plot.all("polyline", "ideal").size == 1
       if plot.all("polyline", "model").is_empty() { continue }
       expect plot.line("model").all(at => at.x.is_finite() and at.y.is_finite())
@@ -117,10 +119,11 @@ test "the plots lie side by side, and they and the text are on the page" {
   page = elements_of(svg(with_every_mark()))
   corners = plot_groups(page).map(group => group.origin())
   (page_width, page_height) = (page[0].number("width"), page[0].number("height"))
-  expect 0.0 < corners[0].x and corners[0].x + panel.width < corners[1].x < page_width - panel.width
+  expect 0.0 < corners[0].x
+    and corners[0].x + PlotSize.full.width < corners[1].x < page_width - PlotSize.full.width
   findings = of_class(page, "finding")
   expect findings.all(
-    line => corners.all(corner => corner.y + panel.height < line.number("y") < page_height)
+    line => corners.all(corner => corner.y + PlotSize.full.height < line.number("y") < page_height)
   )
   expect findings.size == experiment_words.findings(with_every_mark()).size
 }

@@ -4,7 +4,7 @@ import ./class_words
 import ./experiment_words
 import ./legend
 import ./page { Page, TextStyle, side_margin }
-import ./panel
+import ./panel { PlotSize }
 import ./summary { ClassTable }
 
 const plots_across = 4
@@ -35,7 +35,7 @@ pub fn svg(table: ClassTable) -> Text {
 }
 
 fn grid_left(column: Int, gap: Int) -> Int {
-  side_margin / 2 + gap + column * (panel.small_width.to_int_clamped() + gap)
+  side_margin / 2 + gap + column * (PlotSize.small.width.to_int_clamped() + gap)
 }
 
 // Each line of plots is lowered to make room for the longest name above it.
@@ -51,7 +51,7 @@ fn add_grid(edit page: Page, table: ClassTable, gap: Int) {
       page.add_plot("row-{at + 1}", grid_left(at - first, gap), top, named)
     }
 
-    page.extend_to(top + panel.small_height.to_int_clamped() + room_below_plots)
+    page.extend_to(top + PlotSize.small.height.to_int_clamped() + room_below_plots)
   }
 }
 

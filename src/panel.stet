@@ -9,13 +9,11 @@ import ./wording
 
 pub type Metric = speedup | efficiency
 
-pub const width = 430.0
-pub const height = 330.0
-pub const small_width = 196.0
-pub const small_height = 140.0
-
-// A small plot's margin is too narrow for an arrow, so its axis ends this far below its top.
-const small_headroom = 10.0
+// A small plot's margin is too narrow for an arrow, so its axis ends `headroom` below its top.
+pub table PlotSize | width: F64 | height: F64 | headroom: F64 {
+  full             | 430.0      | 330.0       | 0.0
+  small            | 196.0      | 140.0       | 10.0
+}
 
 const model_segments = 60
 const tick_character_width = 7.0
@@ -23,31 +21,39 @@ const tick_character_width = 7.0
 // A point of a line, with its processors as a multiple of the baseline's.
 data Point { ratio: F64, value: F64 }
 
-type Panel { found: read Analysis, metric: Metric, x: Axis, y: Axis, width: F64, height: F64 }
+// A plot's scales and its ideal line, which all the plots on a class chart share.
+type Axes { metric: Metric, size: PlotSize, x: Axis, y: Axis, ideal: List<Point> }
+
+// They have room for the ideal line, and for all of `ratios` and `values`.
+fn Axes.new(metric: Metric, size: PlotSize, ratios: [F64], values: [F64]) -> Axes {
+  widest = ratios.max() else panic("an experiment has measurements")
+  ideal = [1.0, widest].map(ratio => metric.point(ratio, ratio))
+  shown = ideal.map(point => point.value) + values
+  y = match metric {
+    :speedup => Axis.logarithmic(shown, size.height, size.headroom)
+    :efficiency => Axis.from_zero(shown, size.height, size.headroom)
+  }
+
+  Axes { metric, size, x: Axis.logarithmic(ratios, 0.0, size.width), y, ideal }
+}
+
+type Panel { found: read Analysis, axes: read Axes }
+
+fn Panel.width(self) -> F64 { @axes.size.width }
+fn Panel.height(self) -> F64 { @axes.size.height }
 
 // The plot's top left corner is at the origin, and its labels lie around it.
 pub fn draw(found: Analysis, metric: Metric) -> Html {
   ratios = ratios_of(found)
-  widest = ratios[ratios.size - 1]
-  ideal = [1.0, widest].map(ratio => metric.point(ratio, ratio))
-  model = model_line(found, metric, widest)
-
-  values = (ideal + model).map(point => point.value) + metric.range_ends(found)
-  y = match metric {
-    :speedup => Axis.logarithmic(values, height, 0.0)
-    :efficiency => Axis.from_zero(values, height, 0.0)
-  }
-
-  panel = Panel { found, metric, x: Axis.logarithmic(ratios, 0.0, width), y, width, height }
+  model = model_line(found, metric, ratios[ratios.size - 1])
+  axes = Axes(metric, :full, ratios, model.map(point => point.value) + metric.range_ends(found))
+  panel = Panel { found, axes }
   Html.join([
     panel.unpaid_region(),
     panel.heading(),
     panel.frame(),
     panel.count_caption(),
-    panel.value_ticks(),
-    panel.count_ticks(),
-    panel.line(:ideal, ideal),
-    panel.target_line(),
+    panel.guides(),
     panel.line(:model, model),
     panel.recommendation_mark(),
     panel.measurements(),
@@ -56,24 +62,11 @@ pub fn draw(found: Analysis, metric: Metric) -> Html {
 
 // An efficiency plot for each of a class table's rows, all on the same axes.
 pub fn draw_small(rows: [Analysis]) -> List<Html> {
-  ratios = rows.flat_map(found => ratios_of(found))
-  widest = ratios.max() else panic("a table has rows")
-  metric = Metric.efficiency
-  ideal = [1.0, widest].map(ratio => metric.point(ratio, ratio))
-  values = ideal.map(point => point.value) + rows.flat_map(found => metric.range_ends(found))
-  x = Axis.logarithmic(ratios, 0.0, small_width)
-  y = Axis.from_zero(values, small_height, small_headroom)
+  values = rows.flat_map(found => Metric.efficiency.range_ends(found))
+  axes = Axes(:efficiency, :small, rows.flat_map(found => ratios_of(found)), values)
   rows.map(found => {
-    panel = Panel { found, metric, x, y, width: small_width, height: small_height }
-    Html.join([
-      panel.frame(),
-      panel.value_ticks(),
-      panel.count_ticks(),
-      panel.line(:ideal, ideal),
-      panel.target_line(),
-      panel.recommendation_mark(),
-      panel.measurements(),
-    ])
+    panel = Panel { found, axes }
+    Html.join([panel.frame(), panel.guides(), panel.recommendation_mark(), panel.measurements()])
   })
 }
 
@@ -86,7 +79,7 @@ pub fn overhang(found: Analysis) -> F64 {
 // The label of a large count can reach past the plot, but no further than this.
 pub fn right_edge(found: Analysis) -> F64 {
   lengths = found.experiment.measurements.map(each => wording.compact_count(each.processors()).size)
-  width
+  PlotSize.full.width
     + tick_character_width * F64(lengths.max() else panic("an experiment has measurements")) / 2.0
 }
 
@@ -130,15 +123,15 @@ fn model_line(found: Analysis, metric: Metric, widest: F64) -> List<Point> {
 }
 
 fn Panel.x_of(self, measured: Measurement) -> F64 {
-  @x.pixel(scaling.ideal_speedup(@found.experiment, measured))
+  @axes.x.pixel(scaling.ideal_speedup(@found.experiment, measured))
 }
 
 fn Panel.y_of(self, measured: Measurement, time: HalfNanoseconds) -> F64 {
-  @y.pixel(@metric.of_run(@found, measured, time).value)
+  @axes.y.pixel(@axes.metric.of_run(@found, measured, time).value)
 }
 
 fn Panel.heading(self) -> Html {
-  name = match @metric {
+  name = match @axes.metric {
     :speedup => experiment_words.speedup_name(@found)
     :efficiency => "Efficiency"
   }
@@ -148,22 +141,27 @@ fn Panel.heading(self) -> Html {
 }
 
 fn Panel.frame(self) -> Html {
-  "<rect class=\"frame\" width=\"{@width}\" height=\"{@height}\"/>\n"
+  "<rect class=\"frame\" width=\"{@width()}\" height=\"{@height()}\"/>\n"
 }
 
 fn Panel.count_caption(self) -> Html {
   """
-    <text x="{@width / 2.0}" y="{@height + 40.0}" text-anchor="middle">Processors (log scale)</text>
+    <text x="{@width() / 2.0}" y="{@height() + 40.0}" text-anchor="middle">Processors (log scale)</text>
 
     """
 }
 
+// What the measurements are read against.
+fn Panel.guides(self) -> Html {
+  Html.join([@value_ticks(), @count_ticks(), @line(:ideal, @axes.ideal), @target_line()])
+}
+
 fn Panel.value_ticks(self) -> Html {
-  unit = if @metric is :efficiency { "%" } else { "×" }
-  Html.join(@y.ticks().map(value => {
-    y = @y.pixel(value)
+  unit = if @axes.metric is :efficiency { "%" } else { "×" }
+  Html.join(@axes.y.ticks().map(value => {
+    y = @axes.y.pixel(value)
     tick: Html = """
-      <line class="grid" x2="{@width}" y1="{y}" y2="{y}"/>
+      <line class="grid" x2="{@width()}" y1="{y}" y2="{y}"/>
       <text class="tick" x="-7" y="{y}" dy="4" text-anchor="end">{wording.compact(value)}{unit}</text>
 
       """
@@ -191,8 +189,8 @@ fn Panel.count_ticks(self) -> Html {
 
   Html.join(axis.without_overlaps(labels).map(label => {
     tick: Html = """
-      <line class="grid" x1="{label.center}" x2="{label.center}" y2="{@height}"/>
-      <text class="tick" x="{label.center}" y="{@height + 18.0}" text-anchor="middle">{label.text}</text>
+      <line class="grid" x1="{label.center}" x2="{label.center}" y2="{@height()}"/>
+      <text class="tick" x="{label.center}" y="{@height() + 18.0}" text-anchor="middle">{label.text}</text>
 
       """
     tick
@@ -203,26 +201,26 @@ type LineStyle = ideal | model
 
 fn Panel.line(self, style: LineStyle, points: [Point]) -> Html {
   if points.is_empty() { return "" }
-  pixels = points.map(point => "{@x.pixel(point.ratio)},{@y.pixel(point.value)}").join(" ")
+  pixels =
+    points.map(point => "{@axes.x.pixel(point.ratio)},{@axes.y.pixel(point.value)}").join(" ")
   "<polyline class=\"{style}\" points=\"{pixels}\"/>\n"
 }
 
 fn Panel.target_line(self) -> Html {
-  if @metric is :speedup { return "" }
-  y = @y.pixel(F64(@found.target.units) / 10.0)
-  "<line class=\"target\" x2=\"{@width}\" y1=\"{y}\" y2=\"{y}\"/>\n"
+  if @axes.metric is :speedup { return "" }
+  y = @axes.y.pixel(F64(@found.target.units) / 10.0)
+  "<line class=\"target\" x2=\"{@width()}\" y1=\"{y}\" y2=\"{y}\"/>\n"
 }
 
 fn Panel.unpaid_region(self) -> Html {
   if not @found.stops_paying() { return "" }
   x = @x_of(@found.recommended_without_limit)
-  region: Html =
-    "<rect class=\"unpaid\" x=\"{x}\" width=\"{(@width - x).round_to(1)}\" height=\"{@height}\"/>\n"
+  region: Html = "<rect class=\"unpaid\" x=\"{x}\" width=\"{(@width() - x).round_to(1)}\" height=\"{@height()}\"/>\n"
 
   // In a narrow region there's no room for words, and the legend has them.
-  if @width - x < 130.0 { return region }
+  if @width() - x < 130.0 { return region }
   """
-    {region}<text class="unpaid-label" x="{@width}" y="-8" text-anchor="end">stops paying</text>
+    {region}<text class="unpaid-label" x="{@width()}" y="-8" text-anchor="end">stops paying</text>
 
     """
 }
@@ -231,9 +229,9 @@ fn Panel.recommendation_mark(self) -> Html {
   chosen = @found.recommended else return ""
   x = @x_of(chosen)
   label = use_label(chosen)
-  label_x = min(x, @width - tick_character_width * F64(label.size) / 2.0)
+  label_x = min(x, @width() - tick_character_width * F64(label.size) / 2.0)
   """
-    <line class="chosen" x1="{x}" x2="{x}" y1="-3" y2="{@height}"/>
+    <line class="chosen" x1="{x}" x2="{x}" y1="-3" y2="{@height()}"/>
     <circle class="chosen" cx="{x}" cy="{@y_of(chosen, chosen.median())}" r="8.5"/>
     <text class="chosen-label" x="{label_x}" y="-8" text-anchor="middle">{label}</text>
 
@@ -255,7 +253,7 @@ fn Panel.measurement(self, measured: Measurement) -> Html {
   may_have_crashed = scaling.may_have_crashed(@found.experiment, measured)
   above: Html = if may_have_crashed { arrow(x, fastest) } else { "" }
   style = if @found.meets_target(measured, median) { "met" } else { "missed" }
-  value = match @metric {
+  value = match @axes.metric {
     :speedup => experiment_words.speedup_text(@found, measured, median)
     :efficiency => experiment_words.efficiency_text(@found, measured, median)
   }

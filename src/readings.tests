@@ -4,7 +4,7 @@ import decimal
 import ./analysis { Analysis }
 import ./chart
 import ./helpers { experiments_of, runs_of }
-import ./panel
+import ./panel { PlotSize }
 import ./plot_reader { Place, Plot }
 import ./runs { Positive }
 import ./scaling { Limit, Target }
@@ -39,7 +39,7 @@ fn expect_true_readings(timings: [Timing], is_weak: Bool, target: Target) {
         expect bar.x == dot.place.x
           and plot.reads_as(bar.from, values[0])
           and plot.reads_as(bar.to, values[2])
-        expect 0.0 <= bar.to <= bar.from <= panel.height
+        expect 0.0 <= bar.to <= bar.from <= PlotSize.full.height
       }
 
       top = Place { x: dot.place.x, y: dot.bar?.to else dot.place.y }
@@ -53,7 +53,7 @@ fn expect_true_readings(timings: [Timing], is_weak: Bool, target: Target) {
     expect_grid_on_labels(plot)
     expect_ideal_line(plot, counts)
     if found.fit is :fitted(_, _, _) {
-      expect plot.line("model").all(place => 0.0 <= place.y <= panel.height)
+      expect plot.line("model").all(place => 0.0 <= place.y <= PlotSize.full.height)
     }
 
     if not questioned.is_empty() { expect_axis_to_stop_at_200_percent(plot, counts) }
@@ -158,7 +158,7 @@ fn expect_recommendation(plot: Plot, counts: [Int], recommended: Int) {
   // The words are over the line, unless that would put them past the right edge.
   label = plot.only("text", "chosen-label")
   expect label.text == "use {recommended.with_commas()}"
-  expect label.number("x") == min(dot.place.x, panel.width - 3.5 * F64(label.text.size))
+  expect label.number("x") == min(dot.place.x, PlotSize.full.width - 3.5 * F64(label.text.size))
   expect plot.count_ticks().any(tick => tick.value == F64(recommended))
 
   shaded = plot.all("rect", "unpaid")
