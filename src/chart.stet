@@ -20,7 +20,8 @@ pub fn svg(found: Analysis) -> Text {
   page.add_legend(legend.of_experiment(found))
   for finding in experiment_words.findings(found) { page.add_text(:finding, finding) }
 
-  page.document(title, advice, efficiency_left + panel.right_edge(found).ceil().to_int_clamped())
+  plot_width = PlotSize.full.width + panel.overhang_on_right(found)
+  page.document(title, advice, efficiency_left + plot_width.ceil().to_int_clamped())
 }
 
 fn add_plots(edit page: Page, found: Analysis) {

@@ -15,7 +15,8 @@ const name_above_frame = 26  // Its last line has to clear the recommended count
 const name_style = TextStyle.name_above_plot
 
 pub fn svg(table: ClassTable) -> Text {
-  overhang = table.rows.map(row => panel.overhang(row)).max() else panic("a table has rows")
+  overhang =
+    table.rows.map(row => panel.overhang_on_either_side(row)).max() else panic("a table has rows")
   gap = max(usual_gap, (2.0 * overhang).ceil().to_int_clamped())
 
   (title, subtitle) = (class_words.title(table), class_words.subtitle(table))

@@ -16,7 +16,15 @@ pub table PlotSize | width: F64 | height: F64 | headroom: F64 {
 }
 
 const model_segments = 60
-const tick_character_width = 7.0
+const label_character_width = 7.0
+const narrowest_labeled_region = 130.0
+
+// How far each kind of text is from the side of the frame that it's on, in pixels.
+const heading_above = 28
+const labels_above = 8
+const values_left = 7
+const counts_below = 18.0
+const caption_below = 40.0
 
 // A point of a line, with its processors as a multiple of the baseline's.
 data Point { ratio: F64, value: F64 }
@@ -70,18 +78,25 @@ pub fn draw_small(rows: [Analysis]) -> List<Html> {
   })
 }
 
-// No label of a count reaches further than this past either side of a plot.
-pub fn overhang(found: Analysis) -> F64 {
-  largest = found.experiment.measurements.last() else panic("an experiment has measurements")
-  tick_character_width * F64(use_label(largest).size) / 2.0
+// How far a label can reach past the right of a plot. Only a count's can, since the "use" label is
+// moved in from that edge. A full plot has room to spare on its left, so that's all that it needs.
+pub fn overhang_on_right(found: Analysis) -> F64 {
+  halves = found.experiment.measurements.map(each => half_width(count_label(each)))
+  halves.max() else panic("an experiment has measurements")
 }
 
-// The label of a large count can reach past the plot, but no further than this.
-pub fn right_edge(found: Analysis) -> F64 {
-  lengths = found.experiment.measurements.map(each => wording.compact_count(each.processors()).size)
-  PlotSize.full.width
-    + tick_character_width * F64(lengths.max() else panic("an experiment has measurements")) / 2.0
+// Small plots are close on both sides, and the "use" label isn't moved in from the left edge. The
+// largest count's is at least as long as any other label.
+pub fn overhang_on_either_side(found: Analysis) -> F64 {
+  largest = found.experiment.measurements.last() else panic("an experiment has measurements")
+  half_width(use_label(largest))
 }
+
+fn half_width(label: Str) -> F64 { label_character_width * F64(label.size) / 2.0 }
+
+fn count_label(measured: Measurement) -> Text { wording.compact_count(measured.processors()) }
+
+fn use_label(measured: Measurement) -> Text { "use {measured.processors().with_commas()}" }
 
 fn ratios_of(found: Analysis) -> List<F64> {
   found.experiment.measurements.map(each => scaling.ideal_speedup(found.experiment, each))
@@ -137,7 +152,7 @@ fn Panel.heading(self) -> Html {
   }
 
   baseline = wording.processors(@found.experiment.baseline().processors())
-  "<text class=\"heading\" y=\"-28\">{name} relative to {baseline}</text>\n"
+  "<text class=\"heading\" y=\"{-heading_above}\">{name} relative to {baseline}</text>\n"
 }
 
 fn Panel.frame(self) -> Html {
@@ -146,7 +161,7 @@ fn Panel.frame(self) -> Html {
 
 fn Panel.count_caption(self) -> Html {
   """
-    <text x="{@width() / 2.0}" y="{@height() + 40.0}" text-anchor="middle">Processors (log scale)</text>
+    <text x="{@width() / 2.0}" y="{@height() + caption_below}" text-anchor="middle">Processors (log scale)</text>
 
     """
 }
@@ -162,7 +177,7 @@ fn Panel.value_ticks(self) -> Html {
     y = @axes.y.pixel(value)
     tick: Html = """
       <line class="grid" x2="{@width()}" y1="{y}" y2="{y}"/>
-      <text class="tick" x="-7" y="{y}" dy="4" text-anchor="end">{wording.compact(value)}{unit}</text>
+      <text class="tick" x="{-values_left}" y="{y}" dy="4" text-anchor="end">{wording.compact(value)}{unit}</text>
 
       """
     tick
@@ -183,14 +198,14 @@ fn Panel.count_ticks(self) -> Html {
   })
 
   labels = by_priority.map(measured => {
-    text = wording.compact_count(measured.processors())
-    Label { center: @x_of(measured), width: tick_character_width * F64(text.size + 2), text }
+    text = count_label(measured)
+    Label { center: @x_of(measured), width: label_character_width * F64(text.size + 2), text }
   })
 
   Html.join(axis.without_overlaps(labels).map(label => {
     tick: Html = """
       <line class="grid" x1="{label.center}" x2="{label.center}" y2="{@height()}"/>
-      <text class="tick" x="{label.center}" y="{@height() + 18.0}" text-anchor="middle">{label.text}</text>
+      <text class="tick" x="{label.center}" y="{@height() + counts_below}" text-anchor="middle">{label.text}</text>
 
       """
     tick
@@ -218,9 +233,9 @@ fn Panel.unpaid_region(self) -> Html {
   region: Html = "<rect class=\"unpaid\" x=\"{x}\" width=\"{(@width() - x).round_to(1)}\" height=\"{@height()}\"/>\n"
 
   // In a narrow region there's no room for words, and the legend has them.
-  if @width() - x < 130.0 { return region }
+  if @width() - x < narrowest_labeled_region { return region }
   """
-    {region}<text class="unpaid-label" x="{@width()}" y="-8" text-anchor="end">stops paying</text>
+    {region}<text class="unpaid-label" x="{@width()}" y="{-labels_above}" text-anchor="end">stops paying</text>
 
     """
 }
@@ -229,16 +244,14 @@ fn Panel.recommendation_mark(self) -> Html {
   chosen = @found.recommended else return ""
   x = @x_of(chosen)
   label = use_label(chosen)
-  label_x = min(x, @width() - tick_character_width * F64(label.size) / 2.0)
+  label_x = min(x, @width() - half_width(label))
   """
     <line class="chosen" x1="{x}" x2="{x}" y1="-3" y2="{@height()}"/>
     <circle class="chosen" cx="{x}" cy="{@y_of(chosen, chosen.median())}" r="8.5"/>
-    <text class="chosen-label" x="{label_x}" y="-8" text-anchor="middle">{label}</text>
+    <text class="chosen-label" x="{label_x}" y="{-labels_above}" text-anchor="middle">{label}</text>
 
     """
 }
-
-fn use_label(measured: Measurement) -> Text { "use {measured.processors().with_commas()}" }
 
 fn Panel.measurements(self) -> Html {
   Html.join(@found.experiment.measurements.map(measured => @measurement(measured)))
