@@ -1,6 +1,7 @@
 // Reads a name or a number from the current row, and refuses one that can't be trusted.
 import decimal
 import unicode
+import ./columns { Column }
 import ./rows { InvalidSheet, Rows }
 import ./runs { Positive }
 
@@ -9,7 +10,7 @@ type Seconds = Decimal(9)
 const ditto_marks = "\"'“”„‘’«»\u{2033}\u{3003}\u{ff02}"
 
 // A student's name, or a `--by` value.
-pub fn label(reader: Rows, column: Str) -> Text {
+pub fn label(reader: Rows, column: Column) -> Text {
   value = cell(reader, column)
   if means_as_above(value) { fail invalid_cell(reader, column, "filled in") }
   value
@@ -22,7 +23,7 @@ fn means_as_above(value: Str) -> Bool {
 }
 
 // A size or a count.
-pub fn whole_number(reader: Rows, column: Str) -> Positive {
+pub fn whole_number(reader: Rows, column: Column) -> Positive {
   written = cell(reader, column)
   if is_doubtful(written) { fail invalid_cell(reader, column, "written in full") }
   parse_whole_number(written)
@@ -40,9 +41,9 @@ fn is_doubtful(number: Str) -> Bool {
   }
 }
 
-pub fn time_taken(reader: Rows) -> Positive {
-  parse_nanoseconds(cell(reader, "seconds"))
-    else fail invalid_cell(reader, "seconds", "a number from 1e-9 to 9.2e9")
+pub fn time_taken(reader: Rows, column: Column) -> Positive {
+  parse_nanoseconds(cell(reader, column))
+    else fail invalid_cell(reader, column, "a number from 1e-9 to 9.2e9")
 }
 
 // Whether it could be a size, count or time, even in a doubtful form.
@@ -59,11 +60,9 @@ fn parse_nanoseconds(text: Str) -> Positive? {
   Positive.of(rounded.units)
 }
 
-fn cell(reader: Rows, column: Str) -> Text {
-  unicode.trim(reader.get(column) else panic("the header was checked for this column"))
-}
+fn cell(reader: Rows, column: Column) -> Text { unicode.trim(reader.cells()[column.at]) }
 
-fn invalid_cell(reader: Rows, column: Str, expected: Str) -> InvalidSheet {
+fn invalid_cell(reader: Rows, column: Column, expected: Str) -> InvalidSheet {
   found = cell(reader, column)
-  reader.refusal("{column} must be {expected}, but is \"{found}\"")
+  reader.refusal("{column.name} must be {expected}, but is \"{found}\"")
 }

@@ -21,8 +21,8 @@ test "a missing column is the one that's named, however the file is laid out" (
 }
 
 type Extra = unheaded | machine | program
-data Column { heading: Extra, is_in_by: Bool }
-type ExtraColumns = List<Column> where it.size <= 5
+data ExtraColumn { heading: Extra, is_in_by: Bool }
+type ExtraColumns = List<ExtraColumn> where it.size <= 5
 
 test "each filled column either keeps runs apart or is named as ignored" (columns: ExtraColumns) {
   names =

@@ -10,7 +10,7 @@ pub type LikelyColumn { at: Int, first_value: Text? = none }
 // There are none if some column already keeps the students apart.
 pub fn likely_columns(header: Columns) -> List<LikelyColumn> {
   var likely = List<LikelyColumn>()
-  if header.has_student or header.by.any(name => is_likely(name)) { return likely }
+  if header.student is not none or header.by.any(column => is_likely(column.name)) { return likely }
   for at, name in header.names {
     if is_likely(name) { likely.push(LikelyColumn { at }) }
   }
@@ -18,7 +18,7 @@ pub fn likely_columns(header: Columns) -> List<LikelyColumn> {
   likely
 }
 
-fn is_likely(name: Str) -> Bool { name == "name" or name.contains(columns.student) }
+fn is_likely(name: Str) -> Bool { name == "name" or name.contains(columns.student_heading) }
 
 pub fn LikelyColumn.refuse_second_value(edit self, reader: Rows) {
   value = unicode.trim(reader.cells()[@at])
@@ -26,6 +26,6 @@ pub fn LikelyColumn.refuse_second_value(edit self, reader: Rows) {
   if @first_value is none { @first_value = value }
   if @first_value == value { return }
   fail reader.refusal(
-    "the column \"{reader.names[@at]}\" has a second value, \"{value}\". If it says whose runs these are, rename the column \"{columns.student}\""
+    "the column \"{reader.names[@at]}\" has a second value, \"{value}\". If it says whose runs these are, rename the column \"{columns.student_heading}\""
   )
 }

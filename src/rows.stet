@@ -67,5 +67,3 @@ pub fn Rows.refusal(self, reason: Str) -> InvalidSheet {
 }
 
 pub fn Rows.cells(self) -> [Text] { @reader.row }
-
-pub fn Rows.get(self, name: Str) -> Str? { @reader.row[try @names.find(name)] }

@@ -31,22 +31,22 @@ fn read_rows(text: Str, by: [Text]) -> Sheet {
   }
 
   if runs.is_empty() { fail no_runs() }
-  Sheet { runs, has_student_column: header.has_student, ignored_columns: header.ignored() }
+  Sheet { runs, has_student_column: header.student is not none, ignored_columns: header.ignored() }
 }
 
 fn no_runs() -> InvalidSheet { InvalidSheet { message: "there are no runs" } }
 
 fn read_run(reader: Rows, header: Columns) -> Run {
   series = Series {
-    student: if header.has_student { cells.label(reader, columns.student) } else { "" },
-    by: header.by.map(column => "{column} {cells.label(reader, column)}"),
+    student: if header.student is some(named) { cells.label(reader, named) } else { "" },
+    by: header.by.map(column => "{column.name} {cells.label(reader, column)}"),
   }
 
   setup = Setup {
     series,
-    size: cells.whole_number(reader, "size"),
-    processors: cells.whole_number(reader, "processors"),
+    size: cells.whole_number(reader, header.size),
+    processors: cells.whole_number(reader, header.processors),
   }
 
-  Run { setup, nanoseconds: cells.time_taken(reader) }
+  Run { setup, nanoseconds: cells.time_taken(reader, header.seconds) }
 }
